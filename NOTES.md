@@ -1,0 +1,22 @@
+# Notes
+
+## Open questions about the spec
+- **Can the real disks refuse to overwrite a newer order?** The spec doesn't say what a mailbox does
+  with two orders. Here it keeps the higher-ranked one, which takes an atomic compare-and-write, and
+  it is never emptied. On disks that only overwrite, a delayed write could erase a newer order, and
+  rule 1 would not hold.
+- **What makes a peer silent?** Here the owner's heartbeat goes through the disks, and the simulated
+  network joins servers to disks only. With heartbeats on a second network, a break in that network
+  would have two healthy servers stop each other in turn for as long as it lasted.
+- **Who is the rival among three or more servers?** Here it is every other server, since any of them
+  may be taking over too. A standby isn't reset by the order.
+- **Is a stalled owner monitoring?** Here it isn't, so a stall is a gap. It still counts as
+  controlling the room, because it could wake and act at any moment.
+
+## Rules that must always hold
+1. Within the stated timing limits, two servers never control the room at once.
+2. Settings whose takeover wait is shorter than the worst-case reset time are refused.
+3. A server never renews its watchdog without checking a majority of the disks.
+4. A server that stops checking the disks is reset.
+5. Once the faults are over, somebody monitors the room again.
+6. The report shows every moment in which nobody was monitoring the room.
