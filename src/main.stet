@@ -1,0 +1,5 @@
+import ./timing { Limits }
+
+fn main() {
+  Console.print("worst-case reset time: {Limits {}.worst_case_reset()}ms")
+}
