@@ -1,0 +1,82 @@
+// The three shared disks: what they hold, and the requests that they answer.
+
+pub const disk_count = 3
+
+pub type DiskId = Int where 0 <= it < disk_count
+
+// A server's position in the list of servers.
+pub type ServerId = Size
+
+pub data DiskSet { members: [Bool; disk_count] = [false; disk_count] }
+
+pub fn DiskSet.has(self, disk: DiskId) -> Bool { @members[disk] }
+
+pub fn DiskSet.add(edit self, disk: DiskId) { @members[disk] = true }
+
+pub fn DiskSet.is_majority(self) -> Bool {
+  claim result == (@has(0) and @has(1) or @has(0) and @has(2) or @has(1) and @has(2))
+
+  @members.count(is_member => is_member) * 2 > disk_count
+}
+
+// A stop order tells a server to give up any control that it holds under a lower-ranked order. So
+// an old order does no harm, and a mailbox never has to be emptied.
+pub data Order { round: Int, sender: ServerId }
+
+// The later round wins, and within a round, the server that is listed first.
+pub fn Order.outranks(self, other: Order) -> Bool {
+  @round > other.round or (@round == other.round and @sender < other.sender)
+}
+
+// Whether `held` is `order`, or one that outranks it.
+pub spec fn covers(held: Order?, order: Order) -> Bool {
+  held is some(kept) and not order.outranks(kept)
+}
+
+pub fn keep_highest(edit held: Order?, order: Order) {
+  claim held == old held or held == order
+  claim covers(held, order)
+  claim if old held is some(earlier) { covers(held, earlier) }
+
+  if held is some(kept) and kept.outranks(order) { return }
+  held = order
+}
+
+// Names one of a server's checks. The boot keeps an answer from before a reset from counting after.
+pub data CheckId { boot: Int, number: Int }
+
+// Only a change in the heartbeat means anything. It shows that someone has finished another check.
+pub data Heartbeat { sender: ServerId, check: CheckId }
+
+pub type Request =
+  | check(CheckId)                       // Read the sender's own mailbox, and the heartbeat.
+  | beat(CheckId)                        // Overwrite the heartbeat.
+  | stop(rival: ServerId, order: Order)  // Write an order into a rival's mailbox.
+
+pub data Reading { check: CheckId, mailbox: Order?, heartbeat: Heartbeat? }
+
+pub type Reply = checked(Reading) | stored(rival: ServerId, order: Order)
+
+pub type Disk { pub readonly mailboxes: List<Order?>, heartbeat: Heartbeat? = none }
+
+pub fn Disk.new(server_count: Size) -> Disk { Disk { mailboxes: List.filled(server_count, none) } }
+
+pub fn Disk.serve(edit self, sender: ServerId, request: Request) -> Reply? {
+  // No order is ever lost, except to a higher one.
+  claim @mailboxes.size == old @mailboxes.size
+  claim every server, held in old @mailboxes {
+    if held is some(order) { covers(@mailboxes[server], order) }
+  }
+
+  match request {
+    :check(check) => :checked(Reading { check, mailbox: @mailboxes[sender], heartbeat: @heartbeat })
+    :beat(check) => {
+      @heartbeat = Heartbeat { sender, check }
+      none
+    }
+    :stop(rival, order) => {
+      keep_highest(edit @mailboxes[rival], order)
+      :stored(rival, order)
+    }
+  }
+}

@@ -1,0 +1,38 @@
+const first_check = CheckId { boot: 1, number: 0 }
+
+fn Disk.read(edit self, server: ServerId) -> Reading {
+  some(:checked(reading)) = @serve(server, :check(first_check)) else panic("a check is answered")
+  reading
+}
+
+test "two different disks are a majority, and the same one twice isn't" {
+  first = each(0..3)
+  second = each(0..3)
+  var set = DiskSet {}
+  set.add(first)
+  set.add(second)
+  expect set.is_majority() == (first != second)
+}
+
+test "an order goes into the rival's mailbox and no other" {
+  var disk = Disk(3)
+  order = Order { round: 1, sender: 0 }
+  expect disk.serve(0, :stop(2, order)) == :stored(2, order)
+  expect [0, 1, 2].map(server => disk.read(server).mailbox) == [none, none, order]
+}
+
+test "a late write doesn't erase a higher order" {
+  var disk = Disk(3)
+  highest = Order { round: 2, sender: 1 }
+  late = each(Order { round: 1, sender: 0 }, Order { round: 2, sender: 2 })
+  _ = disk.serve(highest.sender, :stop(0, highest))
+  _ = disk.serve(late.sender, :stop(0, late))
+  expect disk.read(0).mailbox == highest
+}
+
+test "a check reads the latest heartbeat" {
+  var disk = Disk(2)
+  expect disk.read(1).heartbeat is none
+  expect disk.serve(0, :beat(first_check)) is none
+  expect disk.read(1).heartbeat == Heartbeat { sender: 0, check: first_check }
+}
