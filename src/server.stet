@@ -1,32 +1,99 @@
 // The rules that each server follows. A server knows only its own clock, in nanoseconds, and the
 // replies that reach it. Any request or reply may be late, lost or repeated.
-import ./disks { CheckId, DiskId, DiskSet, Reading, Reply, Request, ServerId }
+import ./disks { CheckId, DiskId, DiskSet, Heartbeat, Order, Reading, Reply, Request, ServerId }
+import ./disks { disk_count, keep_highest }
 import ./timing { Settings, ns_per_ms }
+
+pub type Role =
+  | standby
+  | ordering(Order)                    // It's writing its stop order into every rival's mailbox.
+  | waiting(order: Order, until: Int)  // The order is on a majority, and the rivals may yet be up.
+  | in_control(Order)
+  | stopped  // It was ordered to stop, and waits for its watchdog.
+
+// The order under which a server holds the room, or is taking it over.
+pub fn Role.order(self) -> Order? {
+  match self {
+    :ordering(order) | :waiting(order, _) | :in_control(order) => order
+    :standby | :stopped => none
+  }
+}
 
 pub type Server {
   pub readonly id: ServerId,
   pub readonly settings: Settings,
+  pub readonly role: Role = :standby,
 
   // The one check that is open. It's repeated until a majority of the disks have answered it, and
   // only then is the next one begun, so no check is older than the renewal before it.
   pub readonly check: CheckId,
   pub readonly answered: DiskSet = DiskSet {},
+  check_began: Int,
   next_poll: Int,
+
+  // The highest order that it has read in its own mailbox.
+  pub readonly highest_seen: Order? = none,
+
+  // For each server, the disks that have stored the order of the latest takeover in its mailbox.
+  pub readonly confirmed: List<DiskSet>,
+
+  heartbeats: [Heartbeat?; disk_count] = [none; disk_count],
+  last_heard: Int,
 }
 
 // `boot` has to be higher each time that this server starts.
-pub fn Server.new(id: ServerId, settings: Settings, boot: Int, clock: Int) -> Server {
-  Server { id, settings, check: CheckId { boot, number: 0 }, next_poll: clock }
+pub fn Server.new(
+  id: ServerId,
+  server_count: Size,
+  settings: Settings,
+  boot: Int,
+  clock: Int,
+) -> Server {
+  Server {
+    id,
+    settings,
+    check: CheckId { boot, number: 0 },
+    check_began: clock,
+    next_poll: clock,
+    confirmed: List.filled(server_count, DiskSet {}),
+    last_heard: clock,
+  }
 }
 
 // The clock reading at which `tick` next has something to do.
-pub fn Server.next_tick(self) -> Int { @next_poll }
+pub fn Server.next_tick(self) -> Int? {
+  match @role {
+    :stopped => none
+    :waiting(_, until) => min(@next_poll, until)
+    :standby | :ordering(_) | :in_control(_) => @next_poll
+  }
+}
 
 // Returns the requests to send to every disk.
 pub fn Server.tick(edit self, clock: Int) -> List<Request> {
-  if clock < @next_poll { return [] }
+  if @role is :waiting(order, until) and clock >= until { @role = :in_control(order) }
+  if @role is :stopped or clock < @next_poll { return [] }
+
   @next_poll = clock + @settings.pace.check_every * ns_per_ms
-  [:check(@check)]
+  @requests()
+}
+
+fn Server.requests(self) -> List<Request> {
+  var requests: List<Request> = [:check(@check)]
+
+  // The heartbeat starts with the takeover, so that other standbys don't outbid it during the wait.
+  if @role.order() is not none { requests.push(:beat(@check)) }
+  if @role is :ordering(order) {
+    for rival in 0..@confirmed.size {
+      if @needs_order(rival) { requests.push(:stop(rival, order)) }
+    }
+  }
+
+  requests
+}
+
+fn Server.needs_order(self, rival: ServerId) -> Bool {
+  rival != @id and not @confirmed[rival].is_majority()
 }
 
 // Returns true if the watchdog is to be renewed.
@@ -48,19 +115,64 @@ pub fn Server.receive(edit self, disk: DiskId, reply: Reply, clock: Int) -> Bool
   }
 
   match reply {
-    :checked(reading) => @count_answer(disk, reading, clock)
-    :stored(_, _) => false
+    :checked(reading) => {
+      @read_heartbeat(disk, reading.heartbeat, clock)
+      if reading.mailbox is some(order) { @read_order(order, clock) }
+      @count_answer(disk, reading.check, clock)
+    }
+    :stored(rival, order) => {
+      @confirm_order(disk, rival, order, clock)
+      false
+    }
+  }
+}
+
+fn Server.read_heartbeat(edit self, disk: DiskId, heartbeat: Heartbeat?, clock: Int) {
+  if heartbeat == @heartbeats[disk] { return }
+  @heartbeats[disk] = heartbeat
+  @last_heard = clock
+}
+
+// An order on even one disk is obeyed, since it may be the only one that two majorities share.
+fn Server.read_order(edit self, order: Order, clock: Int) {
+  keep_highest(edit @highest_seen, order)
+  if @role.order() is some(own) and order.outranks(own) {
+    @role = if @role is :in_control(_) { :stopped } else { :standby }
+    @last_heard = clock
   }
 }
 
 // Returns true if this answer completes the open check.
-fn Server.count_answer(edit self, disk: DiskId, reading: Reading, clock: Int) -> Bool {
-  if reading.check != @check { return false }
+fn Server.count_answer(edit self, disk: DiskId, check: CheckId, clock: Int) -> Bool {
+  if @role is :stopped or check != @check { return false }
   @answered.add(disk)
   if not @answered.is_majority() { return false }
 
   @check.number += 1
   @answered = DiskSet {}
   @next_poll = clock + @settings.pace.check_every * ns_per_ms
+  if @role is :standby and @found_silence() { @begin_takeover(clock) }
+  @check_began = @next_poll
   true
+}
+
+// Silence counts only up to the start of the check, or a standby would mistake its own stall for
+// the owner's.
+fn Server.found_silence(self) -> Bool {
+  @check_began - @last_heard >= @settings.pace.silence * ns_per_ms
+}
+
+fn Server.begin_takeover(edit self, clock: Int) {
+  last_round = @highest_seen?.round else 0
+  @role = :ordering(Order { round: last_round + 1, sender: @id })
+  @confirmed = List.filled(@confirmed.size, DiskSet {})
+  @next_poll = clock
+}
+
+// The wait starts only when the order is on a majority of the disks for every rival.
+fn Server.confirm_order(edit self, disk: DiskId, rival: ServerId, order: Order, clock: Int) {
+  if @role != :ordering(order) { return }
+  @confirmed[rival].add(disk)
+  if any server in 0..@confirmed.size { @needs_order(server) } { return }
+  @role = :waiting(order, clock + @settings.takeover_wait * ns_per_ms)
 }

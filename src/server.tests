@@ -4,7 +4,7 @@ const second = 1000 * ns_per_ms
 
 // It checks every second, takes over after 3s of silence, and then waits for 11s.
 fn booted(id: ServerId) -> Server {
-  Server(id, Settings(Limits { drift: 0 }, Pace {}), boot: 2, clock: 0)
+  Server(id, 3, Settings(Limits { drift: 0 }, Pace {}), boot: 2, clock: 0)
 }
 
 fn empty_reading(check: CheckId) -> Reply {
@@ -33,4 +33,114 @@ test "an unanswered check is repeated, and a late answer to it still counts" {
   expect server.tick(second) == [:check(check)]
   expect server.receive(1, empty_reading(check), 2 * second)
   expect server.next_tick() == 3 * second
+}
+
+// Has two disks give the same answer to the open check, and returns whether that renewed the
+// watchdog.
+fn Server.finish_check(
+  edit self,
+  clock: Int,
+  mailbox: Order? = none,
+  heartbeat: Heartbeat? = none,
+) -> ignorable Bool {
+  reply = Reply.checked(Reading { check: @check, mailbox, heartbeat })
+  _ = @receive(0, reply, clock)
+  @receive(1, reply, clock)
+}
+
+const own_order = Order { round: 1, sender: 1 }
+
+// Server 1, which began a takeover at 3s.
+fn ordering() -> Server {
+  var server = booted(1)
+  for at in 0..=3 { server.finish_check(at * second) }
+  server
+}
+
+// The same server, whose order was stored at 4s.
+fn waiting() -> Server {
+  var server = ordering()
+  for rival in [0, 2] {
+    for disk in 0..2 {
+      _ = server.receive(disk, :stored(rival, own_order), 4 * second)
+    }
+  }
+
+  server
+}
+
+fn in_control() -> Server {
+  var server = waiting()
+  _ = server.tick(15 * second)
+  server
+}
+
+test "after a silence, a standby sends a stop order to every rival" {
+  var server = ordering()
+  expect server.tick(3 * second)
+    == [:check(server.check), :beat(server.check), :stop(0, own_order), :stop(2, own_order)]
+}
+
+test "a standby stays one while the heartbeat changes" {
+  var server = booted(1)
+  for at in 0..20 {
+    heartbeat = Heartbeat { sender: 0, check: CheckId { boot: 1, number: at } }
+    server.finish_check(at * second, heartbeat: heartbeat)
+  }
+
+  expect server.role == :standby
+}
+
+test "a standby doesn't take its own stall for silence" {
+  var server = booted(1)
+  server.finish_check(0)
+  server.finish_check(4 * second)
+  expect server.role == :standby
+}
+
+test "a new order outranks the one in the server's own mailbox" {
+  var server = booted(1)
+  for at in 0..=3 {
+    expect server.finish_check(at * second, Order { round: 7, sender: 0 })
+  }
+
+  expect server.role == :ordering(Order { round: 8, sender: 1 })
+}
+
+test "the wait starts only when every rival's order is on two disks" {
+  var server = ordering()
+  for disk in 0..3 { _ = server.receive(disk, :stored(0, own_order), 4 * second) }
+  for _ in 0..2 { _ = server.receive(0, :stored(2, own_order), 4 * second) }
+  _ = server.receive(1, :stored(2, Order { round: 0, sender: 1 }), 4 * second)
+  expect server.tick(5 * second).filter(request => request is :stop(_, _)) == [:stop(2, own_order)]
+
+  _ = server.receive(2, :stored(2, own_order), 6 * second)
+  expect server.role == :waiting(own_order, 17 * second)
+}
+
+test "control comes at the end of the wait, and no sooner" {
+  var server = waiting()
+  _ = server.tick(15 * second - 1)
+  expect server.role is :waiting(_, _) and server.next_tick() == 15 * second
+  _ = server.tick(15 * second)
+  expect server.role == :in_control(own_order)
+}
+
+test "a takeover gives way to a higher order, without a reset" {
+  var server = each(ordering(), waiting())
+  expect server.finish_check(5 * second, Order { round: 1, sender: 0 })
+  expect server.role == :standby
+}
+
+test "an owner ignores a lower order" {
+  var server = in_control()
+  expect server.finish_check(16 * second, Order { round: 1, sender: 2 })
+  expect server.role == :in_control(own_order)
+}
+
+test "an owner stops at a higher order, and never renews its watchdog again" {
+  var server = in_control()
+  expect not server.finish_check(16 * second, Order { round: 2, sender: 2 })
+  expect server.role == :stopped and server.next_tick() is none
+  expect server.tick(17 * second).is_empty() and not server.finish_check(17 * second)
 }
