@@ -1,0 +1,96 @@
+// The simulated network between the servers and the disks. It may delay, reorder, lose and repeat
+// packets, but it never makes one up.
+import random
+import ./disks { DiskId, Reply, Request, ServerId }
+import ./timing { Span }
+
+pub type Body = request(Request) | reply(Reply)
+
+pub data Packet { server: ServerId, disk: DiskId, body: Body }
+
+// How long a packet takes on a healthy link.
+pub data Latency { least: Span = 1, most: Span = 5 } where least <= most
+
+pub type Percent = Int where 0 <= it <= 100
+
+pub type Effect = lose(Percent) | repeat(Percent) | delay(Span)
+
+// The links between a server and a disk, in both directions. None stands for all of them.
+pub data Links { server: ServerId? = none, disk: DiskId? = none }
+
+fn Links.carry(self, packet: Packet) -> Bool {
+  (@server is none or @server == packet.server) and (@disk is none or @disk == packet.disk)
+}
+
+// It affects the packets that are sent before `until`.
+pub data Trouble { links: Links, effect: Effect, until: Int }
+
+pub data Flight { due: Int, serial: Int, packet: Packet }
+
+fn arrives_first(a: Flight, b: Flight) -> Bool { (a.due, a.serial) < (b.due, b.serial) }
+
+// Decides what becomes of each packet.
+type Conditions { latency: Latency, rng: random.Rng, troubles: List<Trouble> = [] }
+
+// Returns the time at which each copy of the packet arrives.
+fn Conditions.arrivals(edit self, packet: Packet, now: Int) -> List<Int> {
+  @troubles.retain(trouble => now < trouble.until)
+  var copies = 1, delay = 0
+  for trouble in @troubles {
+    if not trouble.links.carry(packet) { continue }
+    match trouble.effect {
+      :lose(percent) => if @rng.below(100) < percent { return [] }
+      :repeat(percent) => if @rng.below(100) < percent { copies += 1 }
+      :delay(extra) => delay = max(delay, extra)
+    }
+  }
+
+  List.filled_by(copies, _ => now + delay + @rng.between(@latency.least, @latency.most))
+}
+
+pub type Network { conditions: Conditions, flights: Heap<Flight> = Heap(), sent: Int = 0 }
+
+pub fn Network.new(latency: Latency, seed: Int) -> Network {
+  claim result.packets().size == 0
+
+  Network { conditions: Conditions { latency, rng: random.new(seed) } }
+}
+
+// The packets that are on their way.
+pub spec fn Network.packets(self) -> [Packet] { @flights.items().map(flight => flight.packet) }
+
+pub fn Network.add_trouble(edit self, trouble: Trouble) {
+  claim @packets() == old @packets()
+
+  @conditions.troubles.push(trouble)
+}
+
+pub fn Network.send(edit self, packet: Packet, now: Int) {
+  claim every carried in @packets() { carried == packet or (old @packets()).has(carried) }
+
+  for due in @conditions.arrivals(packet, now) { @launch(packet, due) }
+}
+
+fn Network.launch(edit self, packet: Packet, due: Int) {
+  claim every carried in @packets() { carried == packet or (old @packets()).has(carried) }
+
+  @flights.push(Flight { due, serial: @sent, packet }, arrives_first)
+  @sent += 1
+}
+
+pub fn Network.next_flight(self) -> Flight? { try @flights.peek() }
+
+// Removes the packet that arrives next.
+pub fn Network.take_next(edit self) -> Packet? {
+  claim if result is some(packet) { (old @packets()).has(packet) }
+  claim every carried in @packets() { (old @packets()).has(carried) }
+
+  @flights.pop(arrives_first)?.packet
+}
+
+// Has the packet that arrives next arrive at `due` instead.
+pub fn Network.postpone_next(edit self, due: Int) {
+  claim every carried in @packets() { (old @packets()).has(carried) }
+
+  if @take_next() is some(packet) { @launch(packet, due) }
+}
