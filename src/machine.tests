@@ -1,0 +1,45 @@
+import ./disks { Reading }
+import ./timing { Limits, Pace }
+
+fn booted(clock_error: ClockError = 0) -> Machine {
+  limits = Limits { watchdog: 9000, reset_delay: 1000, drift: 200_000 }
+  Machine(0, 2, Settings(limits, Pace {}), clock_error, boot: 1, now: 0)
+}
+
+fn Machine.hear_from(edit self, disks: [DiskId], now: Int) {
+  reply = Reply.checked(Reading { check: @server.check, mailbox: none, heartbeat: none })
+  for disk in disks { @receive(disk, reply, now) }
+}
+
+test "a machine that hears from only one disk is reset" {
+  var machine = booted()
+  machine.hear_from([0], 8000)
+  expect machine.is_up(9999) and not machine.is_up(10_000)
+}
+
+test "a check puts the reset off, but only until the watchdog has fired" {
+  var machine = booted()
+  machine.hear_from([0, 1], 8999)
+  expect machine.up_until == 18_999
+  machine.hear_from([0, 1], 17_999)
+  expect machine.up_until == 18_999
+}
+
+test "the watchdog and the server's timers run by the machine's own clock" {
+  expect booted(-100_000).watchdog_fires == 10_000
+  var fast = booted(200_000)
+  expect fast.watchdog_fires == 7500
+  _ = fast.tick(0)
+  expect fast.next_tick() == 834
+  expect fast.tick(833).is_empty() and not fast.tick(834).is_empty()
+}
+
+test "a machine without power does nothing until it's booted again" {
+  var machine = booted()
+  machine.cut_power(5)
+  machine.hear_from([0, 1], 5)
+  expect not machine.is_up(5) and machine.tick(5).is_empty()
+
+  again = machine.rebooted(100)
+  expect again.up_until == 10_100 and again.server.check.boot == 2
+}
