@@ -1,0 +1,74 @@
+// The machines, the disks and the network together. Each method is one thing that can happen, and
+// the caller chooses what happens when. So a stall is just a time in which a machine isn't ticked
+// and its replies aren't delivered.
+import ./disks { Disk, DiskId, Reply, Request, ServerId, disk_count }
+import ./machine { ClockError, Machine }
+import ./network { Latency, Network, Packet, Trouble }
+import ./timing { Settings }
+
+pub type Cluster {
+  pub readonly now: Int = 0,
+  pub readonly machines: List<Machine>,
+  pub readonly disks: List<Disk>,
+  pub readonly network: Network,
+}
+
+// Boots one machine for each clock.
+pub fn Cluster.new(
+  settings: Settings,
+  clocks: [ClockError],
+  latency: Latency,
+  seed: Int,
+) -> Cluster {
+  require every error in clocks { error.abs() <= settings.limits.drift }
+
+  count = clocks.size
+  Cluster {
+    machines: List.filled_by(
+      count,
+      id => Machine(id, count, settings, clocks[id], boot: 1, now: 0),
+    ),
+    disks: List.filled(disk_count, Disk(count)),
+    network: Network(latency, seed),
+  }
+}
+
+pub fn Cluster.advance_to(edit self, time: Int) {
+  require time >= @now
+
+  @now = time
+}
+
+pub fn Cluster.boot(edit self, id: ServerId) { @machines[id] = @machines[id].rebooted(@now) }
+
+pub fn Cluster.cut_power(edit self, id: ServerId) { @machines[id].cut_power(@now) }
+
+pub fn Cluster.add_trouble(edit self, trouble: Trouble) { @network.add_trouble(trouble) }
+
+pub fn Cluster.postpone_next_packet(edit self, due: Int) { @network.postpone_next(due) }
+
+pub fn Cluster.tick(edit self, id: ServerId) {
+  for request in @machines[id].tick(@now) {
+    for disk in 0..disk_count {
+      @network.send(Packet { server: id, disk, body: :request(request) }, @now)
+    }
+  }
+}
+
+pub fn Cluster.deliver_next_packet(edit self) {
+  packet = @network.take_next() else return
+  match packet.body {
+    :request(request) => @serve(packet.server, packet.disk, request)
+    :reply(reply) => @receive(packet.server, packet.disk, reply)
+  }
+}
+
+fn Cluster.serve(edit self, id: ServerId, disk: DiskId, request: Request) {
+  if @disks[disk].serve(id, request) is some(reply) {
+    @network.send(Packet { server: id, disk, body: :reply(reply) }, @now)
+  }
+}
+
+fn Cluster.receive(edit self, id: ServerId, disk: DiskId, reply: Reply) {
+  @machines[id].receive(disk, reply, @now)
+}
