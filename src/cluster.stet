@@ -33,6 +33,11 @@ pub fn Cluster.new(
   }
 }
 
+// The server that controls the room, if any does.
+pub fn Cluster.owner(self) -> ServerId? {
+  @machines.find_where(machine => machine.controls_room(@now))
+}
+
 pub fn Cluster.advance_to(edit self, time: Int) {
   require time >= @now
 

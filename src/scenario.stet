@@ -1,0 +1,18 @@
+// Everything that a run depends on, apart from its seed.
+import ./disks { ServerId }
+import ./machine { ClockError }
+import ./network { Effect, Latency, Links }
+import ./timing { Period, Settings, Span }
+
+pub type FaultKind = stall(ServerId) | power_cut(ServerId) | trouble(Links, Effect)
+
+pub data Fault { at: Span, kind: FaultKind, lasts: Period }
+
+pub data Scenario {
+  clocks: List<ClockError>,  // One for each server.
+  settings: Settings,
+  latency: Latency,
+  boot_time: Span,
+  length: Period,
+  faults: List<Fault>,
+}

@@ -1,0 +1,89 @@
+import ./history { Event, Ownership }
+import ./network { Latency, Links }
+import ./timing { Limits, Pace, Settings }
+
+// Two servers with exact clocks and an instant network, so that the times can be worked out by
+// hand. Server 0 bids after 3s of silence, and takes control at 14s.
+fn minute_with(faults: List<Fault>) -> History {
+  scenario = Scenario {
+    clocks: [0, 0],
+    settings: Settings(Limits { watchdog: 5000, reset_delay: 1000, drift: 0 }, Pace {}),
+    latency: Latency { least: 0, most: 0 },
+    boot_time: 10_000,
+    length: 60_000,
+    faults,
+  }
+
+  run(scenario, seed: 1)
+}
+
+fn History.owned(self) -> List<(Int, Int, Int)> {
+  @ownerships.map(each => (Int(each.owner), each.interval.from, each.interval.to))
+}
+
+fn History.gaps_after_start(self) -> List<(Int, Int)> { @gaps[1..].map(gap => (gap.from, gap.to)) }
+
+fn History.restarts(self) -> List<(Int, Event)> {
+  @events.filter(((_, event)) => event is :reset(_, _) | :booted(_))
+}
+
+fn cut(links: Links, at: Int, lasts: Int) -> Fault {
+  Fault { at, kind: :trouble(links, :lose(100)), lasts }
+}
+
+test "the room is unmonitored only until the first takeover, even with one disk dead" {
+  history = minute_with(each([], [cut(Links { disk: 1 }, 0, 60_000)]))
+  expect history.owned() == [(0, 14_000, 60_000)]
+  expect history.gaps == [Interval { from: 0, to: 14_000 }]
+  expect history.restarts().is_empty()
+}
+
+test "a short stall is a gap, but the owner keeps the room" {
+  history = minute_with([Fault { at: 20_500, kind: :stall(0), lasts: 1200 }])
+  expect history.owned() == [(0, 14_000, 60_000)]
+  expect history.gaps_after_start() == [(20_500, 21_700)]
+}
+
+// The standby last sees the heartbeat change at 20s, so it bids at 23s.
+test "an owner that stalls for long is reset, and comes back as a standby" {
+  history = minute_with([Fault { at: 20_500, kind: :stall(0), lasts: 100_000 }])
+  expect history.owned() == [(0, 14_000, 26_000), (1, 34_000, 60_000)]
+  expect history.gaps_after_start() == [(20_500, 34_000)]
+  expect history.restarts() == [(26_000, :reset(0, :missed_checks)), (36_000, :booted(0))]
+}
+
+test "an owner that wakes to a stop order lets go at once, and is reset" {
+  history = minute_with([Fault { at: 20_500, kind: :stall(0), lasts: 4000 }])
+  expect history.owned() == [(0, 14_000, 24_500), (1, 34_000, 60_000)]
+  expect history.restarts() == [(26_000, :reset(0, :stop_order)), (36_000, :booted(0))]
+}
+
+test "an owner that reaches no disk monitors the room until it's reset" {
+  history = minute_with([cut(Links { server: 0 }, 20_500, 10_000)])
+  expect history.owned() == [(0, 14_000, 26_000), (1, 34_000, 60_000)]
+  expect history.gaps_after_start() == [(26_000, 34_000)]
+  expect history.restarts() == [(26_000, :reset(0, :missed_checks)), (36_000, :booted(0))]
+}
+
+// Its heartbeat of 21s still gets through, so the standby bids at 24s.
+test "an owner that reaches only one disk obeys the order that it finds there" {
+  history = minute_with([1, 2].map(disk => cut(Links { server: 0, disk }, 20_500, 10_000)))
+  expect history.owned() == [(0, 14_000, 25_000), (1, 35_000, 60_000)]
+  expect history.restarts() == [(26_000, :reset(0, :stop_order)), (36_000, :booted(0))]
+}
+
+test "with two disks dead, every server is reset, and monitoring resumes after the repair" {
+  history = minute_with([0, 1].map(disk => cut(Links { disk }, 20_500, 10_000)))
+  expect history.owned() == [(0, 14_000, 26_000), (0, 50_000, 60_000)]
+  expect history.restarts().count(((_, event)) => event is :reset(_, :missed_checks)) == 2
+}
+
+test "a server boots after the last of its power cuts, in whatever order they're given" {
+  history = minute_with([
+    Fault { at: 22_000, kind: :power_cut(0), lasts: 1000 },
+    Fault { at: 20_500, kind: :power_cut(0), lasts: 9500 },
+  ])
+
+  expect history.owned() == [(0, 14_000, 20_500), (1, 34_000, 60_000)]
+  expect history.restarts() == [(40_000, :booted(0))]
+}
