@@ -9,7 +9,8 @@ pub type FaultKind = stall(ServerId) | power_cut(ServerId) | trouble(Links, Effe
 pub data Fault { at: Span, kind: FaultKind, lasts: Period }
 
 pub data Scenario {
-  clocks: List<ClockError>,  // One for each server.
+  names: List<Text>,
+  clocks: List<ClockError>,  // One for each name.
   settings: Settings,
   latency: Latency,
   boot_time: Span,

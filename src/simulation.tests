@@ -6,6 +6,7 @@ import ./timing { Limits, Pace, Settings }
 // hand. Server 0 bids after 3s of silence, and takes control at 14s.
 fn minute_with(faults: List<Fault>) -> History {
   scenario = Scenario {
+    names: ["north", "south"],
     clocks: [0, 0],
     settings: Settings(Limits { watchdog: 5000, reset_delay: 1000, drift: 0 }, Pace {}),
     latency: Latency { least: 0, most: 0 },

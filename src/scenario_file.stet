@@ -1,0 +1,166 @@
+// Reads a scenario from its text, which README.md describes.
+import time
+import ./disks { DiskId, ServerId }
+import ./machine { ClockError }
+import ./network { Latency, Links, Percent }
+import ./scenario { Fault, FaultKind, Scenario }
+import ./timing { Drift, Limits, Pace, Period, Settings, Span, largest_drift }
+
+pub data Invalid { message: Text }
+
+// What is wrong with a line, whose number is added later.
+data Mistake { message: Text }
+
+type Draft {
+  names: List<Text> = [],
+  clocks: List<ClockError> = [],
+  limits: Limits = Limits {},
+  pace: Pace = Pace {},
+  takeover_wait: Span? = none,
+  latency: Latency = Latency {},
+  boot_time: Span = 30_000,
+  length: Period? = none,
+  faults: List<Fault> = [],
+  given: Set<Text> = Set(),
+}
+
+// Fails with Invalid, or with WaitTooShort if the settings are well formed but unsafe.
+pub fn parse(text: Str) -> Scenario {
+  var draft = Draft {}
+  for index, line in text.lines() {
+    words = line.cut('#').0.words().list()
+    if words.is_empty() { continue }
+    draft.read_line(words) catch mistake {
+      fail Invalid { message: "line {index + 1}: {mistake.message}" }
+    }
+  }
+
+  draft.finish()
+}
+
+fn Draft.finish(self) -> Scenario {
+  if @names.is_empty() { fail Invalid { message: "there is no `servers` line" } }
+  length = @length else fail Invalid { message: "there is no `run` line" }
+  for id, error in @clocks {
+    if error.abs() > @limits.drift {
+      fail Invalid { message: "{@names[id]}'s clock is outside the drift of {@limits.drift}ppm" }
+    }
+  }
+
+  Scenario {
+    names: @names,
+    clocks: @clocks,
+    settings: Settings(@limits, @pace, @takeover_wait),
+    latency: @latency,
+    boot_time: @boot_time,
+    length,
+    faults: @faults,
+  }
+}
+
+fn Draft.read_line(edit self, words: [Str]) {
+  match words {
+    ["at", at, "for", lasts, ..] => {
+      @faults.push(Fault { at: span(at), lasts: period(lasts), kind: @fault_kind(words[4..]) })
+      return
+    }
+    ["at", ..] => fail Mistake { message: "expected `at TIME for TIME FAULT`" }
+    ["servers", ..] => @name_servers(words[1..])
+    ["clock", name, error] => @clocks[@server(name)] = clock_error(error)
+    ["run", word] => @length = period(word)
+    ["watchdog", word] => @limits.watchdog = period(word)
+    ["reset-delay", word] => @limits.reset_delay = span(word)
+    ["drift", word] => @limits.drift = drift(word)
+    ["takeover-wait", word] => @takeover_wait = span(word)
+    ["check-every", word] => @pace.check_every = period(word)
+    ["silence", word] => @pace.silence = period(word)
+    ["boot-time", word] => @boot_time = span(word)
+    ["latency", least, most] => @latency = latency(span(least), span(most))
+    else => fail Mistake { message: "`{words.join(" ")}` isn't a setting or a fault" }
+  }
+
+  setting = if words is ["clock", name, _] { "clock {name}" } else { "{words[0]}" }
+  if @given.has(setting) { fail Mistake { message: "`{setting}` is given twice" } }
+  @given.add(setting)
+}
+
+fn Draft.name_servers(edit self, names: [Str]) {
+  if names.size < 2 {
+    fail Mistake { message: "there have to be at least two servers" }
+  }
+
+  if Set.of(names.map(name => "{name}")).size < names.size {
+    fail Mistake { message: "two servers have the same name" }
+  }
+
+  @names = names.map(name => "{name}")
+  @clocks = List.filled(names.size, 0)
+}
+
+fn Draft.server(self, name: Str) -> ServerId {
+  @names.find_where(known => known == name)
+    else fail Mistake { message: "`{name}` isn't in a `servers` line above" }
+}
+
+fn Draft.fault_kind(self, words: [Str]) -> FaultKind {
+  match words {
+    ["stall", name] => :stall(@server(name))
+    ["power-off", name] => :power_cut(@server(name))
+    ["cut", ..] => :trouble(@links(words[1..]), :lose(100))
+    ["lose", share, ..] => :trouble(@links(words[2..]), :lose(percent(share)))
+    ["repeat", share, ..] => :trouble(@links(words[2..]), :repeat(percent(share)))
+    ["delay", extra, ..] => :trouble(@links(words[2..]), :delay(span(extra)))
+    else => fail Mistake { message: "`{words.join(" ")}` isn't a fault" }
+  }
+}
+
+fn Draft.links(self, words: [Str]) -> Links {
+  match words {
+    [] => Links {}
+    [name] => Links { server: @server(name) }
+    ["disk", number] => Links { disk: disk(number) }
+    [name, "disk", number] => Links { server: @server(name), disk: disk(number) }
+    else => fail expected("`SERVER`, `disk N` or `SERVER disk N`", words.join(" "))
+  }
+}
+
+fn expected(what: Str, found: Str) -> Mistake {
+  Mistake { message: "expected {what}, but found `{found}`" }
+}
+
+fn span(word: Str) -> Span {
+  duration = time.parse_duration(word) else fail expected("a time such as 1.5s", word)
+  if duration.micros() % 1000 != 0 { fail expected("whole milliseconds", word) }
+  Span.of(duration.ms()) else fail expected("a time from 0s to 10y", word)
+}
+
+fn period(word: Str) -> Period {
+  Period.of(span(word)) else fail expected("at least 1ms", word)
+}
+
+fn latency(least: Span, most: Span) -> Latency {
+  if least > most {
+    fail Mistake { message: "the least latency is above the most" }
+  }
+
+  Latency { least, most }
+}
+
+fn number_of(unit: Str, word: Str, low: Int, high: Int) -> Int {
+  claim if succeeds { low <= result <= high }
+
+  if word.strip_suffix(unit) is some(digits) and digits.to_int() is some(n) and low <= n <= high {
+    return n
+  }
+
+  fail expected("{low}{unit} to {high}{unit}", word)
+}
+
+fn drift(word: Str) -> Drift { number_of("ppm", word, 0, largest_drift) }
+
+fn clock_error(word: Str) -> ClockError { number_of("ppm", word, -largest_drift, largest_drift) }
+
+fn percent(word: Str) -> Percent { number_of("%", word, 0, 100) }
+
+// People number the disks from 1.
+fn disk(word: Str) -> DiskId { number_of("", word, 1, 3) - 1 }

@@ -1,0 +1,93 @@
+import ./timing { WaitTooShort }
+
+const start = "servers north south\nrun 1m\n"
+
+test "every setting is read" {
+  text = """
+    # A comment, and then a blank line.
+
+    servers north south east  # Another comment.
+    run 1h30m
+    clock south -40ppm
+    clock east +50ppm
+    watchdog 2s
+    reset-delay 250ms
+    drift 50ppm
+    takeover-wait 4.5s
+    check-every 400ms
+    silence 1.2s
+    boot-time 0s
+    latency 2ms 9ms
+    """
+  limits = Limits { watchdog: 2000, reset_delay: 250, drift: 50 }
+  scenario = parse(text)
+  expect scenario.names == ["north", "south", "east"] and scenario.clocks == [0, -40, 50]
+  expect scenario.settings.limits == limits and scenario.settings.takeover_wait == 4500
+  expect scenario.settings.pace == Pace { check_every: 400, silence: 1200 }
+  expect scenario.latency == Latency { least: 2, most: 9 }
+  expect scenario.boot_time == 0 and scenario.length == 5_400_000
+}
+
+fn kind_of(fault: Str) -> FaultKind {
+  [read] = parse("{start}at 2s for 3s {fault}").faults else panic("there is one fault")
+  expect read.at == 2000 and read.lasts == 3000
+  read.kind
+}
+
+test "every fault is read" {
+  expect kind_of("stall south") == :stall(1)
+  expect kind_of("power-off north") == :power_cut(0)
+  expect kind_of("cut") == :trouble(Links {}, :lose(100))
+  expect kind_of("lose 30% south") == :trouble(Links { server: 1 }, :lose(30))
+  expect kind_of("repeat 5% disk 3") == :trouble(Links { disk: 2 }, :repeat(5))
+  expect kind_of("delay 2s north disk 1") == :trouble(Links { server: 0, disk: 0 }, :delay(2000))
+}
+
+test "a short wait is refused, even if the limits come after it" {
+  expect parse("{start}takeover-wait 12s\ndrift 0ppm\nwatchdog 6s") fails WaitTooShort {
+    wait: 12_000,
+    worst_case_reset: 13_000,
+  }
+}
+
+fn complaint(text: Str) -> Text {
+  _ = parse(text) catch Invalid(invalid) { return invalid.message }
+  "none"
+}
+
+test "a mistake in a line is reported with its number" {
+  (line, message) = each(
+    ("watchdog", "`watchdog` isn't a setting or a fault"),
+    ("watchdog 5", "expected a time such as 1.5s, but found `5`"),
+    ("watchdog 0s", "expected at least 1ms, but found `0s`"),
+    ("watchdog 1.5ms", "expected whole milliseconds, but found `1.5ms`"),
+    ("reset-delay -1s", "expected a time from 0s to 10y, but found `-1s`"),
+    ("reset-delay 11y", "expected a time from 0s to 10y, but found `11y`"),
+    ("drift -1ppm", "expected 0ppm to 500000ppm, but found `-1ppm`"),
+    ("latency 2ms 1ms", "the least latency is above the most"),
+    ("run 2m", "`run` is given twice"),
+    ("servers a b", "`servers` is given twice"),
+    ("clock west 1ppm", "`west` isn't in a `servers` line above"),
+    ("at 1s stall north", "expected `at TIME for TIME FAULT`"),
+    ("at 1s for 1s melt north", "`melt north` isn't a fault"),
+    ("at 1s for 1s lose 101%", "expected 0% to 100%, but found `101%`"),
+    ("at 1s for 1s cut disk 4", "expected 1 to 3, but found `4`"),
+    ("at 1s for 1s cut a b", "expected `SERVER`, `disk N` or `SERVER disk N`, but found `a b`"),
+  )
+
+  expect complaint("{start}{line}") == "line 3: {message}"
+}
+
+test "a scenario needs two servers, a length, and clocks within its drift" {
+  expect complaint("") == "there is no `servers` line"
+  expect complaint("servers a") == "line 1: there have to be at least two servers"
+  expect complaint("servers a b a") == "line 1: two servers have the same name"
+  expect complaint("servers a b") == "there is no `run` line"
+  expect complaint("{start}clock south -101ppm") == "south's clock is outside the drift of 100ppm"
+}
+
+test "a damaged scenario is read or refused, and never panics" (position: u16, byte: u8) {
+  var bytes = copy "{start}clock north 9ppm\nat 1s for 2.5s lose 9% south disk 2".bytes
+  bytes[Int(position) % bytes.size] = byte
+  _ = parse(bytes.utf8_lossy()) catch _ { return }
+}
