@@ -1,5 +1,46 @@
 #!/bin/sh
-# Tests the built program, $PROGRAM.
+# Runs the built program, $PROGRAM, on long, wide and extreme scenarios.
 set -eu
 
-"$PROGRAM" | grep -q 'worst-case reset time: 11004ms'
+expect_line() {
+  grep -q -- "$1" out || { echo "expected '$1', but the output ends: $(tail out)"; exit 1; }
+}
+
+expect_count() {
+  found=$(grep -c -- "$2" out || true)
+  [ "$found" = "$1" ] || { echo "expected '$2' $1 times, but found it $found times"; exit 1; }
+}
+
+# For a day, the servers take turns to stall, every ten minutes. s1 boots late, so s0 owns first.
+{
+  printf 'servers s0 s1\nrun 1d\nat 0s for 1s power-off s1\n'
+  for n in $(seq 1 143); do echo "at ${n}0m for 1m stall s$(((n + 1) % 2))"; done
+} > day
+"$PROGRAM" day > out
+expect_count 144 'takes control'
+expect_count 286 'is reset'
+
+# A hundred servers start together, and then the owner dies.
+printf 'servers %s\nrun 1m\n' "$(seq -s ' ' 100)" > wide
+owner=$("$PROGRAM" wide | awk '/takes control/ { print $2 }')
+echo "at 25s for 1m power-off $owner" >> wide
+"$PROGRAM" wide > out
+expect_count 2 'takes control'
+expect_count 0 'is reset'
+
+# Every time and drift is as large as it may be.
+"$PROGRAM" > out <<END
+servers fast slow
+run 10y
+watchdog 10y
+reset-delay 10y
+boot-time 10y
+check-every 1y
+silence 1y
+drift 500000ppm
+clock fast +500000ppm
+clock slow -500000ppm
+at 9y for 10y delay 10y
+END
+expect_line 'the takeover wait is 2365200000.000s'
+expect_line 'unmonitored for 315360000.000s of 315360000.000s'

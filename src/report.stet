@@ -1,0 +1,96 @@
+// Words a run's history for the person who asked for it.
+import unicode { Align }
+import ./history { Event, History, Interval, ResetCause }
+import ./network { Effect, Links }
+import ./scenario { Fault, Scenario }
+import ./server { Role }
+
+pub fn report(scenario: Scenario, history: History) -> Text {
+  names = scenario.names
+  timeline = history.events.map(((time, event)) => event_row(time, event, names))
+  resets = history.events.filter_map(((time, event)) => {
+    if event is :reset(_, _) { event_row(time, event, names) } else { none }
+  })
+
+  owners = history.ownerships.map(held => interval_row(held.interval) + [names[held.owner]])
+  gaps = history.gaps.map(interval_row)
+  unmonitored = history.gaps.sum(gap => gap.length())
+  paragraphs = [
+    "The worst-case reset time is {seconds(scenario.settings.limits.worst_case_reset())}, "
+      + "and the takeover wait is {seconds(scenario.settings.takeover_wait)}.\n",
+    section("Timeline", timeline, [:right]),
+    section("Ownership", owners, interval_columns),
+    section("Resets", resets, [:right]),
+    section("Gaps in monitoring", gaps, interval_columns),
+    "The room was unmonitored for {seconds(unmonitored)} of {seconds(scenario.length)}.\n",
+  ]
+
+  paragraphs.join("\n")
+}
+
+pub fn seconds(milliseconds: Int) -> Text {
+  "{milliseconds / 1000}.{(milliseconds % 1000).zero_pad(3)}s"
+}
+
+fn section(title: Str, rows: [List<Text>], columns: [Align]) -> Text {
+  body = if rows.is_empty() { "none" } else { unicode.format_table(rows, columns) }
+  "{title}\n" + body.lines().map(line => "  {line}\n").join("")
+}
+
+const interval_columns: List<Align> = [:right, :left, :right, :right]
+
+fn interval_row(interval: Interval) -> List<Text> {
+  [seconds(interval.from), "to", seconds(interval.to), "({seconds(interval.length())})"]
+}
+
+fn event_row(time: Int, event: Event, names: [Text]) -> List<Text> {
+  description = match event {
+    :fault(fault) => "fault: {describe_fault(fault, names)} for {seconds(fault.lasts)}"
+    :became(id, role) => "{names[id]} {describe_role(role)}"
+    :reset(id, cause) => "{names[id]} is reset by its watchdog {describe_cause(cause)}"
+    :booted(id) => "{names[id]} boots"
+  }
+
+  [seconds(time), description]
+}
+
+fn describe_role(role: Role) -> Text {
+  match role {
+    :ordering(order) => "finds no heartbeat, and sends stop order {order.round}"
+    :waiting(_, _) => "has its order on a majority of the disks, and waits"
+    :in_control(_) => "takes control of the room"
+    :standby => "gives way to a higher order"
+    :stopped => "reads a stop order, and lets go of the room"
+  }
+}
+
+table describe_cause(cause: ResetCause) -> Str {
+  :stop_order    => "after a stop order"
+  :missed_checks => "for not checking a majority of the disks"
+}
+
+fn describe_fault(fault: Fault, names: [Text]) -> Text {
+  match fault.kind {
+    :stall(id) => "{names[id]} stalls"
+    :power_cut(id) => "{names[id]} loses power"
+    :trouble(links, effect) => "{describe_links(links, names)} {describe_effect(effect)}"
+  }
+}
+
+fn describe_links(links: Links, names: [Text]) -> Text {
+  match (links.server, links.disk) {
+    (some(id), some(disk)) => "{names[id]}'s link to disk {disk + 1}"
+    (some(id), none) => "each of {names[id]}'s links"
+    (none, some(disk)) => "each link to disk {disk + 1}"
+    (none, none) => "every link"
+  }
+}
+
+fn describe_effect(effect: Effect) -> Text {
+  match effect {
+    :lose(100) => "is cut"
+    :lose(percent) => "loses {percent}% of packets"
+    :repeat(percent) => "repeats {percent}% of packets"
+    :delay(extra) => "is {seconds(extra)} slower"
+  }
+}
