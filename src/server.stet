@@ -135,10 +135,13 @@ fn Server.read_heartbeat(edit self, disk: DiskId, heartbeat: Heartbeat?, clock: 
 
 // An order on even one disk is obeyed, since it may be the only one that two majorities share.
 fn Server.read_order(edit self, order: Order, clock: Int) {
+  was_highest = @highest_seen
   keep_highest(edit @highest_seen, order)
+
+  // A new order may arrive before its sender's first heartbeat, so it breaks the silence too.
+  if @highest_seen != was_highest { @last_heard = clock }
   if @role.order() is some(own) and order.outranks(own) {
     @role = if @role is :in_control(_) { :stopped } else { :standby }
-    @last_heard = clock
   }
 }
 

@@ -98,6 +98,13 @@ test "a standby doesn't take its own stall for silence" {
   expect server.role == :standby
 }
 
+test "a standby doesn't outbid an order that has only just arrived" {
+  var server = booted(1)
+  for at in 0..3 { server.finish_check(at * second) }
+  server.finish_check(3 * second, Order { round: 1, sender: 2 })
+  expect server.role == :standby
+}
+
 test "a new order outranks the one in the server's own mailbox" {
   var server = booted(1)
   for at in 0..=3 {
