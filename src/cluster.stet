@@ -1,9 +1,11 @@
 // The machines, the disks and the network together. Each method is one thing that can happen, and
 // the caller chooses what happens when. So a stall is just a time in which a machine isn't ticked
 // and its replies aren't delivered.
-import ./disks { Disk, DiskId, Reply, Request, ServerId, disk_count }
+part exclusion
+
+import ./disks { CheckId, Disk, DiskId, Order, Reply, Request, ServerId, covers, disk_count }
 import ./machine { ClockError, Machine }
-import ./network { Latency, Network, Packet, Trouble }
+import ./network { Body, Latency, Network, Packet, Trouble }
 import ./timing { Settings }
 
 pub type Cluster {
@@ -12,6 +14,18 @@ pub type Cluster {
   pub readonly disks: List<Disk>,
   pub readonly network: Network,
 }
+  // These are why there is never a second owner. exclusion.stet has the argument.
+  claim is_well_formed(@machines, @disks)
+  claim every machine in @machines { machine.fits_time(@now) }
+  claim every packet in @network.packets() { is_genuine(packet, @machines, @disks) }
+  claim every machine in @machines { confirmations_are_true(machine, @disks) }
+  claim every taker in @machines {
+    every rival in @machines { has_heeded(rival, taker) }
+  }
+
+  claim every packet in @network.packets() {
+    every taker in @machines { shows_order(packet, @machines[packet.server], taker) }
+  }
 
 // Boots one machine for each clock.
 pub fn Cluster.new(
@@ -35,6 +49,15 @@ pub fn Cluster.new(
 
 // The server that controls the room, if any does.
 pub fn Cluster.owner(self) -> ServerId? {
+  // Two servers never control the room at once.
+  claim every id, machine in @machines { machine.controls_room(@now) == (result == id) }
+
+  prove every a, first in @machines {
+    every b, second in @machines {
+      if first.controls_room(@now) and second.controls_room(@now) { a == b }
+    }
+  }
+
   @machines.find_where(machine => machine.controls_room(@now))
 }
 
@@ -69,11 +92,17 @@ pub fn Cluster.deliver_next_packet(edit self) {
 }
 
 fn Cluster.serve(edit self, id: ServerId, disk: DiskId, request: Request) {
+  proved require is_genuine(Packet { server: id, disk, body: :request(request) }, @machines, @disks)
+
   if @disks[disk].serve(id, request) is some(reply) {
     @network.send(Packet { server: id, disk, body: :reply(reply) }, @now)
   }
 }
 
 fn Cluster.receive(edit self, id: ServerId, disk: DiskId, reply: Reply) {
+  spec packet = Packet { server: id, disk, body: :reply(reply) }
+  proved require is_genuine(packet, @machines, @disks)
+  proved require every taker in @machines { shows_order(packet, @machines[id], taker) }
+
   @machines[id].receive(disk, reply, @now)
 }

@@ -1,13 +1,13 @@
 // The rules that each server follows. A server knows only its own clock, in nanoseconds, and the
 // replies that reach it. Any request or reply may be late, lost or repeated.
 import ./disks { CheckId, DiskId, DiskSet, Heartbeat, Order, Reading, Reply, Request, ServerId }
-import ./disks { disk_count, keep_highest }
+import ./disks { covers, disk_count, keep_highest }
 import ./timing { Settings, ns_per_ms }
 
 pub type Role =
   | standby
   | ordering(Order)                    // It's writing its stop order into every rival's mailbox.
-  | waiting(order: Order, until: Int)  // The order is on a majority, and the rivals may yet be up.
+  | waiting(order: Order, until: Int)  // The order is on a majority, but a rival may still be up.
   | in_control(Order)
   | stopped  // It was ordered to stop, and waits for its watchdog.
 
@@ -17,6 +17,11 @@ pub fn Role.order(self) -> Order? {
     :ordering(order) | :waiting(order, _) | :in_control(order) => order
     :standby | :stopped => none
   }
+}
+
+// The order that a server has got onto a majority of the disks, for every rival.
+pub spec fn Role.placed_order(self) -> Order? {
+  if self is :ordering(_) { none } else { @order() }
 }
 
 pub type Server {
@@ -40,6 +45,19 @@ pub type Server {
   heartbeats: [Heartbeat?; disk_count] = [none; disk_count],
   last_heard: Int,
 }
+  claim @check.number >= 0
+
+  // A server only bids after a check, and never goes on once it has read a higher order.
+  claim if @role.order() is some(own) {
+    own.sender == @id
+      and @check.number > 0
+      and not (@highest_seen is some(seen) and seen.outranks(own))
+  }
+
+  // It only waits or takes control once its order is on a majority of the disks, for every rival.
+  claim if @role.placed_order() is not none {
+    every rival in 0..@confirmed.size { rival == @id or @confirmed[rival].is_majority() }
+  }
 
 // `boot` has to be higher each time that this server starts.
 pub fn Server.new(
@@ -71,6 +89,13 @@ pub fn Server.next_tick(self) -> Int? {
 
 // Returns the requests to send to every disk.
 pub fn Server.tick(edit self, clock: Int) -> List<Request> {
+  // Control only comes when the wait is over.
+  claim @role == old @role
+    or (old @role is :waiting(order, until) and clock >= until and @role == :in_control(order))
+  claim every request in result {
+    if request is :check(check) { check == @check }
+  }
+
   if @role is :waiting(order, until) and clock >= until { @role = :in_control(order) }
   if @role is :stopped or clock < @next_poll { return [] }
 
@@ -79,6 +104,10 @@ pub fn Server.tick(edit self, clock: Int) -> List<Request> {
 }
 
 fn Server.requests(self) -> List<Request> {
+  claim every request in result {
+    if request is :check(check) { check == @check }
+  }
+
   var requests: List<Request> = [:check(@check)]
 
   // The heartbeat starts with the takeover, so that other standbys don't outbid it during the wait.
@@ -112,6 +141,20 @@ pub fn Server.receive(edit self, disk: DiskId, reply: Reply, clock: Int) -> Bool
     if @answered.has(counted) and not (old @answered).has(counted) {
       counted == disk and reply is :checked(reading) and reading.check == @check
     }
+  }
+
+  // An order that it reads is never forgotten.
+  claim if reply is :checked(reading) and reading.mailbox is some(order) {
+    covers(@highest_seen, order)
+  }
+
+  claim if old @highest_seen is some(order) { covers(@highest_seen, order) }
+
+  // The whole takeover wait starts when the order is in place.
+  claim if @role != old @role and @role.placed_order() is some(order) {
+    old @role == :ordering(order)
+      and @role is :waiting(_, until)
+      and until == clock + @settings.takeover_wait * ns_per_ms
   }
 
   match reply {
@@ -166,6 +209,8 @@ fn Server.found_silence(self) -> Bool {
 }
 
 fn Server.begin_takeover(edit self, clock: Int) {
+  proved require @check.number > 0
+
   last_round = @highest_seen?.round else 0
   @role = :ordering(Order { round: last_round + 1, sender: @id })
   @confirmed = List.filled(@confirmed.size, DiskSet {})

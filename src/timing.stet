@@ -30,17 +30,19 @@ pub fn Limits.slowest_watchdog(self) -> Int {
   (@watchdog * ns_per_ms).ceil_div(ns_per_ms - @drift)
 }
 
-// How long a rival may stay in control after a stop order reaches a majority of the disks, as the
-// fastest clock would measure it.
+// The most true time for which a rival may stay in control after a stop order reaches a majority of
+// the disks.
 //
 // The watchdog counts twice. The rival may read its mailbox just before the order arrives, stall
 // until its watchdog has nearly fired, renew it on the strength of that reading, and stall again.
+pub fn Limits.slowest_stop(self) -> Int { 2 * @slowest_watchdog() + @reset_delay }
+
+// That time, as the fastest clock would measure it.
 pub fn Limits.worst_case_reset(self) -> Int {
-  spec on_fastest_clock = (2 * @slowest_watchdog() + @reset_delay) * (ns_per_ms + @drift)
+  spec on_fastest_clock = @slowest_stop() * (ns_per_ms + @drift)
   claim (result - 1) * ns_per_ms < on_fastest_clock <= result * ns_per_ms
 
-  true_time = 2 * @slowest_watchdog() + @reset_delay
-  (true_time * (ns_per_ms + @drift)).ceil_div(ns_per_ms)
+  (@slowest_stop() * (ns_per_ms + @drift)).ceil_div(ns_per_ms)
 }
 
 // How eager the servers are. A poor choice causes gaps, but never two owners.
