@@ -1,6 +1,6 @@
 // A server on simulated hardware: a clock that drifts, a watchdog and a power supply. Here `now` is
 // the true time, which the server never sees.
-import ./disks { DiskId, Reply, Request, ServerId }
+import ./disks { DiskId, DiskSet, Reply, Request, ServerId }
 import ./server { Server }
 import ./timing { Limits, Settings, largest_drift, ns_per_ms }
 
@@ -38,6 +38,13 @@ pub type Machine {
 
   claim if @server.role is :waiting(_, until) {
     until == @order_placed * (ns_per_ms + @clock_error) + @server.settings.takeover_wait * ns_per_ms
+  }
+
+  // Only a disk's reply can renew the watchdog, or count toward a renewal.
+  claim every method except [receive] {
+    @watchdog_fires == old @watchdog_fires
+      and @server.check == old @server.check
+      and @server.answered == old @server.answered
   }
 
 pub fn Machine.limits(self) -> Limits { @server.settings.limits }
@@ -119,6 +126,13 @@ pub fn Machine.tick(edit self, now: Int) -> List<Request> {
 pub fn Machine.receive(edit self, disk: DiskId, reply: Reply, now: Int) {
   proved require @fits_time(now)
   claim @fits_time(now)
+
+  // A server never renews its watchdog without checking a majority of the disks.
+  claim if @watchdog_fires != old @watchdog_fires {
+    (old @server).is_second_answer(disk, reply)
+      and @server.check.number > old @server.check.number
+      and @server.answered == DiskSet {}
+  }
 
   if not @is_up(now) { return }
   limits = @limits()

@@ -45,7 +45,7 @@ pub type Server {
   heartbeats: [Heartbeat?; disk_count] = [none; disk_count],
   last_heard: Int,
 }
-  claim @check.number >= 0
+  claim @check.number >= 0 and not @answered.is_majority()
 
   // A server only bids after a check, and never goes on once it has read a higher order.
   claim if @role.order() is some(own) {
@@ -67,6 +67,8 @@ pub fn Server.new(
   boot: Int,
   clock: Int,
 ) -> Server {
+  claim result.answered == DiskSet {} and result.role == :standby
+
   Server {
     id,
     settings,
@@ -125,14 +127,19 @@ fn Server.needs_order(self, rival: ServerId) -> Bool {
   rival != @id and not @confirmed[rival].is_majority()
 }
 
+// Whether this reply answers the open check, which a different disk has answered already.
+pub spec fn Server.is_second_answer(self, disk: DiskId, reply: Reply) -> Bool {
+  reply is :checked(reading)
+    and reading.check == @check
+    and any other in 0..3 { other != disk and @answered.has(other) }
+}
+
 // Returns true if the watchdog is to be renewed.
 pub fn Server.receive(edit self, disk: DiskId, reply: Reply, clock: Int) -> Bool {
   // A renewal takes answers to the open check from two different disks, and uses them up.
+  claim result == ((old self).is_second_answer(disk, reply) and @role is not :stopped)
   claim if result {
-    reply is :checked(reading)
-      and reading.check == old @check
-      and (any other in 0..3 { other != disk and (old @answered).has(other) })
-      and @check == CheckId { boot: old @check.boot, number: old @check.number + 1 }
+    @check == CheckId { boot: old @check.boot, number: old @check.number + 1 }
       and @answered == DiskSet {}
   }
 
