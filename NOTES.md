@@ -20,3 +20,18 @@
 4. A server that stops checking the disks is reset.
 5. Once the faults are over, somebody monitors the room again.
 6. The report shows every moment in which nobody was monitoring the room.
+
+## Other rules that a user would notice
+- Every server starts as a standby, so each run opens with a gap that lasts until the first takeover.
+- Of two orders with the same number, the one from the server that is listed first is the higher.
+- A takeover wait that equals the worst-case reset time is accepted.
+- A `silence` or a `watchdog` that is too short for the checks is accepted. It shows up as repeated
+  takeovers or resets, and rule 5 doesn't hold with it.
+- An owner obeys a higher order that it finds on even one disk, and even if the sender has since died.
+- While two disks are out of reach, servers are reset over and over, and nobody takes the room.
+- A reset is listed when it's complete, which is always the full reset delay after the watchdog
+  fires. A server that loses power isn't listed as reset.
+- A reset or a power cut ends a stall, and a stall that begins while its server is down does nothing.
+- A fault on a link affects the packets that are sent while it lasts. If delays overlap, the longest
+  applies. A disk keeps its contents through any fault.
+- A setting that is given twice is an error. A fault at or after the end of the run never happens.

@@ -1,3 +1,93 @@
 # fence
 
-Simulates cold room servers that fence each other through three shared disks.
+Simulates the servers of a cold room monitor, which share three small disks. Given timing limits and
+a list of faults, it prints who controlled the room, who was reset, and when nobody was monitoring.
+
+    stet build
+    tmp/main examples/night.txt
+    printf 'servers a b c\nrun 2m\nat 20s for 1m lose 20%%\n' | tmp/main --seed 7
+
+After a timeline, the first of those runs prints:
+
+    Ownership
+       14.041s  to   35.223s  (21.182s)  north
+       44.213s  to  104.616s  (60.403s)  south
+      115.542s  to  180.000s  (64.458s)  north
+
+    Resets
+       35.223s  north is reset by its watchdog for not checking a majority of the disks
+      105.611s  south is reset by its watchdog after a stop order
+
+    Gaps in monitoring
+        0.000s  to   14.041s  (14.041s)
+       30.000s  to   44.213s  (14.213s)
+      104.616s  to  115.542s  (10.926s)
+
+    The room was unmonitored for 39.180s of 180.000s.
+
+It exits with 1 if the takeover wait is refused, 2 if the scenario can't be read, and 3 if output
+was lost. The same scenario and seed always give the same run.
+
+## The rules that a server follows
+They are in src/server.stet.
+1. It reads its mailbox on every disk, and renews its watchdog when two have answered.
+2. While it owns the room or is taking it over, it also writes a heartbeat to the disks.
+3. A standby that finds no heartbeat writes a stop order into every other server's mailbox, numbered
+   above any that it has read. Once that is on two disks for each of them, it waits out the takeover
+   wait, and then takes control.
+4. On reading an order higher than its own, a server abandons its takeover. An owner lets go of the
+   room and stops renewing its watchdog.
+
+The **worst-case reset time** is two watchdog timeouts on the slowest clock, plus the reset delay,
+all as the fastest clock would measure it. The watchdog counts twice because a rival may read its
+mailbox just before the order lands, stall, and renew at the last moment on that stale reading.
+
+## Scenarios
+A scenario has one setting or fault on each line, and `#` begins a comment. Times look like `250ms`,
+`1.5s` or `1h30m`, in whole milliseconds up to `10y`.
+
+| Line | Meaning | Default |
+|-|-|-|
+| `servers north south` | Two or more names. It comes before any line that uses one | required |
+| `run 3m` | How long to simulate | required |
+| `watchdog 5s` | The watchdog's timeout | 5s |
+| `reset-delay 1s` | How long a server may run on after its watchdog fires | 1s |
+| `drift 100ppm` | The most that any clock is fast or slow, up to 500000ppm | 100ppm |
+| `takeover-wait 12s` | Refused if it's below the worst-case reset time | that time |
+| `check-every 1s` | The pause between checks, and between repeats of a request | 1s |
+| `silence 3s` | How long a standby goes without a heartbeat before it takes over | 3s |
+| `boot-time 30s` | From a reset, or the return of power, until the server runs | 30s |
+| `latency 1ms 5ms` | The least and most time that a packet takes | 1ms 5ms |
+| `clock north -40ppm` | One server's actual error, within the drift | 0ppm |
+| `at 30s for 20s FAULT` | One of the faults below | |
+
+| Fault | Meaning |
+|-|-|
+| `stall SERVER` | Its software freezes, while its watchdog runs on |
+| `power-off SERVER` | It stops at once, and boots after the power returns |
+| `cut LINKS` | Every packet is lost. `cut disk 2` is a failed disk |
+| `lose 30% LINKS`, `repeat 30% LINKS` | That share of packets is lost, or arrives twice |
+| `delay 2s LINKS` | Packets take that much longer, each way |
+
+LINKS is `north`, `disk 2`, `north disk 2`, or nothing for every link. The disks are 1, 2 and 3.
+
+## What's proved and what's tested
+**Proved,** of the code that the simulation runs, for any number of servers and any stalls, power
+cuts, reboots and late, lost or repeated packets:
+- Two servers never control the room at once (`Cluster.owner`, argued in src/exclusion.stet).
+- A takeover wait is refused exactly when it's shorter than the worst-case reset time, and no server
+  can be given a shorter one (`Settings`).
+- A server renews its watchdog only when two different disks have answered its current check, and an
+  answer never counts toward a second renewal (`Machine.receive`, `Server.receive`).
+- A server that finishes no more checks has stopped within one watchdog timeout on the slowest
+  clock, plus the reset delay (`Machine`).
+
+The proofs are about simulated hardware that keeps the timing limits: each clock runs at a steady
+rate within the drift, watchdogs always work, and a mailbox keeps the highest order written to it.
+That each clock is within the drift is checked when the scenario is read.
+
+**Only tested:**
+- Monitoring resumes once the faults are over, on generated faults.
+- The ownership and gaps that are reported match the timeline at every millisecond, on the same.
+- The worst-case reset time is no longer than it has to be: one test gets within 3ms of it.
+- Reading a scenario, playing its faults at the right times, and the report's wording.

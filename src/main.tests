@@ -93,3 +93,15 @@ test "a scenario that can't be read exits with 2" with scenarios {
       == CommandResult { exit_code: 2, stderr: "fence: the scenario isn't UTF-8\n" }
   })
 }
+
+const night: [u8] = embed "../examples/night.txt"
+
+test "the example gives the owners that README.md shows" with scenarios {
+  owners = """
+    Ownership
+       14.041s  to   35.223s  (21.182s)  north
+       44.213s  to  104.616s  (60.403s)  south
+      115.542s  to  180.000s  (64.458s)  north
+    """
+  with_tool(() => { expect run_command("", input: night).stdout.contains(owners) })
+}
