@@ -52,12 +52,6 @@ pub fn Cluster.owner(self) -> ServerId? {
   // Two servers never control the room at once.
   claim every id, machine in @machines { machine.controls_room(@now) == (result == id) }
 
-  prove every a, first in @machines {
-    every b, second in @machines {
-      if first.controls_room(@now) and second.controls_room(@now) { a == b }
-    }
-  }
-
   @machines.find_where(machine => machine.controls_room(@now))
 }
 

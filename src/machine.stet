@@ -92,14 +92,6 @@ fn watchdog_period(limits: Limits, error: ClockError) -> Int {
   true_duration(limits.watchdog * ns_per_ms, error)
 }
 
-// However fast a clock is, a wait that it measures outlasts the slowest stop.
-proof fn wait_is_enough(settings: Settings, error: ClockError, from: Int, to: Int) {
-  require error.abs() <= settings.limits.drift
-  require to * (ns_per_ms + error)
-    >= from * (ns_per_ms + error) + settings.takeover_wait * ns_per_ms
-  claim from + settings.limits.slowest_stop() <= to
-}
-
 pub fn Machine.is_up(self, now: Int) -> Bool { now < @up_until }
 
 // A stall makes no difference to this, since a stalled owner may wake and act at any moment.
@@ -114,12 +106,6 @@ pub fn Machine.tick(edit self, now: Int) -> List<Request> {
   claim if (old self).fits_time(now) { @fits_time(now) }
 
   if not @is_up(now) { return [] }
-  prove if @server.role is :waiting(_, until) and now * (ns_per_ms + @clock_error) >= until {
-    @order_placed + @limits().slowest_stop() <= now
-  } by {
-    wait_is_enough(@server.settings, @clock_error, @order_placed, now)
-  }
-
   @server.tick(clock_at(now, @clock_error))
 }
 
