@@ -43,6 +43,7 @@ pub type Machine {
   // Only a disk's reply can renew the watchdog, or count toward a renewal.
   claim every method except [receive] {
     @watchdog_fires == old @watchdog_fires
+      and @check_opened == old @check_opened
       and @server.check == old @server.check
       and @server.answered == old @server.answered
   }
@@ -112,6 +113,7 @@ pub fn Machine.tick(edit self, now: Int) -> List<Request> {
 pub fn Machine.receive(edit self, disk: DiskId, reply: Reply, now: Int) {
   proved require @fits_time(now)
   claim @fits_time(now)
+  claim @check_opened == if @server.check == old @server.check { old @check_opened } else { now }
 
   // A server never renews its watchdog without checking a majority of the disks.
   claim if @watchdog_fires != old @watchdog_fires {

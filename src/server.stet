@@ -141,6 +141,8 @@ pub fn Server.receive(edit self, disk: DiskId, reply: Reply, clock: Int) -> Bool
   claim if result {
     @check == CheckId { boot: old @check.boot, number: old @check.number + 1 }
       and @answered == DiskSet {}
+  } else {
+    @check == old @check
   }
 
   // A disk only counts once it has answered the open check.
