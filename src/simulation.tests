@@ -1,7 +1,6 @@
-import ./disks { DiskId }
 import ./history { Event }
-import ./scenario { FaultKind }
 import ./network { Latency, Links }
+import ./storms { Storm, sound_timing, storm_length }
 import ./timing { Limits, Pace, Settings }
 
 // Two servers with exact clocks and an instant network, so that the times can be worked out by
@@ -91,48 +90,6 @@ test "a server boots after the last of its power cuts, in whatever order they're
   expect history.restarts() == [(40_000, :booted(0))]
 }
 
-// Generated runs. Their times are a hundredth of the usual ones, and each has the shortest takeover
-// wait that's allowed.
-
-type Onset = Int where 0 <= it <= 2000
-type Lasting = Int where 1 <= it <= 200
-type Tilt = Int where -1 <= it <= 1
-type Seat = Int where 0 <= it < 4
-type Mishap = stall | power_cut | cut | lose | repeat | delay(Lasting)
-
-data Blow { at: Onset, lasts: Lasting, mishap: Mishap, server: Seat, disk: DiskId?, is_wide: Bool }
-
-data Storm { tilts: [Tilt; 4], spares: Seat, is_hasty: Bool, blows: List<Blow>, seed: Int }
-
-const storm_length = 3500
-
-fn Storm.scenario(self) -> Scenario {
-  count = 2 + @spares % 3
-  limits = Limits { watchdog: 50, reset_delay: 10, drift: 100_000 }
-  Scenario {
-    names: List.filled_by(count, id => "s{id}"),
-    clocks: List.filled_by(count, id => @tilts[id] * 100_000),
-    settings: Settings(limits, Pace { check_every: 10, silence: if @is_hasty { 12 } else { 40 } }),
-    latency: Latency { least: 0, most: 3 },
-    boot_time: 20,
-    length: storm_length,
-    faults: @blows.map(blow => Fault { at: blow.at, lasts: blow.lasts, kind: blow.kind(count) }),
-  }
-}
-
-fn Blow.kind(self, server_count: Int) -> FaultKind {
-  id = @server % server_count
-  links = Links { server: if @is_wide { none } else { id }, disk: @disk }
-  match @mishap {
-    :stall => :stall(id)
-    :power_cut => :power_cut(id)
-    :cut => :trouble(links, :lose(100))
-    :lose => :trouble(links, :lose(50))
-    :repeat => :trouble(links, :repeat(100))
-    :delay(extra) => :trouble(links, :delay(extra))
-  }
-}
-
 // What the timeline alone says about a server.
 data Seen { is_up: Bool = true, is_owner: Bool = false, stalled_until: Int = 0 }
 
@@ -153,7 +110,7 @@ fn replay(edit servers: List<Seen>, event: Event) {
 test "each millisecond has at most one owner, and is reported as the timeline has it" (
   storm: Storm,
 ) {
-  scenario = storm.scenario()
+  scenario = each(storm.variants()).scenario()
   history = run(scenario, storm.seed)
   var servers = List.filled(scenario.names.size, Seen {}), next = 0
   for time in 0..storm_length {
@@ -175,17 +132,18 @@ test "each millisecond has at most one owner, and is reported as the timeline ha
 
 // The last fault is over by 2.2s. A hasty standby may depose a healthy owner for ever.
 test "once the faults are over, the room is monitored again and stays so" (storm: Storm) {
-  history = run(Storm { ..storm, is_hasty: false }.scenario(), storm.seed)
+  history = run(Storm { ..storm, timing: sound_timing }.scenario(), storm.seed)
   expect history.gaps.all(gap => gap.to < 3000)
 }
 
 test "jumping ahead misses nothing that a step for each millisecond finds" (storm: Storm) {
-  var stepped = Simulation(storm.scenario(), storm.seed)
+  scenario = each(storm.variants()).scenario()
+  var stepped = Simulation(scenario, storm.seed)
   while stepped.cluster.now < storm_length {
     stepped.play_moment()
     now = stepped.cluster.now
     if stepped.cluster.network.next_flight()?.due != now { stepped.advance_to(now + 1) }
   }
 
-  expect stepped.history == run(storm.scenario(), storm.seed)
+  expect stepped.history == run(scenario, storm.seed)
 }

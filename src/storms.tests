@@ -1,0 +1,92 @@
+// Generated scenarios, for the tests of whole runs. Their times are about a hundredth of the usual
+// ones, so that a test can look at every millisecond.
+import ./disks { DiskId }
+import ./network { Latency, Links }
+import ./scenario { Fault, FaultKind, Scenario }
+import ./timing { Drift, Limits, Pace, Settings }
+
+type Brief = Int where 0 <= it <= 5
+type Pause = Int where 1 <= it <= 20
+type Timeout = Int where 1 <= it <= 100
+type Lag = Int where 0 <= it <= 150
+
+// The settings of a run. Each one that may be zero in a scenario may be zero here.
+pub data Timing {
+  watchdog: Timeout,
+  reset_delay: Lag,
+  drift: Drift,
+  extra_wait: Lag,  // How far the takeover wait is above the least.
+  check_every: Pause,
+  silence: Timeout,
+  boot_time: Lag,
+  least_latency: Brief,
+  latency_spread: Brief,
+}
+
+// Settings that work well, so that the faults decide what happens.
+pub const sound_timing = Timing {
+  watchdog: 50,
+  reset_delay: 10,
+  drift: 100_000,
+  extra_wait: 0,
+  check_every: 10,
+  silence: 40,
+  boot_time: 20,
+  least_latency: 0,
+  latency_spread: 3,
+}
+
+pub fn Timing.settings(self) -> Settings {
+  limits = Limits { watchdog: @watchdog, reset_delay: @reset_delay, drift: @drift }
+  pace = Pace { check_every: @check_every, silence: @silence }
+  Settings(limits, pace, limits.worst_case_reset() + @extra_wait)
+}
+
+pub fn Timing.latency(self) -> Latency {
+  Latency { least: @least_latency, most: @least_latency + @latency_spread }
+}
+
+type Onset = Int where 0 <= it <= 2000
+type Lasting = Int where 1 <= it <= 200
+type Tilt = Int where -1 <= it <= 1
+type Seat = Int where 0 <= it < 4
+type Mishap = stall | power_cut | cut | lose | repeat | delay(Lasting)
+
+data Blow { at: Onset, lasts: Lasting, mishap: Mishap, server: Seat, disk: DiskId?, is_wide: Bool }
+
+pub data Storm { timing: Timing, tilts: [Tilt; 4], spares: Seat, blows: List<Blow>, seed: Int }
+
+pub const storm_length = 3500
+
+// The same faults under the drawn settings, sound ones, hasty ones, and ones with no slack at all.
+pub fn Storm.variants(self) -> List<Storm> {
+  hasty = Timing { ..sound_timing, silence: 12 }
+  instant = Timing { ..sound_timing, reset_delay: 0, drift: 0, boot_time: 0 }
+  [@timing, sound_timing, hasty, instant].map(timing => Storm { ..self, timing })
+}
+
+pub fn Storm.scenario(self) -> Scenario {
+  count = 2 + @spares % 3
+  Scenario {
+    names: List.filled_by(count, id => "s{id}"),
+    clocks: List.filled_by(count, id => @tilts[id] * @timing.drift),
+    settings: @timing.settings(),
+    latency: @timing.latency(),
+    boot_time: @timing.boot_time,
+    length: storm_length,
+    faults: @blows.map(blow => Fault { at: blow.at, lasts: blow.lasts, kind: blow.kind(count) }),
+  }
+}
+
+fn Blow.kind(self, server_count: Int) -> FaultKind {
+  id = @server % server_count
+  links = Links { server: if @is_wide { none } else { id }, disk: @disk }
+  match @mishap {
+    :stall => :stall(id)
+    :power_cut => :power_cut(id)
+    :cut => :trouble(links, :lose(100))
+    :lose => :trouble(links, :lose(50))
+    :repeat => :trouble(links, :repeat(100))
+    :delay(extra) => :trouble(links, :delay(extra))
+  }
+}
