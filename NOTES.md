@@ -18,15 +18,31 @@
 2. Settings whose takeover wait is shorter than the worst-case reset time are refused.
 3. A server never renews its watchdog without checking a majority of the disks.
 4. A server that stops checking the disks is reset.
-5. Once the faults are over, somebody monitors the room again.
+5. Once the faults are over, somebody monitors the room again, and goes on doing so. This is
+   promised for every setting in which `watchdog` and `silence` are above the limits below.
 6. The report shows every moment in which nobody was monitoring the room.
+
+For rule 5, time `check-every` on the slowest clock that the drift allows, and `watchdog` and
+`silence` on the fastest, each rounded up to a millisecond. Then:
+
+| Setting | Has to last longer than | Least, with the other defaults |
+|-|-|-|
+| `watchdog` | `check-every` + 2 × the most latency, which is called a round | 1.012s |
+| `silence` | `check-every` + 3 × (the most latency − the least) | 1.014s |
+
+If the latency varies by more than `check-every` lasts on the fastest clock, heartbeats can overtake
+each other, and `silence` has to outlast `check-every` + 6 × the most latency instead.
+
+Monitoring resumes within the watchdog, reset delay, boot time, silence, takeover wait and six
+rounds, all on the slowest clock, which is about 56s with the defaults. That counts from the end of
+the last fault, and a `delay` ends that much later than its `for` says.
 
 ## Other rules that a user would notice
 - Every server starts as a standby, so each run opens with a gap that lasts until the first takeover.
 - Of two orders with the same number, the one from the server that is listed first is the higher.
 - A takeover wait that equals the worst-case reset time is accepted.
-- A `silence` or a `watchdog` that is too short for the checks is accepted. It shows up as repeated
-  takeovers or resets, and rule 5 doesn't hold with it.
+- A `silence` or a `watchdog` below rule 5's limits is accepted. It may show up as repeated
+  takeovers or resets, and the other rules still hold.
 - An owner obeys a higher order that it finds on even one disk, and even if the sender has since died.
 - While two disks are out of reach, servers are reset over and over, and nobody takes the room.
 - A reset is listed when it's complete, which is always the full reset delay after the watchdog

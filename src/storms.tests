@@ -7,7 +7,7 @@ import ./timing { Drift, Limits, Pace, Settings }
 
 type Brief = Int where 0 <= it <= 5
 type Pause = Int where 1 <= it <= 20
-type Timeout = Int where 1 <= it <= 100
+type Timeout = Int where 1 <= it <= 150
 type Lag = Int where 0 <= it <= 150
 
 // The settings of a run. Each one that may be zero in a scenario may be zero here.

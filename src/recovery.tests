@@ -1,0 +1,88 @@
+// Rule 5: once the faults are over, somebody monitors the room again. The limits here are the ones
+// in NOTES.md, and none of them is worked out by the code under test.
+import ./history { History }
+import ./scenario { Fault, Scenario }
+import ./simulation { run }
+import ./storms { Storm, Timing, sound_timing }
+
+const million = 1_000_000
+
+// The most true time that a clock within the drift takes to measure this long.
+fn Timing.at_slowest(self, span: Int) -> Int { (span * million).ceil_div(million - @drift) }
+
+// And the least.
+fn Timing.at_fastest(self, span: Int) -> Int { (span * million).ceil_div(million + @drift) }
+
+// The shortest setting that lasts longer than this true time on every clock.
+fn Timing.outlasting(self, time: Int) -> Int { time * (million + @drift) / million + 1 }
+
+// The longest time from the end of one check to the end of the next, when there are no faults.
+fn Timing.longest_round(self) -> Int { @at_slowest(@check_every) + 2 * @latency().most }
+
+fn Timing.shortest_watchdog(self) -> Int { @outlasting(@longest_round()) }
+
+fn Timing.shortest_silence(self) -> Int {
+  can_overtake = @latency_spread > @at_fastest(@check_every)
+  lateness = if can_overtake { 6 * @latency().most } else { 3 * @latency_spread }
+  @outlasting(@at_slowest(@check_every) + lateness)
+}
+
+// Raises whatever is too short to exactly the shortest for which rule 5 is promised.
+fn Timing.promised(self) -> Timing {
+  Timing {
+    ..self,
+    watchdog: max(@watchdog, @shortest_watchdog()),
+    silence: max(@silence, @shortest_silence()),
+  }
+}
+
+// At worst, the faults leave a server that is bound to be reset, and it deposes the owner first.
+// Then everyone has to boot, sit out the silence, and wait. Each step may take a check or two.
+fn Timing.longest_recovery(self) -> Int {
+  restart = @at_slowest(@watchdog) + @reset_delay + @boot_time
+  takeover = @at_slowest(@silence) + @at_slowest(@settings().takeover_wait)
+  restart + takeover + 6 * @longest_round()
+}
+
+// A delay isn't over until the last packet that it held up has arrived.
+fn end_of(fault: Fault) -> Int {
+  fault.at + fault.lasts + if fault.kind is :trouble(_, :delay(extra)) { extra } else { 0 }
+}
+
+// Plays the storm until well after it has had time to recover. Returns that time, and the history.
+fn play_out(storm: Storm) -> (Int, History) {
+  scenario = storm.scenario()
+  deadline = (scenario.faults.map(end_of).max() else 0) + storm.timing.longest_recovery()
+  length = deadline + 50 * storm.timing.longest_round() + storm.timing.longest_recovery()
+  (deadline, run(Scenario { ..scenario, length }, storm.seed))
+}
+
+test "under any promised settings, monitoring resumes in time and then nothing disturbs it" (
+  storm: Storm,
+) {
+  drawn = storm.timing
+  timing = each(drawn, Timing { ..drawn, watchdog: 1 }, Timing { ..drawn, watchdog: 1, silence: 1 })
+  (deadline, history) = play_out(Storm { ..storm, timing: timing.promised() })
+  expect history.gaps.all(gap => gap.to <= deadline)
+  expect history.events.all(((time, _)) => time <= deadline)
+}
+
+// The first server has the slowest clock and a head start, and the second has the fastest clock.
+fn calm(timing: Timing) -> History {
+  pair = Storm { timing, tilts: [-1, 1, 0, 0], spares: 0, blows: [], seed: 1 }.scenario()
+  run(Scenario { ..pair, faults: [Fault { at: 0, kind: :power_cut(1), lasts: 1 }] }, seed: 1)
+}
+
+test "the limit on the watchdog is exact: a millisecond less, and nobody ever monitors the room" {
+  timing = Timing { ..sound_timing, drift: 0, least_latency: 3, latency_spread: 0 }
+  expect timing.shortest_watchdog() == 17
+  expect calm(Timing { ..timing, watchdog: 17 }).ownerships.size == 1
+  expect calm(Timing { ..timing, watchdog: 16 }).ownerships.is_empty()
+}
+
+test "a silence that is two milliseconds under its limit deposes a healthy owner" {
+  timing = Timing { ..sound_timing, watchdog: 12, reset_delay: 0, drift: 100, latency_spread: 0 }
+  expect timing.shortest_silence() == 12
+  expect calm(Timing { ..timing, silence: 12 }).ownerships.map(held => held.owner) == [0]
+  expect calm(Timing { ..timing, silence: 10 }).ownerships.map(held => held.owner) == [0, 1]
+}
