@@ -1,5 +1,6 @@
 import ./history { Event }
 import ./network { Latency, Links }
+import ./server { Server }
 import ./storms { Storm, sound_timing, storm_length }
 import ./timing { Limits, Pace, Settings }
 
@@ -136,14 +137,102 @@ test "once the faults are over, the room is monitored again and stays so" (storm
   expect history.gaps.all(gap => gap.to < 3000)
 }
 
+// Does all that is due now, even by way of packets that take no time.
+fn Simulation.play_millisecond(edit self) {
+  @play_moment()
+  while @cluster.network.next_flight()?.due == @cluster.now { @play_moment() }
+}
+
 test "jumping ahead misses nothing that a step for each millisecond finds" (storm: Storm) {
   scenario = each(storm.variants()).scenario()
   var stepped = Simulation(scenario, storm.seed)
-  while stepped.cluster.now < storm_length {
-    stepped.play_moment()
-    now = stepped.cluster.now
-    if stepped.cluster.network.next_flight()?.due != now { stepped.advance_to(now + 1) }
+  for time in 0..storm_length {
+    stepped.play_millisecond()
+    stepped.advance_to(time + 1)
   }
 
   expect stepped.history == run(scenario, storm.seed)
+}
+
+// A plain model of one server's hardware, which counts off each millisecond. It follows the
+// scenario's faults, and all that it takes from the simulation is the server's own state.
+data Board {
+  server: Server,
+  boots_at: Int? = none,  // It's none while the server is up.
+  stalled_until: Int = 0,
+  since_renewal: Int = 0,  // In nanoseconds, by its own clock.
+  fired_at: Int? = none,
+  was_deposed: Bool = false,
+}
+
+// Returns the reset and the boot that are due now, if any are.
+fn Board.restart(edit self, scenario: Scenario, now: Int) -> List<Event> {
+  var events = List<Event>()
+  id = @server.id
+  limits = scenario.settings.limits
+  if @fired_at is none and @since_renewal >= limits.watchdog * 1_000_000 { @fired_at = now }
+  if @boots_at is none and @fired_at == now - limits.reset_delay {
+    events.push(:reset(id, if @was_deposed { :stop_order } else { :missed_checks }))
+    @boots_at = now + scenario.boot_time
+  }
+
+  if @boots_at == now {
+    events.push(:booted(id))
+    clock = now * (1_000_000 + scenario.clocks[id])
+    boot = @server.check.boot + 1
+    self = Board { server: Server(id, scenario.names.size, scenario.settings, boot, clock) }
+  }
+
+  events
+}
+
+fn Board.suffer(edit self, fault: Fault, boot_time: Int) {
+  until = fault.at + fault.lasts
+  if fault.kind == :stall(@server.id) { @stalled_until = max(@stalled_until, until) }
+  if fault.kind == :power_cut(@server.id) { @boots_at = max(@boots_at else 0, until + boot_time) }
+}
+
+fn Board.is_running(self, now: Int) -> Bool { @boots_at is none and @stalled_until <= now }
+
+// Takes note of what the server did in the last millisecond.
+fn Board.observe(edit self, server: Server) {
+  if server.check != @server.check { @since_renewal = 0 }
+  if server.role is :stopped and @server.role.order() is some(own) {
+    expect server.highest_seen is some(order) and order.outranks(own)
+    @was_deposed = true
+  }
+
+  @server = server
+}
+
+test "each reset and boot has its exact time and cause, and a stalled server does nothing" (
+  storm: Storm,
+) {
+  scenario = each(storm.variants()).scenario()
+  var simulation = Simulation(scenario, storm.seed), restarts = List<(Int, Event)>()
+  var boards = simulation.cluster.machines.map(machine => Board { server: machine.server })
+  for now in 0..storm_length {
+    simulation.play_millisecond()
+    for id, edit board in boards {
+      for event in board.restart(scenario, now) { restarts.push((now, event)) }
+      for fault in scenario.faults {
+        if fault.at == now { board.suffer(fault, scenario.boot_time) }
+      }
+
+      machine = simulation.cluster.machines[id]
+      expect machine.is_up(now) == (board.boots_at is none)
+      if board.is_running(now) {
+        expect not (machine.next_tick() is some(due) and due <= now)
+        board.observe(machine.server)
+      } else {
+        expect machine.server == board.server
+      }
+
+      board.since_renewal += 1_000_000 + scenario.clocks[id]
+    }
+
+    simulation.advance_to(now + 1)
+  }
+
+  expect simulation.history.restarts() == restarts
 }
