@@ -1,5 +1,9 @@
 // These tests run the real main on a simulated machine.
 import server/scenarios { CommandResult, run_command, write_file }
+import ./history { Event }
+import ./scenario { Fault }
+import ./storms { Storm, file_of, storm_length }
+import ./timeline { rooms_from }
 
 // With exact clocks and an instant network, the times can be worked out by hand.
 const exact = "servers north south\ndrift 0ppm\nlatency 0s 0s\n"
@@ -104,4 +108,77 @@ test "the example gives the owners that README.md shows" with scenarios {
       115.542s  to  180.000s  (64.458s)  north
     """
   with_tool(() => { expect run_command("", input: night).stdout.contains(owners) })
+}
+
+// Generated runs, from the scenario's text to the printed report.
+
+// The lines under a heading, with a single space between their words.
+fn rows_under(heading: Str, output: Str) -> List<Text> {
+  (_, some(rest)) = output.cut_text("\n{heading}\n") else panic("there is no {heading}")
+  rows = rest.cut_text("\n\n").0.lines().map(line => line.words().list().join(" "))
+  expect not rows.is_empty()
+  if rows == ["none"] { [] } else { rows }
+}
+
+fn stamp(milliseconds: Int) -> Text { "{(F64(milliseconds) / 1000.0).to_fixed(3)}s" }
+
+// One row for each longest stretch of milliseconds that have the same label, if they have one.
+fn stretches(labels: [Text?]) -> List<Text> {
+  var rows = List<Text>(), from = 0
+  for to in 1..=labels.size {
+    if to < labels.size and labels[to] == labels[from] { continue }
+    if labels[from] is some(label) {
+      rows.push("{stamp(from)} to {stamp(to)} ({stamp(to - from)}){label}")
+    }
+
+    from = to
+  }
+
+  rows
+}
+
+// How an event's row begins, after its time.
+fn gist(event: Event, names: [Text]) -> Text {
+  match event {
+    :fault(Fault { kind: :stall(id), lasts, .. }) => "fault: {names[id]} stalls for {stamp(lasts)}"
+    :fault(Fault { kind: :power_cut(id), .. }) => "fault: {names[id]} loses power"
+    :fault(_) => "fault: "
+    :became(id, :ordering(_)) => "{names[id]} finds no heartbeat"
+    :became(id, :waiting(_, _)) => "{names[id]} has its order on a majority"
+    :became(id, :in_control(_)) => "{names[id]} takes control"
+    :became(id, :standby) => "{names[id]} gives way"
+    :became(id, :stopped) => "{names[id]} reads a stop order, and lets go"
+    :reset(id, :stop_order) => "{names[id]} is reset by its watchdog after a stop order"
+    :reset(id, :missed_checks) => "{names[id]} is reset by its watchdog for not checking"
+    :booted(id) => "{names[id]} boots"
+  }
+}
+
+test "the printed report has every event, owner, reset and gap, and the right total" (storm: Storm)
+    with scenarios {
+  scenario = each(storm.variants()).scenario()
+  names = scenario.names
+  events = simulation.run(scenario, storm.seed).events
+  rooms = rooms_from(events, names.size, storm_length)
+  with_tool(() => {
+    printed = run_command("--seed {storm.seed}", input: file_of(scenario))
+    output = printed.stdout
+    expect printed == CommandResult { stdout: output }
+    expect output.lines()[0].ends_with("takeover wait is {stamp(scenario.settings.takeover_wait)}.")
+
+    rows = rows_under("Timeline", output)
+    expect rows.size == events.size
+    for at, (time, event) in events {
+      expect rows[at].starts_with("{stamp(time)} {gist(event, names)}")
+    }
+
+    expect rows_under("Resets", output) == rows.filter(row => row.contains(" is reset "))
+    expect rows_under("Ownership", output)
+      == stretches(rooms.map(room => room.owner.map(id => " {names[id]}")))
+    expect rows_under("Gaps in monitoring", output)
+      == stretches(rooms.map(room => if room.is_monitored { none } else { "" }))
+
+    total = stamp(rooms.count(room => not room.is_monitored))
+    expect output.ends_with("\n\nThe room was unmonitored for {total} of {stamp(storm_length)}.\n")
+  })
 }

@@ -1,3 +1,4 @@
+import ./storms { Storm, file_of }
 import ./timing { WaitTooShort }
 
 const start = "servers north south\nrun 1m\n"
@@ -48,6 +49,17 @@ test "a short wait is refused, even if the limits come after it" {
     wait: 12_000,
     worst_case_reset: 13_000,
   }
+}
+
+test "a generated scenario reads back the same, unless its wait is made too short" (storm: Storm) {
+  scenario = storm.scenario()
+  text = file_of(scenario)
+  expect parse(text) == scenario
+
+  wait = scenario.settings.takeover_wait
+  least = wait - storm.timing.extra_wait
+  hurried = text.replace("takeover-wait {wait}ms", "takeover-wait {least - 1}ms")
+  expect parse(hurried) fails WaitTooShort { .. }
 }
 
 fn complaint(text: Str) -> Text {

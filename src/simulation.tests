@@ -2,6 +2,7 @@ import ./history { Event }
 import ./network { Latency, Links }
 import ./server { Server }
 import ./storms { Storm, sound_timing, storm_length }
+import ./timeline { rooms_from }
 import ./timing { Limits, Pace, Settings }
 
 // Two servers with exact clocks and an instant network, so that the times can be worked out by
@@ -91,44 +92,16 @@ test "a server boots after the last of its power cuts, in whatever order they're
   expect history.restarts() == [(40_000, :booted(0))]
 }
 
-// What the timeline alone says about a server.
-data Seen { is_up: Bool = true, is_owner: Bool = false, stalled_until: Int = 0 }
-
-fn replay(edit servers: List<Seen>, event: Event) {
-  match event {
-    :became(id, role) => servers[id].is_owner = role is :in_control(_)
-    :booted(id) => servers[id] = Seen {}
-    :reset(id, _) | :fault(Fault { kind: :power_cut(id), .. }) => servers[id] = Seen {
-      is_up: false,
-    }
-    :fault(Fault { kind: :stall(id), at, lasts }) => {
-      servers[id].stalled_until = max(servers[id].stalled_until, at + lasts)
-    }
-    :fault(_) => {}
-  }
-}
-
 test "each millisecond has at most one owner, and is reported as the timeline has it" (
   storm: Storm,
 ) {
   scenario = each(storm.variants()).scenario()
   history = run(scenario, storm.seed)
-  var servers = List.filled(scenario.names.size, Seen {}), next = 0
-  for time in 0..storm_length {
-    while history.events.get(next) is some((at, event)) and at == time {
-      replay(edit servers, event)
-      expect servers.count(server => server.is_owner) <= 1
-      next += 1
-    }
-
-    owner = servers.find_where(server => server.is_owner)
+  for time, room in rooms_from(history.events, scenario.names.size, storm_length) {
     held = history.ownerships.first_where(each => each.interval.from <= time < each.interval.to)
-    expect held?.owner == owner
-    is_monitored = servers.any(server => server.is_owner and server.stalled_until <= time)
-    expect history.gaps.any(gap => gap.from <= time < gap.to) == not is_monitored
+    expect held?.owner == room.owner
+    expect history.gaps.any(gap => gap.from <= time < gap.to) == not room.is_monitored
   }
-
-  expect next == history.events.size
 }
 
 // The last fault is over by 2.2s. A hasty standby may depose a healthy owner for ever.

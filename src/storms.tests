@@ -90,3 +90,43 @@ fn Blow.kind(self, server_count: Int) -> FaultKind {
     :delay(extra) => :trouble(links, :delay(extra))
   }
 }
+
+// Writes a scenario as a user would.
+pub fn file_of(scenario: Scenario) -> Text {
+  settings = scenario.settings
+  var lines: List<Text> = [
+    "servers {scenario.names.join(" ")}",
+    "run {scenario.length}ms",
+    "watchdog {settings.limits.watchdog}ms",
+    "reset-delay {settings.limits.reset_delay}ms",
+    "drift {settings.limits.drift}ppm",
+    "takeover-wait {settings.takeover_wait}ms",
+    "check-every {settings.pace.check_every}ms",
+    "silence {settings.pace.silence}ms",
+    "boot-time {scenario.boot_time}ms",
+    "latency {scenario.latency.least}ms {scenario.latency.most}ms",
+  ]
+
+  for id, name in scenario.names { lines.push("clock {name} {scenario.clocks[id]}ppm") }
+  for fault in scenario.faults {
+    lines.push("at {fault.at}ms for {fault.lasts}ms {words_for(fault.kind, scenario.names)}")
+  }
+
+  lines.join("\n")
+}
+
+fn words_for(kind: FaultKind, names: [Text]) -> Text {
+  match kind {
+    :stall(id) => "stall {names[id]}"
+    :power_cut(id) => "power-off {names[id]}"
+    :trouble(links, effect) => {
+      server = links.server.map(id => " {names[id]}") else ""
+      disk = links.disk.map(id => " disk {id + 1}") else ""
+      match effect {
+        :lose(percent) => "lose {percent}%{server}{disk}"
+        :repeat(percent) => "repeat {percent}%{server}{disk}"
+        :delay(extra) => "delay {extra}ms{server}{disk}"
+      }
+    }
+  }
+}
