@@ -14,7 +14,7 @@ pub fn report(scenario: Scenario, history: History) -> Text {
 
   owners = history.ownerships.map(held => interval_row(held.interval) + [names[held.owner]])
   gaps = history.gaps.map(interval_row)
-  unmonitored = history.gaps.sum(gap => gap.length())
+  unmonitored = history.unmonitored()
   paragraphs = [
     "The worst-case reset time is {seconds(scenario.settings.limits.worst_case_reset())}, "
       + "and the takeover wait is {seconds(scenario.settings.takeover_wait)}.\n",

@@ -1,7 +1,7 @@
 // Plays a scenario on a cluster, jumping from each moment at which something happens to the next.
 import ./cluster { Cluster }
 import ./disks { ServerId }
-import ./history { History, Interval, ResetCause }
+import ./history { History, ResetCause }
 import ./network { Trouble }
 import ./scenario { Fault, Scenario }
 import ./server { Role }
@@ -124,12 +124,9 @@ fn Simulation.next_moment_of(self, id: ServerId) -> Int {
 
 // Records who has the room from now until `time`, during which nothing may be due.
 fn Simulation.advance_to(edit self, time: Int) {
-  interval = Interval { from: @cluster.now, to: time }
-  if interval.length() == 0 { return }
+  if time == @cluster.now { return }
 
   owner = @cluster.owner()
-  if owner is some(id) { @history.add_ownership(id, interval) }
-  is_monitored = owner is some(id) and @is_running(id)
-  if not is_monitored { @history.add_gap(interval) }
+  @history.extend(time, owner, is_monitored: owner is some(id) and @is_running(id))
   @cluster.advance_to(time)
 }

@@ -1,4 +1,4 @@
-import ./history { Event }
+import ./history { Event, Interval }
 import ./network { Latency, Links }
 import ./server { Server }
 import ./storms { Storm, sound_timing, storm_length }
