@@ -67,9 +67,18 @@ pub fn Cluster.cut_power(edit self, id: ServerId) { @machines[id].cut_power(@now
 
 pub fn Cluster.add_trouble(edit self, trouble: Trouble) { @network.add_trouble(trouble) }
 
-pub fn Cluster.postpone_next_packet(edit self, due: Int) { @network.postpone_next(due) }
+pub fn Cluster.postpone_next_packet(edit self, due: Int) {
+  claim @now == old @now and @machines == old @machines
+
+  @network.postpone_next(due)
+}
 
 pub fn Cluster.tick(edit self, id: ServerId) {
+  claim @now == old @now and @machines.size == old @machines.size
+  claim every other, machine in old @machines {
+    if other != id or not machine.is_up(@now) { @machines[other] == machine }
+  }
+
   for request in @machines[id].tick(@now) {
     for disk in 0..disk_count {
       @network.send(Packet { server: id, disk, body: :request(request) }, @now)
@@ -78,6 +87,17 @@ pub fn Cluster.tick(edit self, id: ServerId) {
 }
 
 pub fn Cluster.deliver_next_packet(edit self) {
+  // It only changes the machine that the packet is a reply to, and only if that is up.
+  spec next = (old @network).next_flight()?.packet
+  claim @now == old @now and @machines.size == old @machines.size
+  claim every id, machine in old @machines {
+    @machines[id] == machine
+      or (machine.is_up(@now)
+        and next is some(sent)
+        and sent.server == id
+        and sent.body is :reply(_))
+  }
+
   packet = @network.take_next() else return
   match packet.body {
     :request(request) => @serve(packet.server, packet.disk, request)

@@ -82,6 +82,7 @@ pub fn Network.next_flight(self) -> Flight? { try @flights.peek() }
 
 // Removes the packet that arrives next.
 pub fn Network.take_next(edit self) -> Packet? {
+  claim result == (old self).next_flight()?.packet
   claim if result is some(packet) { (old @packets()).has(packet) }
   claim every carried in @packets() { (old @packets()).has(carried) }
 

@@ -16,8 +16,46 @@ type Simulation {
   coming_faults: List<Fault>,  // The next one is last.
   history: History = History(),
 }
+  claim @statuses.size == @cluster.machines.size
+  claim every id, status in @statuses {
+    if status is :down(_) { not @cluster.machines[id].is_up(@cluster.now) }
+  }
+
+  claim every at in 1..@coming_faults.size { @coming_faults[at].at <= @coming_faults[at - 1].at }
+
+  // Time only passes in `advance_to`, which records all of it.
+  claim @history.end == @cluster.now
+  claim every method except [advance_to] {
+    @cluster.now == old @cluster.now
+      and @history.gaps == old @history.gaps
+      and @history.ownerships == old @history.ownerships
+  }
+
+spec fn Simulation.is_stalled(self, id: Int, time: Int) -> Bool {
+  @statuses[id] is :up(wakes) and time < wakes
+}
+
+// Whether a server monitors the room at this time, if nothing more is played before it.
+spec fn Simulation.is_monitored(self, time: Int) -> Bool {
+  any id, machine in @cluster.machines { machine.controls_room(time) and not @is_stalled(id, time) }
+}
+
+// No fault begins or packet arrives before this time, and no server is reset, boots or wakes.
+spec fn Simulation.is_quiet_until(self, time: Int) -> Bool {
+  (every fault in @coming_faults { time <= fault.at })
+    and (if @cluster.network.next_flight() is some(flight) { time <= flight.due })
+    and every id, status in @statuses {
+      match status {
+        :down(boots) => time <= boots
+        :up(wakes) =>
+          time <= @cluster.machines[id].up_until and (wakes <= @cluster.now or time <= wakes)
+      }
+    }
+}
 
 pub fn run(scenario: Scenario, seed: Int) -> History {
+  claim result.end == scenario.length
+
   var simulation = Simulation(scenario, seed)
   while simulation.cluster.now < scenario.length {
     simulation.play_moment()
@@ -38,13 +76,24 @@ fn Simulation.new(scenario: Scenario, seed: Int) -> Simulation {
 
 // Does what is due now. A packet that takes no time may leave more to do at the same moment.
 fn Simulation.play_moment(edit self) {
-  now = @cluster.now
   for id in 0..@statuses.size { @reset_or_boot(id) }
-  while @coming_faults.last() is some(fault) and fault.at <= now {
+  while @coming_faults.last() is some(fault) and fault.at <= @cluster.now {
     @start_fault(fault)
     _ = @coming_faults.pop()
   }
 
+  @run_servers()
+}
+
+// Delivers the packets that are due, and then ticks each server.
+fn Simulation.run_servers(edit self) {
+  // A stalled server does nothing, and so can't renew its watchdog.
+  claim @statuses == old @statuses
+  claim every id, machine in old @cluster.machines {
+    if @is_stalled(id, @cluster.now) { @cluster.machines[id] == machine }
+  }
+
+  now = @cluster.now
   while @cluster.network.next_flight() is some(flight) and flight.due <= now {
     id = flight.packet.server
     if flight.packet.body is :reply(_) and @statuses[id] is :up(wakes) and now < wakes {
@@ -80,6 +129,13 @@ fn Simulation.reset_or_boot(edit self, id: ServerId) {
 }
 
 fn Simulation.start_fault(edit self, fault: Fault) {
+  // A stall holds a server that is up for all of its length, and a power cut takes it down.
+  claim if fault.kind is :stall(id) and @statuses[id] is :up(wakes) {
+    wakes >= fault.at + fault.lasts
+  }
+
+  claim if fault.kind is :power_cut(id) { not @cluster.machines[id].is_up(@cluster.now) }
+
   @history.add_event(fault.at, :fault(fault))
   until = fault.at + fault.lasts
   match fault.kind {
@@ -106,6 +162,8 @@ fn Simulation.note_role(edit self, id: ServerId, was: Role) {
 
 // The next time at which anything happens, or `end` if that comes first.
 fn Simulation.next_moment(self, end: Int) -> Int {
+  claim result <= end and @is_quiet_until(result)
+
   var next = end
   if @coming_faults.last() is some(fault) { next = min(next, fault.at) }
   if @cluster.network.next_flight() is some(flight) { next = min(next, flight.due) }
@@ -122,8 +180,31 @@ fn Simulation.next_moment_of(self, id: ServerId) -> Int {
   }
 }
 
-// Records who has the room from now until `time`, during which nothing may be due.
+// Records who has the room from now until `time`.
 fn Simulation.advance_to(edit self, time: Int) {
+  proved require @is_quiet_until(time)
+  claim @cluster.now == time
+
+  // A millisecond is in a gap exactly if nobody monitored the room in it.
+  claim every moment in old @cluster.now..time {
+    @history.shows_gap(moment) == not (old self).is_monitored(moment)
+  }
+
+  // And it's listed under the server that controlled the room, and no other.
+  claim every moment in old @cluster.now..time {
+    every id, machine in @cluster.machines {
+      @history.shows_owner(id, moment) == machine.controls_room(moment)
+    }
+  }
+
+  // The past stays as it was recorded.
+  claim every moment in 0..old @cluster.now {
+    @history.shows_gap(moment) == (old @history).shows_gap(moment)
+      and every id in 0..@statuses.size {
+        @history.shows_owner(id, moment) == (old @history).shows_owner(id, moment)
+      }
+  }
+
   if time == @cluster.now { return }
 
   owner = @cluster.owner()
