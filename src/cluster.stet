@@ -3,8 +3,9 @@
 // and its replies aren't delivered.
 part exclusion
 
+import ./crystal { ClockError }
 import ./disks { CheckId, Disk, DiskId, Order, Reply, Request, ServerId, covers, disk_count }
-import ./machine { ClockError, Machine }
+import ./machine { Machine }
 import ./network { Body, Latency, Network, Packet, Trouble }
 import ./timing { Settings }
 
@@ -64,6 +65,13 @@ pub fn Cluster.advance_to(edit self, time: Int) {
 pub fn Cluster.boot(edit self, id: ServerId) { @machines[id] = @machines[id].rebooted(@now) }
 
 pub fn Cluster.cut_power(edit self, id: ServerId) { @machines[id].cut_power(@now) }
+
+// No scenario can ask for this. It's here so that the proofs cover a clock whose rate wanders.
+pub fn Cluster.set_clock_error(edit self, id: ServerId, error: ClockError) {
+  require id < @machines.size and error.abs() <= @machines[id].limits().drift
+
+  @machines[id].set_clock_error(error, @now)
+}
 
 pub fn Cluster.add_trouble(edit self, trouble: Trouble) { @network.add_trouble(trouble) }
 

@@ -1,15 +1,18 @@
 // A server on simulated hardware: a clock that drifts, a watchdog and a power supply. Here `now` is
 // the true time, which the server never sees.
+import ./crystal { ClockError, Crystal, keeps_pace }
 import ./disks { DiskId, DiskSet, Reply, Request, ServerId }
 import ./server { Server }
-import ./timing { Limits, Settings, largest_drift, ns_per_ms }
-
-// How fast a clock runs, in parts per million. A slow one is negative.
-pub type ClockError = Int where -largest_drift <= it <= largest_drift
+import ./timing { Limits, Settings, ns_per_ms }
 
 pub type Machine {
   pub readonly server: Server,
-  pub readonly clock_error: ClockError,
+  pub readonly clock: Crystal,
+
+  // The clock reading at which the watchdog fires.
+  pub readonly watchdog_due: Int,
+
+  // The true time at which it fired, or will if the clock keeps its present rate.
   pub readonly watchdog_fires: Int,
 
   // A reset always takes the longest that it may, and the server runs on until it's complete.
@@ -23,9 +26,19 @@ pub type Machine {
 
   // When the server's order was in place, and it began to wait.
   pub readonly order_placed: ProofOnly<Int>,
+
+  // The clock has kept its present rate since this time, and no timer has been started.
+  pub readonly steady_since: ProofOnly<Int>,
 }
-  claim @clock_error.abs() <= @limits().drift
-  claim @previous_check_opened <= @check_opened
+  claim @clock.error.abs() <= @limits().drift
+  claim @previous_check_opened <= @check_opened <= @steady_since
+
+  // The watchdog fires when its clock says so, and has run down at least as on the slowest clock.
+  claim if @steady_since < @watchdog_fires {
+    @clock.first_shows(@watchdog_due, @watchdog_fires)
+      and (@steady_since - @check_opened) * (ns_per_ms - @limits().drift)
+        <= @limits().watchdog * ns_per_ms - @clock.left_until(@watchdog_due, @steady_since)
+  }
 
   // A server that finishes no more checks is reset.
   claim @watchdog_fires <= @check_opened + @limits().slowest_watchdog()
@@ -36,23 +49,33 @@ pub type Machine {
     @up_until <= @previous_check_opened + @limits().slowest_stop()
   }
 
+  claim if @server.check.number > 0 and @check_opened < @watchdog_fires {
+    @check_opened <= @previous_check_opened + @limits().slowest_watchdog()
+  }
+
+  // The takeover wait has run down at most as on the fastest clock.
   claim if @server.role is :waiting(_, until) {
-    until == @order_placed * (ns_per_ms + @clock_error) + @server.settings.takeover_wait * ns_per_ms
+    (@steady_since - @order_placed) * (ns_per_ms + @limits().drift)
+      >= @server.settings.takeover_wait * ns_per_ms - @clock.left_until(until, @steady_since)
   }
 
   // Only a disk's reply can renew the watchdog, or count toward a renewal.
   claim every method except [receive] {
-    @watchdog_fires == old @watchdog_fires
+    @watchdog_due == old @watchdog_due
       and @check_opened == old @check_opened
       and @server.check == old @server.check
       and @server.answered == old @server.answered
+  }
+
+  claim every method except [receive, set_clock_error] {
+    @watchdog_fires == old @watchdog_fires and @clock == old @clock
   }
 
 pub fn Machine.limits(self) -> Limits { @server.settings.limits }
 
 // Nothing that the machine has done lies in the future, and an owner has waited for long enough.
 pub spec fn Machine.fits_time(self, now: Int) -> Bool {
-  @check_opened <= now
+  @steady_since <= now
     and (@server.role is not :in_control(_) or @order_placed + @limits().slowest_stop() <= now)
 }
 
@@ -67,30 +90,20 @@ pub fn Machine.new(
 ) -> Machine {
   proved require clock_error.abs() <= settings.limits.drift
 
-  watchdog_fires = now + watchdog_period(settings.limits, clock_error)
+  clock = Crystal { error: clock_error }
+  watchdog_due = clock.read(now) + settings.limits.watchdog * ns_per_ms
+  watchdog_fires = clock.time_of(watchdog_due)
   Machine {
-    server: Server(id, server_count, settings, boot, clock_at(now, clock_error)),
-    clock_error,
+    server: Server(id, server_count, settings, boot, clock.read(now)),
+    clock,
+    watchdog_due,
     watchdog_fires,
     up_until: watchdog_fires + settings.limits.reset_delay,
     check_opened: proof_only(now),
     previous_check_opened: proof_only(now),
     order_placed: proof_only(now),
+    steady_since: proof_only(now),
   }
-}
-
-fn clock_at(now: Int, error: ClockError) -> Int { now * (ns_per_ms + error) }
-
-// The true time that a clock takes to gain this many nanoseconds.
-fn true_duration(nanoseconds: Int, error: ClockError) -> Int {
-  nanoseconds.ceil_div(ns_per_ms + error)
-}
-
-fn watchdog_period(limits: Limits, error: ClockError) -> Int {
-  proved require error.abs() <= limits.drift
-  claim 0 < result <= limits.slowest_watchdog()
-
-  true_duration(limits.watchdog * ns_per_ms, error)
 }
 
 pub fn Machine.is_up(self, now: Int) -> Bool { now < @up_until }
@@ -101,13 +114,13 @@ pub fn Machine.controls_room(self, now: Int) -> Bool {
 }
 
 // The true time at which `tick` next has something to do.
-pub fn Machine.next_tick(self) -> Int? { true_duration(try @server.next_tick(), @clock_error) }
+pub fn Machine.next_tick(self) -> Int? { @clock.time_of(try @server.next_tick()) }
 
 pub fn Machine.tick(edit self, now: Int) -> List<Request> {
   claim if (old self).fits_time(now) { @fits_time(now) }
 
   if not @is_up(now) { return [] }
-  @server.tick(clock_at(now, @clock_error))
+  @server.tick(@clock.read(now))
 }
 
 pub fn Machine.receive(edit self, disk: DiskId, reply: Reply, now: Int) {
@@ -116,17 +129,24 @@ pub fn Machine.receive(edit self, disk: DiskId, reply: Reply, now: Int) {
   claim @check_opened == if @server.check == old @server.check { old @check_opened } else { now }
 
   // A server never renews its watchdog without checking a majority of the disks.
-  claim if @watchdog_fires != old @watchdog_fires {
+  claim if @watchdog_due != old @watchdog_due or @watchdog_fires != old @watchdog_fires {
     (old @server).is_second_answer(disk, reply)
       and @server.check.number > old @server.check.number
       and @server.answered == DiskSet {}
   }
 
+  // A check that's finished in time does renew it, for exactly one timeout.
+  claim @clock == old @clock
+  claim if @server.check != old @server.check and now < old @watchdog_fires {
+    @clock.left_until(@watchdog_due, now) == @limits().watchdog * ns_per_ms
+  }
+
   if not @is_up(now) { return }
   limits = @limits()
   spec was = @server.role
-  renews = @server.receive(disk, reply, clock_at(now, @clock_error))
+  renews = @server.receive(disk, reply, @clock.read(now))
   @order_placed = proof_only(if was is :ordering(_) { now } else { @order_placed })
+  @steady_since = proof_only(now)
   if not renews { return }
 
   @previous_check_opened = @check_opened
@@ -134,9 +154,45 @@ pub fn Machine.receive(edit self, disk: DiskId, reply: Reply, now: Int) {
 
   // Once the watchdog has fired, nothing calls the reset off.
   if now < @watchdog_fires {
-    @watchdog_fires = now + watchdog_period(limits, @clock_error)
+    @watchdog_due = @clock.read(now) + limits.watchdog * ns_per_ms
+    @watchdog_fires = @clock.time_of(@watchdog_due)
     @up_until = @watchdog_fires + limits.reset_delay
   }
+}
+
+// Has the clock run at another rate from now on, which moves the moment when the watchdog fires.
+pub fn Machine.set_clock_error(edit self, error: ClockError, now: Int) {
+  proved require error.abs() <= @limits().drift and @fits_time(now)
+  claim @fits_time(now) and @server == old @server
+  claim @clock.error == error and @clock.shows(now) == (old @clock).shows(now)
+  claim @is_up(now) == (old self).is_up(now)
+
+  was_up = @is_up(now)
+  limits = @limits()
+  proof keeps_pace(@clock, limits.drift, @steady_since, now)
+  @clock.set_error(error, now)
+  @steady_since = proof_only(now)
+  if now >= @watchdog_fires { return }
+
+  @watchdog_fires = @clock.time_of(@watchdog_due)
+  proof fires_in_time(limits, @clock, @watchdog_due, @check_opened, now, @watchdog_fires)
+  if was_up { @up_until = @watchdog_fires + limits.reset_delay }
+}
+
+// A watchdog that has kept up with the slowest clock so far fires no later than it would on that.
+proof fn fires_in_time(limits: Limits, clock: Crystal, due: Int, armed: Int, now: Int, fires: Int) {
+  spec slowest_rate = ns_per_ms - limits.drift
+
+  require clock.error.abs() <= limits.drift and clock.first_shows(due, fires)
+  require 0
+    < clock.left_until(due, now)
+    <= limits.watchdog * ns_per_ms - (now - armed) * slowest_rate
+
+  claim now < fires <= armed + limits.slowest_watchdog()
+
+  prove now < fires
+  prove (fires - 1 - now) * slowest_rate < clock.left_until(due, now)
+  prove (fires - 1 - armed) * slowest_rate < limits.watchdog * ns_per_ms
 }
 
 pub fn Machine.cut_power(edit self, now: Int) { @up_until = min(@up_until, now) }
@@ -144,5 +200,5 @@ pub fn Machine.cut_power(edit self, now: Int) { @up_until = min(@up_until, now) 
 // Returns this machine as it is after a fresh boot, which keeps nothing that the server knew.
 pub fn Machine.rebooted(self, now: Int) -> Machine {
   boot = @server.check.boot + 1
-  Machine(@server.id, @server.confirmed.size, @server.settings, @clock_error, boot, now)
+  Machine(@server.id, @server.confirmed.size, @server.settings, @clock.error, boot, now)
 }

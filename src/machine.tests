@@ -2,6 +2,8 @@ import ./disks { Reading }
 import ./timing { Limits, Pace }
 
 fn booted(clock_error: ClockError = 0) -> Machine {
+  require clock_error.abs() <= 200_000
+
   limits = Limits { watchdog: 9000, reset_delay: 1000, drift: 200_000 }
   Machine(0, 2, Settings(limits, Pace {}), clock_error, boot: 1, now: 0)
 }
@@ -42,4 +44,25 @@ test "a machine without power does nothing until it's booted again" {
 
   again = machine.rebooted(100)
   expect again.up_until == 10_100 and again.server.check.boot == 2
+}
+
+test "a change of rate moves the watchdog and the timers by what they have left to run" {
+  var machine = booted(200_000)
+  _ = machine.tick(0)
+
+  // In 500ms the clock has gained 600ms, which leaves 400ms to the next check and 8.4s of watchdog.
+  machine.set_clock_error(-200_000, 500)
+  expect machine.next_tick() == 1000
+  expect machine.watchdog_fires == 11_000 and machine.up_until == 12_000
+}
+
+test "a change of rate doesn't call off a reset, or bring back the power" {
+  var fired = booted()
+  fired.set_clock_error(-200_000, 9000)
+  expect fired.up_until == 10_000
+
+  var unplugged = booted()
+  unplugged.cut_power(5)
+  unplugged.set_clock_error(each(-200_000, 200_000), 5)
+  expect not unplugged.is_up(5)
 }

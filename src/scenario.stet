@@ -1,6 +1,6 @@
 // Everything that a run depends on, apart from its seed.
+import ./crystal { ClockError }
 import ./disks { ServerId }
-import ./machine { ClockError }
 import ./network { Effect, Latency, Links }
 import ./timing { Period, Settings, Span }
 

@@ -1,7 +1,7 @@
 // Reads a scenario from its text, which README.md describes.
 import time
+import ./crystal { ClockError }
 import ./disks { DiskId, ServerId }
-import ./machine { ClockError }
 import ./network { Latency, Links, Percent }
 import ./scenario { Fault, FaultKind, Scenario }
 import ./timing { Drift, Limits, Pace, Period, Settings, Span, largest_drift }
