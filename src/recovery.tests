@@ -49,22 +49,31 @@ fn end_of(fault: Fault) -> Int {
   fault.at + fault.lasts + if fault.kind is :trouble(_, :delay(extra)) { extra } else { 0 }
 }
 
-// Plays the storm until well after it has had time to recover. Returns that time, and the history.
-fn play_out(storm: Storm) -> (Int, History) {
-  scenario = storm.scenario()
-  deadline = (scenario.faults.map(end_of).max() else 0) + storm.timing.longest_recovery()
-  length = deadline + 50 * storm.timing.longest_round() + storm.timing.longest_recovery()
-  (deadline, run(Scenario { ..scenario, length }, storm.seed))
+// The storm under promised settings: as drawn, with the least watchdog, and with the least silence
+// too. Each run goes on for long after its deadline.
+pub fn promised_runs(storm: Storm) -> List<Promise> {
+  drawn = storm.timing
+  [drawn, Timing { ..drawn, watchdog: 1 }, Timing { ..drawn, watchdog: 1, silence: 1 }].map(low => {
+    timing = low.promised()
+    scenario = Storm { ..storm, timing }.scenario()
+    deadline = (scenario.faults.map(end_of).max() else 0) + timing.longest_recovery()
+    length = deadline + 50 * timing.longest_round() + timing.longest_recovery()
+    Promise { scenario: Scenario { ..scenario, length }, deadline }
+  })
+}
+
+pub data Promise { scenario: Scenario, deadline: Int }
+
+pub fn Promise.check(self, history: History) {
+  expect history.gaps.all(gap => gap.to <= @deadline)
+  expect history.events.all(((time, _)) => time <= @deadline)
 }
 
 test "under any promised settings, monitoring resumes in time and then nothing disturbs it" (
   storm: Storm,
 ) {
-  drawn = storm.timing
-  timing = each(drawn, Timing { ..drawn, watchdog: 1 }, Timing { ..drawn, watchdog: 1, silence: 1 })
-  (deadline, history) = play_out(Storm { ..storm, timing: timing.promised() })
-  expect history.gaps.all(gap => gap.to <= deadline)
-  expect history.events.all(((time, _)) => time <= deadline)
+  promise = each(promised_runs(storm))
+  promise.check(run(promise.scenario, storm.seed))
 }
 
 // The first server has the slowest clock and a head start, and the second has the fastest clock.

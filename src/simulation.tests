@@ -1,5 +1,8 @@
+import random
+import ./crystal { ClockError }
 import ./history { Event, Interval }
 import ./network { Latency, Links }
+import ./recovery { promised_runs }
 import ./server { Server }
 import ./storms { Storm, sound_timing, storm_length }
 import ./timeline { rooms_from }
@@ -127,6 +130,31 @@ test "jumping ahead misses nothing that a step for each millisecond finds" (stor
   expect stepped.history == run(scenario, storm.seed)
 }
 
+// Now and then, gives one clock another rate, which is mostly at an end of the drift.
+fn Simulation.wander(edit self, edit rng: random.Rng) -> ignorable (ServerId, ClockError)? {
+  if rng.below(8) > 0 { return none }
+  id = rng.below(@statuses.size)
+  drift = @cluster.machines[id].limits().drift
+  error = rng.between(-3 * drift, 3 * drift).clamp(-drift, drift)
+  @cluster.set_clock_error(id, error)
+  (id, error)
+}
+
+test "with clocks that wander, there is one owner at most, and monitoring resumes" (storm: Storm) {
+  promise = each(promised_runs(storm))
+  length = promise.scenario.length
+  var simulation = Simulation(promise.scenario, storm.seed), rng = random.new(storm.seed)
+  while simulation.cluster.now < length {
+    simulation.play_moment()
+    simulation.wander(edit rng)
+    now = simulation.cluster.now
+    expect simulation.cluster.machines.count(machine => machine.controls_room(now)) <= 1
+    simulation.advance_to(simulation.next_moment(length))
+  }
+
+  promise.check(simulation.history)
+}
+
 // A plain model of one server's hardware, which counts off each millisecond. It follows the
 // scenario's faults, and all that it takes from the simulation is the server's own state.
 data Board {
@@ -139,7 +167,7 @@ data Board {
 }
 
 // Returns the reset and the boot that are due now, if any are.
-fn Board.restart(edit self, scenario: Scenario, now: Int) -> List<Event> {
+fn Board.restart(edit self, scenario: Scenario, clock_error: Int, now: Int) -> List<Event> {
   var events = List<Event>()
   id = @server.id
   limits = scenario.settings.limits
@@ -151,7 +179,7 @@ fn Board.restart(edit self, scenario: Scenario, now: Int) -> List<Event> {
 
   if @boots_at == now {
     events.push(:booted(id))
-    clock = now * (1_000_000 + scenario.clocks[id])
+    clock = now * (1_000_000 + clock_error)
     boot = @server.check.boot + 1
     self = Board { server: Server(id, scenario.names.size, scenario.settings, boot, clock) }
   }
@@ -182,17 +210,19 @@ test "each reset and boot has its exact time and cause, and a stalled server doe
   storm: Storm,
 ) {
   scenario = each(storm.variants()).scenario()
+  do_clocks_wander = each(false, true)
+  var errors = copy scenario.clocks, rng = random.new(storm.seed)
   var simulation = Simulation(scenario, storm.seed), restarts = List<(Int, Event)>()
   var boards = simulation.cluster.machines.map(machine => Board { server: machine.server })
   for now in 0..storm_length {
     simulation.play_millisecond()
     for id, edit board in boards {
-      for event in board.restart(scenario, now) { restarts.push((now, event)) }
+      machine = simulation.cluster.machines[id]
+      for event in board.restart(scenario, errors[id], now) { restarts.push((now, event)) }
       for fault in scenario.faults {
         if fault.at == now { board.suffer(fault, scenario.boot_time) }
       }
 
-      machine = simulation.cluster.machines[id]
       expect machine.is_up(now) == (board.boots_at is none)
       if board.is_running(now) {
         expect not (machine.next_tick() is some(due) and due <= now)
@@ -200,10 +230,10 @@ test "each reset and boot has its exact time and cause, and a stalled server doe
       } else {
         expect machine.server == board.server
       }
-
-      board.since_renewal += 1_000_000 + scenario.clocks[id]
     }
 
+    if do_clocks_wander and simulation.wander(edit rng) is some((id, error)) { errors[id] = error }
+    for id, edit board in boards { board.since_renewal += 1_000_000 + errors[id] }
     simulation.advance_to(now + 1)
   }
 
