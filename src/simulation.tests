@@ -162,6 +162,7 @@ data Board {
   boots_at: Int? = none,  // It's none while the server is up.
   stalled_until: Int = 0,
   since_renewal: Int = 0,  // In nanoseconds, by its own clock.
+  in_role: Int = 0,        // Likewise.
   fired_at: Int? = none,
   was_deposed: Bool = false,
 }
@@ -198,6 +199,17 @@ fn Board.is_running(self, now: Int) -> Bool { @boots_at is none and @stalled_unt
 // Takes note of what the server did in the last millisecond.
 fn Board.observe(edit self, server: Server) {
   if server.check != @server.check { @since_renewal = 0 }
+
+  // A running server takes control as soon as it has sat out the whole wait, and no sooner.
+  has_waited =
+    @server.role is :waiting(_, _) and @in_role >= server.settings.takeover_wait * 1_000_000
+  if server.role == @server.role {
+    expect not has_waited
+  } else {
+    if server.role is :in_control(_) { expect has_waited }
+    @in_role = 0
+  }
+
   if server.role is :stopped and @server.role.order() is some(own) {
     expect server.highest_seen is some(order) and order.outranks(own)
     @was_deposed = true
@@ -206,7 +218,7 @@ fn Board.observe(edit self, server: Server) {
   @server = server
 }
 
-test "each reset and boot has its exact time and cause, and a stalled server does nothing" (
+test "resets, boots and takeovers come on time and for cause, and a stalled server does nothing" (
   storm: Storm,
 ) {
   scenario = each(storm.variants()).scenario()
@@ -233,7 +245,11 @@ test "each reset and boot has its exact time and cause, and a stalled server doe
     }
 
     if do_clocks_wander and simulation.wander(edit rng) is some((id, error)) { errors[id] = error }
-    for id, edit board in boards { board.since_renewal += 1_000_000 + errors[id] }
+    for id, edit board in boards {
+      board.since_renewal += 1_000_000 + errors[id]
+      board.in_role += 1_000_000 + errors[id]
+    }
+
     simulation.advance_to(now + 1)
   }
 
