@@ -51,5 +51,5 @@ the last fault, and a `delay` ends that much later than its `for` says.
   watchdog had already fired by then.
 - A reset or a power cut ends a stall, and a stall that begins while its server is down does nothing.
 - A fault on a link affects the packets that are sent while it lasts. If delays overlap, the longest
-  applies. A disk keeps its contents through any fault.
+  applies. If repeats overlap, each adds a copy. A disk keeps its contents through any fault.
 - A setting that is given twice is an error. A fault at or after the end of the run never happens.

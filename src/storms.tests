@@ -54,7 +54,10 @@ type Mishap = stall | power_cut | cut | lose | repeat | delay(Lasting)
 
 data Blow { at: Onset, lasts: Lasting, mishap: Mishap, server: Seat, disk: DiskId?, is_wide: Bool }
 
-pub data Storm { timing: Timing, tilts: [Tilt; 4], spares: Seat, blows: List<Blow>, seed: Int }
+// Hundreds of repeats at once make millions of packets, so test/run.sh tries those.
+type Blows = List<Blow> where it.size <= 32
+
+pub data Storm { timing: Timing, tilts: [Tilt; 4], spares: Seat, blows: Blows, seed: Int }
 
 pub const storm_length = 3500
 

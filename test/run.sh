@@ -28,6 +28,15 @@ echo "at 25s for 1m power-off $owner" >> wide
 expect_count 2 'takes control'
 expect_count 0 'is reset'
 
+# Hundreds of repeats overlap, and each adds a copy of every request and reply.
+{
+  printf 'servers a b\nrun 30s\n'
+  for n in $(seq 214); do echo 'at 0s for 30s repeat 100%'; done
+} > echoes
+"$PROGRAM" echoes > out
+expect_count 1 'takes control'
+expect_count 0 'is reset'
+
 # Every time and drift is as large as it may be.
 "$PROGRAM" > out <<END
 servers fast slow
