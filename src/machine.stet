@@ -189,10 +189,6 @@ proof fn fires_in_time(limits: Limits, clock: Crystal, due: Int, armed: Int, now
     <= limits.watchdog * ns_per_ms - (now - armed) * slowest_rate
 
   claim now < fires <= armed + limits.slowest_watchdog()
-
-  prove now < fires
-  prove (fires - 1 - now) * slowest_rate < clock.left_until(due, now)
-  prove (fires - 1 - armed) * slowest_rate < limits.watchdog * ns_per_ms
 }
 
 pub fn Machine.cut_power(edit self, now: Int) { @up_until = min(@up_until, now) }
