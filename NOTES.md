@@ -14,7 +14,8 @@
   controlling the room, because it could wake and act at any moment.
 
 ## Rules that must always hold
-1. Within the stated timing limits, two servers never control the room at once.
+1. Within the stated timing limits, two servers never control the room at once. A clock whose rate
+   wanders is within them, as long as it stays within the drift.
 2. Settings whose takeover wait is shorter than the worst-case reset time are refused.
 3. A server never renews its watchdog without checking a majority of the disks.
 4. A server that stops checking the disks is reset.
