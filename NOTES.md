@@ -34,9 +34,9 @@ For rule 5, time `check-every` on the slowest clock that the drift allows, and `
 If the latency varies by more than `check-every` lasts on the fastest clock, heartbeats can overtake
 each other, and `silence` has to outlast `check-every` + 6 × the most latency instead.
 
-Monitoring resumes within the watchdog, reset delay, boot time, silence, takeover wait and six
-rounds, all on the slowest clock, which is about 56s with the defaults. That counts from the end of
-the last fault, and a `delay` ends that much later than its `for` says.
+Monitoring resumes within six rounds, the reset delay and the boot time, plus the watchdog, silence
+and takeover wait on the slowest clock. With the defaults that is about 56s. It counts from the end
+of the last fault, and a `delay 2s` ends 2s later than its `for` says.
 
 ## Other rules that a user would notice
 - Every server starts as a standby, so each run opens with a gap that lasts until the first takeover.

@@ -82,24 +82,24 @@ cuts, reboots and late, lost or repeated packets:
 - A server that finishes no more checks has stopped within one watchdog timeout on the slowest
   clock, plus the reset delay (`Machine`).
 - While the simulation holds a server stalled, it does nothing (`Simulation.run_servers`).
-- Every millisecond of a run is recorded. It's in a gap exactly if the room had no owner or a stalled
-  one, and it's under the owner that it had (`run`, `Simulation.advance_to`). The total is the number
-  of milliseconds in gaps (`History.unmonitored`). Printing all this is only tested.
+- Every millisecond of a run is recorded. It's in a gap exactly if the room had no owner or a
+  stalled one, and it's under the owner that it had (`run`, `Simulation.advance_to`). The total is
+  the number of milliseconds in gaps (`History.unmonitored`). Printing all this is only tested.
 
 **Where the proofs stop.** They are about simulated hardware that keeps the timing limits: watchdogs
 always work, a mailbox keeps the highest order written to it, and each clock stays within the drift.
 The first four hold even if a clock's rate changes every millisecond, although a scenario can only
 give it one steady rate. They don't show that a run ends, or that it never panics.
 
-**Checked at run time:** that each clock is within the drift, that time never goes backward, and that
-no number overflows.
+**Checked at run time:** that each clock is within the drift, that time never goes backward, and
+that no number overflows.
 
 **Only tested,** on generated faults and settings. Those include a reset delay, boot time, drift and
 latency of zero, and takeover waits above the least.
 - Monitoring resumes and stays on, for the settings and within the time that NOTES.md gives, with
   steady or wandering clocks (src/recovery.tests). This includes the least `watchdog` and `silence`.
-- Stalls and power cuts last as long as the scenario says. Each reset, boot and takeover comes at the
-  millisecond that a plain model of the hardware gives, and each reset has the right cause.
+- Stalls and power cuts last as long as the scenario says. Each reset, boot and takeover comes at
+  the millisecond that a plain model of the hardware gives, and each reset has the right cause.
 - The printed timeline, ownership, resets, gaps and total match the run, to the millisecond.
 - A scenario is read as it was written.
 
