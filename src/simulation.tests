@@ -65,6 +65,19 @@ test "an owner that wakes to a stop order lets go at once, and is reset" {
   expect history.restarts() == [(26_000, :reset(0, :stop_order)), (36_000, :booted(0))]
 }
 
+// Its last renewal was at 20s, so its watchdog fires at 25s.
+test "a stop order isn't blamed for a reset that the watchdog had already begun" {
+  (wakes, cause) = each(
+    (24_999, ResetCause.stop_order),
+    (25_000, ResetCause.missed_checks),
+    (25_999, ResetCause.missed_checks),
+  )
+
+  history = minute_with([Fault { at: 20_500, kind: :stall(0), lasts: wakes - 20_500 }])
+  expect history.owned() == [(0, 14_000, wakes), (1, 34_000, 60_000)]
+  expect history.restarts() == [(26_000, :reset(0, cause)), (36_000, :booted(0))]
+}
+
 test "an owner that reaches no disk monitors the room until it's reset" {
   history = minute_with([cut(Links { server: 0 }, 20_500, 10_000)])
   expect history.owned() == [(0, 14_000, 26_000), (1, 34_000, 60_000)]
