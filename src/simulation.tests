@@ -174,9 +174,9 @@ data Board {
   server: Server,
   boots_at: Int? = none,  // It's none while the server is up.
   stalled_until: Int = 0,
-  since_renewal: Int = 0,  // In nanoseconds, by its own clock.
-  in_role: Int = 0,        // Likewise.
-  fired_at: Int? = none,
+  since_renewal: Int = 0,            // In nanoseconds, by its own clock.
+  in_role: Int = 0,                  // Likewise.
+  fired: (Int, ResetCause)? = none,  // When the watchdog fired, and why it hadn't been renewed.
   was_deposed: Bool = false,
 }
 
@@ -185,9 +185,12 @@ fn Board.restart(edit self, scenario: Scenario, clock_error: Int, now: Int) -> L
   var events = List<Event>()
   id = @server.id
   limits = scenario.settings.limits
-  if @fired_at is none and @since_renewal >= limits.watchdog * 1_000_000 { @fired_at = now }
-  if @boots_at is none and @fired_at == now - limits.reset_delay {
-    events.push(:reset(id, if @was_deposed { :stop_order } else { :missed_checks }))
+  if @fired is none and @since_renewal >= limits.watchdog * 1_000_000 {
+    @fired = (now, if @was_deposed { :stop_order } else { :missed_checks })
+  }
+
+  if @boots_at is none and @fired is some((at, cause)) and at == now - limits.reset_delay {
+    events.push(:reset(id, cause))
     @boots_at = now + scenario.boot_time
   }
 
