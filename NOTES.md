@@ -48,8 +48,8 @@ of the last fault, and a `delay 2s` ends 2s later than its `for` says.
 - While two disks are out of reach, servers are reset over and over, and nobody takes the room.
 - A reset is listed when it's complete, which is always the full reset delay after the watchdog
   fires. A server that loses power isn't listed as reset.
-- A reset is put down to a stop order if the server let go of the room because of one, even if its
-  watchdog had already fired by then.
+- A reset is put down to a stop order only if the server let go of the room because of one before
+  its watchdog fired.
 - A reset or a power cut ends a stall, and a stall that begins while its server is down does nothing.
 - A fault on a link affects the packets that are sent while it lasts. If delays overlap, the longest
   applies. If repeats overlap, each adds a copy. A disk keeps its contents through any fault.

@@ -16,7 +16,7 @@ After a timeline, the first of those runs prints:
 
     Resets
        35.223s  north is reset by its watchdog for not checking a majority of the disks
-      105.611s  south is reset by its watchdog after a stop order
+      105.611s  south is reset by its watchdog for not checking a majority of the disks
 
     Gaps in monitoring
         0.000s  to   14.041s  (14.041s)

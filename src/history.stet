@@ -1,9 +1,8 @@
 // What happened in a run, in true time.
 import ./disks { ServerId }
+import ./machine { ResetCause }
 import ./scenario { Fault }
 import ./server { Role }
-
-pub type ResetCause = stop_order | missed_checks
 
 pub type Event =
   | fault(Fault)

@@ -5,6 +5,8 @@ import ./disks { DiskId, DiskSet, Reply, Request, ServerId }
 import ./server { Server }
 import ./timing { Limits, Settings, ns_per_ms }
 
+pub type ResetCause = stop_order | missed_checks
+
 pub type Machine {
   pub readonly server: Server,
   pub readonly clock: Crystal,
@@ -14,6 +16,9 @@ pub type Machine {
 
   // The true time at which it fired, or will if the clock keeps its present rate.
   pub readonly watchdog_fires: Int,
+
+  // Why it fired, or will if it isn't renewed.
+  pub readonly reset_cause: ResetCause = :missed_checks,
 
   // A reset always takes the longest that it may, and the server runs on until it's complete.
   pub readonly up_until: Int,
@@ -147,6 +152,7 @@ pub fn Machine.receive(edit self, disk: DiskId, reply: Reply, now: Int) {
   renews = @server.receive(disk, reply, @clock.read(now))
   @order_placed = proof_only(if was is :ordering(_) { now } else { @order_placed })
   @steady_since = proof_only(now)
+  if @server.role is :stopped and now < @watchdog_fires { @reset_cause = :stop_order }
   if not renews { return }
 
   @previous_check_opened = @check_opened

@@ -1,6 +1,7 @@
 // Words a run's history for the person who asked for it.
 import unicode { Align }
-import ./history { Event, History, Interval, ResetCause }
+import ./history { Event, History, Interval }
+import ./machine { ResetCause }
 import ./network { Effect, Links }
 import ./scenario { Fault, Scenario }
 import ./server { Role }

@@ -1,7 +1,7 @@
 // Plays a scenario on a cluster, jumping from each moment at which something happens to the next.
 import ./cluster { Cluster }
 import ./disks { ServerId }
-import ./history { History, ResetCause }
+import ./history { History }
 import ./network { Trouble }
 import ./scenario { Fault, Scenario }
 import ./server { Role }
@@ -116,8 +116,7 @@ fn Simulation.run_servers(edit self) {
 fn Simulation.reset_or_boot(edit self, id: ServerId) {
   now = @cluster.now
   if @statuses[id] is :up(_) and not @cluster.machines[id].is_up(now) {
-    cause: ResetCause = if @role(id) is :stopped { :stop_order } else { :missed_checks }
-    @history.add_event(now, :reset(id, cause))
+    @history.add_event(now, :reset(id, @cluster.machines[id].reset_cause))
     @statuses[id] = :down(now + @boot_time)
   }
 

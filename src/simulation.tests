@@ -1,6 +1,7 @@
 import random
 import ./crystal { ClockError }
 import ./history { Event, Interval }
+import ./machine { ResetCause }
 import ./network { Latency, Links }
 import ./recovery { promised_runs }
 import ./server { Server }
@@ -85,11 +86,12 @@ test "an owner that reaches no disk monitors the room until it's reset" {
   expect history.restarts() == [(26_000, :reset(0, :missed_checks)), (36_000, :booted(0))]
 }
 
-// Its heartbeat of 21s still gets through, so the standby bids at 24s.
+// Its heartbeat of 21s still gets through, so the standby bids at 24s. It finds the order at 25s,
+// when its watchdog has just fired.
 test "an owner that reaches only one disk obeys the order that it finds there" {
   history = minute_with([1, 2].map(disk => cut(Links { server: 0, disk }, 20_500, 10_000)))
   expect history.owned() == [(0, 14_000, 25_000), (1, 35_000, 60_000)]
-  expect history.restarts() == [(26_000, :reset(0, :stop_order)), (36_000, :booted(0))]
+  expect history.restarts() == [(26_000, :reset(0, :missed_checks)), (36_000, :booted(0))]
 }
 
 test "with two disks dead, every server is reset, and monitoring resumes after the repair" {
