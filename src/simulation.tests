@@ -11,19 +11,19 @@ import ./timing { Limits, Pace, Settings }
 
 // Two servers with exact clocks and an instant network, so that the times can be worked out by
 // hand. Server 0 bids after 3s of silence, and takes control at 14s.
-fn minute_with(faults: List<Fault>) -> History {
-  scenario = Scenario {
+fn minute() -> Scenario {
+  Scenario {
     names: ["north", "south"],
     clocks: [0, 0],
     settings: Settings(Limits { watchdog: 5000, reset_delay: 1000, drift: 0 }, Pace {}),
     latency: Latency { least: 0, most: 0 },
     boot_time: 10_000,
     length: 60_000,
-    faults,
+    faults: [],
   }
-
-  run(scenario, seed: 1)
 }
+
+fn minute_with(faults: List<Fault>) -> History { run(Scenario { ..minute(), faults }, seed: 1) }
 
 fn History.owned(self) -> List<(Int, Int, Int)> {
   @ownerships.map(each => (Int(each.owner), each.interval.from, each.interval.to))
@@ -108,6 +108,18 @@ test "a server boots after the last of its power cuts, in whatever order they're
 
   expect history.owned() == [(0, 14_000, 20_500), (1, 34_000, 60_000)]
   expect history.restarts() == [(40_000, :booted(0))]
+}
+
+// North stalls while the replies to its check of 20.6s are on their way, and boots again at 35.6s.
+test "the replies that a stalled server never read don't reach it after its reset" {
+  faults = [
+    Fault { at: 20_700, kind: :stall(0), lasts: each(10_000, 42_000) },
+    Fault { at: 60_000, kind: :power_cut(1), lasts: 60_000 },
+  ]
+
+  slow_links = Latency { least: 100, most: 100 }
+  history = run(Scenario { ..minute(), latency: slow_links, length: 90_000, faults }, seed: 1)
+  expect history.gaps_after_start() == [(20_700, 35_600), (60_000, 74_600)]
 }
 
 test "each millisecond has at most one owner, and is reported as the timeline has it" (
