@@ -157,6 +157,48 @@ test "jumping ahead misses nothing that a step for each millisecond finds" (stor
   expect stepped.history == run(scenario, storm.seed)
 }
 
+fn takes_down(event: Event, id: ServerId) -> Bool {
+  event is :reset(down, _) | :fault(Fault { kind: :power_cut(down), .. }) and down == id
+}
+
+// The faults of a run, with each stall cut off just after its server next went down.
+fn History.faults_with_short_stalls(self) -> List<Fault> {
+  var faults = List<Fault>()
+  for index, (_, event) in @events {
+    :fault(fault) = event else continue
+    var lasts = fault.lasts
+    if fault.kind is :stall(id)
+        and @events[index..].first_where(later => takes_down(later.1, id)) is some((down, _)) {
+      lasts = min(lasts, down + 1 - fault.at)
+    }
+
+    faults.push(Fault { ..fault, lasts })
+  }
+
+  faults
+}
+
+test "what is left of a stall when its server goes down makes no difference to anyone" (
+  storm: Storm,
+) {
+  scenario = each(storm.variants()).scenario()
+  faults = run(scenario, storm.seed).faults_with_short_stalls()
+  var long = Simulation(scenario, storm.seed)
+  var short = Simulation(Scenario { ..scenario, faults }, storm.seed)
+  for time in 0..storm_length {
+    long.play_millisecond()
+    short.play_millisecond()
+    for id, machine in long.cluster.machines {
+      expect machine.server == short.cluster.machines[id].server
+    }
+
+    long.advance_to(time + 1)
+    short.advance_to(time + 1)
+  }
+
+  expect long.history.gaps == short.history.gaps
+}
+
 // Now and then, gives one clock another rate, which is mostly at an end of the drift.
 fn Simulation.wander(edit self, edit rng: random.Rng) -> ignorable (ServerId, ClockError)? {
   if rng.below(8) > 0 { return none }
