@@ -50,7 +50,8 @@ of the last fault, and a `delay 2s` ends 2s later than its `for` says.
   fires. A server that loses power isn't listed as reset.
 - A reset is put down to a stop order only if the server let go of the room because of one before
   its watchdog fired.
-- A reset or a power cut ends a stall, and a stall that begins while its server is down does nothing.
+- A stalled server reads its replies when it wakes. A reset or a power cut ends the stall, and those
+  replies are lost. A stall that begins while its server is down does nothing.
 - A fault on a link affects the packets that are sent while it lasts. If delays overlap, the longest
   applies. If repeats overlap, each adds a copy. A disk keeps its contents through any fault.
 - A setting that is given twice is an error. A fault at or after the end of the run never happens.

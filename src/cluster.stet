@@ -62,7 +62,11 @@ pub fn Cluster.advance_to(edit self, time: Int) {
   @now = time
 }
 
-pub fn Cluster.boot(edit self, id: ServerId) { @machines[id] = @machines[id].rebooted(@now) }
+// The replies that it hadn't read are lost, but those that are still on their way may reach it.
+pub fn Cluster.boot(edit self, id: ServerId) {
+  @network.drop_held(id)
+  @machines[id] = @machines[id].rebooted(@now)
+}
 
 pub fn Cluster.cut_power(edit self, id: ServerId) { @machines[id].cut_power(@now) }
 
@@ -75,10 +79,10 @@ pub fn Cluster.set_clock_error(edit self, id: ServerId, error: ClockError) {
 
 pub fn Cluster.add_trouble(edit self, trouble: Trouble) { @network.add_trouble(trouble) }
 
-pub fn Cluster.postpone_next_packet(edit self, due: Int) {
+pub fn Cluster.hold_next_packet(edit self, due: Int) {
   claim @now == old @now and @machines == old @machines
 
-  @network.postpone_next(due)
+  @network.hold_next(due)
 }
 
 pub fn Cluster.tick(edit self, id: ServerId) {

@@ -60,7 +60,7 @@ test "the worst case really happens, and the shortest wait only just outlasts it
   }
 
   for _ in 0..disk_count {
-    cluster.postpone_next_packet(cluster.machines[0].watchdog_fires - 1)
+    cluster.hold_next_packet(cluster.machines[0].watchdog_fires - 1)
   }
 
   cluster.tick(1)

@@ -25,7 +25,8 @@ fn Links.carry(self, packet: Packet) -> Bool {
 // It affects the packets that are sent before `until`.
 pub data Trouble { links: Links, effect: Effect, until: Int }
 
-pub data Flight { due: Int, serial: Int, packet: Packet }
+// A held packet has reached its server, and waits there until it's due to be read.
+pub data Flight { due: Int, serial: Int, packet: Packet, is_held: Bool }
 
 fn arrives_first(a: Flight, b: Flight) -> Bool { (a.due, a.serial) < (b.due, b.serial) }
 
@@ -68,13 +69,13 @@ pub fn Network.add_trouble(edit self, trouble: Trouble) {
 pub fn Network.send(edit self, packet: Packet, now: Int) {
   claim every carried in @packets() { carried == packet or (old @packets()).has(carried) }
 
-  for due in @conditions.arrivals(packet, now) { @launch(packet, due) }
+  for due in @conditions.arrivals(packet, now) { @launch(packet, due, is_held: false) }
 }
 
-fn Network.launch(edit self, packet: Packet, due: Int) {
+fn Network.launch(edit self, packet: Packet, due: Int, is_held: Bool) {
   claim every carried in @packets() { carried == packet or (old @packets()).has(carried) }
 
-  @flights.push(Flight { due, serial: @sent, packet }, arrives_first)
+  @flights.push(Flight { due, serial: @sent, packet, is_held }, arrives_first)
   @sent += 1
 }
 
@@ -89,9 +90,15 @@ pub fn Network.take_next(edit self) -> Packet? {
   @flights.pop(arrives_first)?.packet
 }
 
-// Has the packet that arrives next arrive at `due` instead.
-pub fn Network.postpone_next(edit self, due: Int) {
+// Has the packet that arrives next wait, unread, until `due`.
+pub fn Network.hold_next(edit self, due: Int) {
   claim every carried in @packets() { (old @packets()).has(carried) }
 
-  if @take_next() is some(packet) { @launch(packet, due) }
+  if @take_next() is some(packet) { @launch(packet, due, is_held: true) }
+}
+
+pub fn Network.drop_held(edit self, server: ServerId) {
+  claim every carried in @packets() { (old @packets()).has(carried) }
+
+  @flights.retain(flight => not (flight.is_held and flight.packet.server == server), arrives_first)
 }

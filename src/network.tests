@@ -43,11 +43,19 @@ test "a repeated packet arrives twice" {
   expect network.drain() == [(2, 1, 2), (2, 1, 2)]
 }
 
-test "a postponed packet arrives later" {
+test "a held packet arrives later" {
   var network = steady_network()
   for disk in 0..2 { network.send(between(0, disk), 0) }
-  network.postpone_next(7)
+  network.hold_next(7)
   expect network.drain() == [(2, 0, 1), (7, 0, 0)]
+}
+
+test "dropping a server's held packets leaves those on their way, and other servers' too" {
+  var network = steady_network()
+  for packet in [between(0, 0), between(1, 0), between(0, 1)] { network.send(packet, 0) }
+  for _ in 0..2 { network.hold_next(7) }
+  network.drop_held(0)
+  expect network.drain() == [(2, 0, 1), (7, 1, 0)]
 }
 
 test "a lossy link loses about its share, and the rest arrive within the latency" {

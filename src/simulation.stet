@@ -97,7 +97,7 @@ fn Simulation.run_servers(edit self) {
   while @cluster.network.next_flight() is some(flight) and flight.due <= now {
     id = flight.packet.server
     if flight.packet.body is :reply(_) and @statuses[id] is :up(wakes) and now < wakes {
-      @cluster.postpone_next_packet(wakes)
+      @cluster.hold_next_packet(wakes)
     } else {
       was = @role(id)
       @cluster.deliver_next_packet()
