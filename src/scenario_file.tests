@@ -51,6 +51,11 @@ test "a short wait is refused, even if the limits come after it" {
   }
 }
 
+test "a reset delay isn't rounded down so that a short wait is accepted" {
+  expect complaint("{start}reset-delay 900ns\ndrift 0ppm\ntakeover-wait 10s")
+    == "line 3: expected whole milliseconds, but found `900ns`"
+}
+
 test "a generated scenario reads back the same, unless its wait is made too short" (storm: Storm) {
   scenario = storm.scenario()
   text = file_of(scenario)
