@@ -95,6 +95,31 @@ test "a mistake in a line is reported with its number" {
   expect complaint("{start}{line}") == "line 3: {message}"
 }
 
+type PartOfMillisecond = Int where 0 <= it < 1_000_000
+
+test "a time is read exactly, or refused if it isn't whole milliseconds" (
+  whole: Span,
+  extra_ns: PartOfMillisecond,
+) {
+  ns = each(0, extra_ns % 1000, extra_ns)
+  fraction = ns.zero_pad(6)
+  in_seconds = "{whole / 1000}.{(whole % 1000).zero_pad(3)}{fraction}"
+  word = each(
+    "{whole}.{fraction}ms",
+    "{whole * 1_000_000 + ns}ns",
+    "{whole / 86_400_000}d{whole % 86_400_000}ms{ns}ns",
+    "+{in_seconds}s",
+    "PT{in_seconds}S",
+  )
+
+  text = "{start}reset-delay {word}"
+  if ns == 0 {
+    expect parse(text).settings.limits.reset_delay == whole
+  } else {
+    expect complaint(text) == "line 3: expected whole milliseconds, but found `{word}`"
+  }
+}
+
 test "a scenario needs two servers, a length, and clocks within its drift" {
   expect complaint("") == "there is no `servers` line"
   expect complaint("servers a") == "line 1: there have to be at least two servers"
