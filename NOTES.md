@@ -54,4 +54,5 @@ of the last fault, and a `delay 2s` ends 2s later than its `for` says.
   replies are lost. A stall that begins while its server is down does nothing.
 - A fault on a link affects the packets that are sent while it lasts. If delays overlap, the longest
   applies. If repeats overlap, each adds a copy. A disk keeps its contents through any fault.
+- A time that isn't whole milliseconds is an error. Digits finer than a nanosecond are ignored.
 - A setting that is given twice is an error. A fault at or after the end of the run never happens.

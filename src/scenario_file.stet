@@ -130,7 +130,13 @@ fn expected(what: Str, found: Str) -> Mistake {
 
 fn span(word: Str) -> Span {
   duration = time.parse_duration(word) else fail expected("a time such as 1.5s", word)
-  if duration.micros() % 1000 != 0 { fail expected("whole milliseconds", word) }
+
+  // Parsing rounds down to a microsecond, so stray nanoseconds only show in the time's negative.
+  negative = time.parse_duration("-{word.trim_prefix("+").trim_prefix("-")}")
+  if duration.micros() % 1000 != 0 or negative?.micros() != -duration.micros().abs() {
+    fail expected("whole milliseconds", word)
+  }
+
   Span.of(duration.ms()) else fail expected("a time from 0s to 10y", word)
 }
 
