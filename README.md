@@ -98,6 +98,7 @@ that no number overflows.
 latency of zero, and takeover waits above the least.
 - Monitoring resumes and stays on, for the settings and within the time that NOTES.md gives, with
   steady or wandering clocks (src/recovery.tests). This includes the least `watchdog` and `silence`.
+- With one sound set of timings, no fault of one disk or of the standbys interrupts a healthy owner.
 - Stalls and power cuts last as long as the scenario says. Each reset, boot and takeover comes at
   the millisecond that a plain model of the hardware gives, and each reset has the right cause.
 - The printed timeline, ownership, resets, gaps and total match the run, to the millisecond.

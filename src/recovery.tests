@@ -1,7 +1,9 @@
 // Rule 5: once the faults are over, somebody monitors the room again. The limits here are the ones
 // in NOTES.md, and none of them is worked out by the code under test.
+import ./disks { DiskId }
 import ./history { History }
-import ./scenario { Fault, Scenario }
+import ./network { Links }
+import ./scenario { Fault, FaultKind, Scenario }
 import ./simulation { run }
 import ./storms { Storm, Timing, sound_timing }
 
@@ -94,4 +96,34 @@ test "a silence that is two milliseconds under its limit deposes a healthy owner
   expect timing.shortest_silence() == 12
   expect calm(Timing { ..timing, silence: 12 }).ownerships.map(held => held.owner) == [0]
   expect calm(Timing { ..timing, silence: 10 }).ownerships.map(held => held.owner) == [0, 1]
+}
+
+// Moves a fault off the first server, and off all of its links but the one to the weak disk.
+fn sparing_first(kind: FaultKind, weak: DiskId) -> FaultKind {
+  match kind {
+    :stall(0) => :stall(1)
+    :power_cut(0) => :power_cut(1)
+    :trouble(links, effect) if links.server is none or links.server == 0 =>
+      :trouble(Links { ..links, disk: weak }, effect)
+    else => kind
+  }
+}
+
+// The standbys boot late, so the first server owns the room before the drawn faults begin.
+test "one bad disk, and any trouble with the standbys, never interrupt a healthy owner" (
+  storm: Storm,
+  weak: DiskId,
+) {
+  scenario = Storm { ..storm, timing: sound_timing }.scenario()
+  var faults = scenario.faults.map(fault => {
+    Fault { ..fault, at: fault.at + 300, kind: sparing_first(fault.kind, weak) }
+  })
+
+  for id in 1..scenario.names.size {
+    faults.push(Fault { at: 0, kind: :power_cut(id), lasts: 60 })
+  }
+
+  history = run(Scenario { ..scenario, faults }, storm.seed)
+  expect history.ownerships.map(held => held.owner) == [0]
+  expect history.gaps.all(gap => gap.to <= 300)
 }
