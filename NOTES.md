@@ -12,6 +12,15 @@
   may be taking over too. A standby isn't reset by the order.
 - **Is a stalled owner monitoring?** Here it isn't, so a stall is a gap. It still counts as
   controlling the room, because it could wake and act at any moment.
+- **May one slow disk hold up a takeover?** Here it does, for about twice its delay, because any
+  change in the heartbeat breaks the silence, however old it is. If the owner loses power under
+  `delay 1m disk 3`, the gap is 134s, and with that disk dead it's 14s. A standby could instead
+  ignore a heartbeat that is older than one it has read from the same server.
+- **Should settings below rule 5's limits be refused, or warned of?** Here they are accepted without
+  a word, since the spec refuses only a short wait. With `watchdog 1s`, nobody ever takes the room.
+- **Should a stop order lapse?** Here it never does. An order that reached one disk which the owner
+  couldn't read stops that owner when the link is mended, even an hour after its sender died. If
+  there is no other server, the gap is 50s. Letting orders lapse would need a new proof of rule 1.
 
 ## Rules that must always hold
 1. Within the stated timing limits, two servers never control the room at once. A clock whose rate
@@ -45,7 +54,8 @@ of the last fault, and a `delay 2s` ends 2s later than its `for` says.
 - A `silence` or a `watchdog` below rule 5's limits is accepted. It may show up as repeated
   takeovers or resets, and the other rules still hold.
 - An owner obeys a higher order that it finds on even one disk, and even if the sender has since died.
-- While two disks are out of reach, servers are reset over and over, and nobody takes the room.
+- While two disks are out of reach, servers are reset over and over, and no new takeover gets as far
+  as its wait. A server that was already waiting may still take the room, until it's reset.
 - A reset is listed when it's complete, which is always the full reset delay after the watchdog
   fires. A server that loses power isn't listed as reset.
 - A reset is put down to a stop order only if the server let go of the room because of one before

@@ -101,8 +101,9 @@ latency of zero, and takeover waits above the least.
 - With one sound set of timings, no fault of one disk or of the standbys interrupts a healthy owner.
 - Stalls and power cuts last as long as the scenario says. Each reset, boot and takeover comes at
   the millisecond that a plain model of the hardware gives, and each reset has the right cause.
+- A stall has no more effect once its server has been reset or has lost power.
 - The printed timeline, ownership, resets, gaps and total match the run, to the millisecond.
-- A scenario is read as it was written.
+- A scenario is read as it was written, and a time with part of a millisecond is refused.
 
 **Only tested,** on examples:
 - The worst-case reset time is no longer than it has to be: one test gets within 3ms of it.
