@@ -38,6 +38,10 @@ They are in src/server.stet.
 4. On reading an order higher than its own, a server abandons its takeover. An owner lets go of the
    room and stops renewing its watchdog.
 
+**Real disks need an atomic compare-and-write, or two servers may control the room.** A mailbox has
+to keep the highest order written to it. On a disk that only overwrites, a late write could erase a
+newer order.
+
 The **worst-case reset time** is two watchdog timeouts on the slowest clock, plus the reset delay,
 all as the fastest clock would measure it. The watchdog counts twice because a rival may read its
 mailbox just before the order lands, stall, and renew at the last moment on that stale reading.

@@ -110,6 +110,31 @@ test "the example gives the owners that README.md shows" with scenarios {
   with_tool(() => { expect run_command("", input: night).stdout.contains(owners) })
 }
 
+// Two servers whose packets each take a millisecond.
+const steady = "servers north south\nlatency 1ms 1ms\n"
+
+// South's order reaches only disk 3, which north can't read until 200s.
+test "a stop order never lapses, though its sender died long ago" with scenarios {
+  input = steady + """
+    run 5m
+    at 20s for 3m cut north disk 3
+    at 30s for 4s stall north
+    at 32.068s for 2s cut south disk 1
+    at 32.068s for 2s cut south disk 2
+    at 34s for 10m power-off south
+    """
+  with_tool(() => {
+    output = run_command("", input: input).stdout
+    expect rows_under("Resets", output)
+      == ["206.334s north is reset by its watchdog after a stop order"]
+    expect rows_under("Gaps in monitoring", output) == [
+      "0.000s to 14.014s (14.014s)",
+      "30.000s to 34.000s (4.000s)",
+      "200.334s to 250.348s (50.014s)",
+    ]
+  })
+}
+
 // Generated runs, from the scenario's text to the printed report.
 
 // The lines under a heading, with a single space between their words.
