@@ -135,6 +135,32 @@ test "a stop order never lapses, though its sender died long ago" with scenarios
   })
 }
 
+// The gaps in a run, after the one that it opens with.
+fn later_gaps(input: Str) -> List<Text> {
+  copy rows_under("Gaps in monitoring", run_command("", input: input).stdout)[1..]
+}
+
+test "a very slow disk holds up a takeover no more than a dead one" with scenarios {
+  trouble = each("cut", "delay 1m", "delay 5m")
+  input = "{steady}run 10m\nat 30s for 10m {trouble} disk 3\nat 4m for 10m power-off north"
+  with_tool(() => {
+    expect later_gaps(input) == ["240.000s to 253.494s (13.494s)"]
+  })
+}
+
+test "the owner's slow link to one disk doesn't hold up a takeover" with scenarios {
+  input = """
+    servers north south east
+    latency 1ms 1ms
+    run 4m
+    at 20s for 4m delay 45s north disk 1
+    at 2m for 10m power-off north
+    """
+  with_tool(() => {
+    expect later_gaps(input) == ["120.000s to 133.254s (13.254s)"]
+  })
+}
+
 // Generated runs, from the scenario's text to the printed report.
 
 // The lines under a heading, with a single space between their words.
