@@ -91,6 +91,41 @@ test "a standby stays one while the heartbeat changes" {
   expect server.role == :standby
 }
 
+type Few = Int where 0 <= it < 3
+
+data Beat { sender: Few, boot: Few, number: Few }
+
+fn Beat.heartbeat(self) -> Heartbeat {
+  Heartbeat { sender: @sender, check: CheckId { boot: @boot, number: @number } }
+}
+
+fn Beat.is_later_than(self, other: Beat) -> Bool {
+  @sender == other.sender
+    and (@boot > other.boot or (@boot == other.boot and @number > other.number))
+}
+
+test "a heartbeat breaks the silence unless a later one was read, or this one on this disk" (
+  reads: List<(DiskId, Beat?)>,
+) {
+  var server = booted(1)
+  for at, (disk, found) in reads {
+    is_news = found is some(beat) and not reads[..at].any(((earlier_disk, earlier)) => {
+      earlier is some(known)
+        and (known.is_later_than(beat) or (known == beat and earlier_disk == disk))
+    })
+
+    clock = at + 1
+    expected = if is_news { clock } else { server.last_heard }
+    heartbeat = found.map(beat => beat.heartbeat())
+    _ = server.receive(
+      disk,
+      :checked(Reading { check: server.check, mailbox: none, heartbeat }),
+      clock,
+    )
+    expect server.last_heard == expected
+  }
+}
+
 test "a standby doesn't take its own stall for silence" {
   var server = booted(1)
   server.finish_check(0)
