@@ -1,10 +1,7 @@
 # Notes
 
 ## Open questions about the spec
-- **May one slow disk hold up a takeover?** Here it does, for about twice its delay, because any
-  change in the heartbeat breaks the silence, however old it is. If the owner loses power under
-  `delay 1m disk 3`, the gap is 134s, and with that disk dead it's 14s. A standby could instead
-  ignore a heartbeat that is older than one it has read from the same server.
+None.
 
 ## Rules that must always hold
 1. Within the stated timing limits, two servers never control the room at once. A clock whose rate
@@ -16,6 +13,9 @@
    promised for every setting in which `watchdog` and `silence` are above the limits below. A run
    gets a warning exactly when they aren't.
 6. The report shows every moment in which nobody was monitoring the room.
+7. With the default timings, a standby that has been running and no other fault, the gap after an
+   owner loses power is under 21s, however slow one disk or one link is.
+8. One bad disk, or any trouble with the standbys, never interrupts a healthy owner.
 
 For rule 5, time `check-every` on the slowest clock that the drift allows, and `watchdog` and
 `silence` on the fastest, each rounded up to a millisecond. Then:

@@ -38,6 +38,15 @@ They are in src/server.stet.
 4. On reading an order higher than its own, a server abandons its takeover. An owner lets go of the
    room and stops renewing its watchdog.
 
+A heartbeat breaks a standby's silence unless the standby has already read a later one from the same
+server, on any disk, or this same one on this same disk. Later means from a later boot, or from a
+later check in the same boot. So a server's latest heartbeat counts once on each disk, and the old
+ones that a slow disk delivers don't count. A new stop order breaks the silence too, and a disk that
+holds no heartbeat doesn't.
+
+**A standby forgets what it has read when it boots.** So old heartbeats may still hold up one that
+never read their sender's last, for as long as a slow disk or link goes on delivering them.
+
 **Real disks need an atomic compare-and-write, or two servers may control the room.** A mailbox has
 to keep the highest order written to it. On a disk that only overwrites, a late write could erase a
 newer order.
@@ -85,6 +94,8 @@ cuts, reboots and late, lost or repeated packets:
   answer never counts toward a second renewal (`Machine.receive`, `Server.receive`).
 - A server that finishes no more checks has stopped within one watchdog timeout on the slowest
   clock, plus the reset delay (`Machine`).
+- A heartbeat is taken for news exactly when no later one from its sender has been read, nor this
+  one on this disk (`Heartbeats`). That a standby times its silence from those is only tested.
 - While the simulation holds a server stalled, it does nothing (`Simulation.run_servers`).
 - Every millisecond of a run is recorded. It's in a gap exactly if the room had no owner or a
   stalled one, and it's under the owner that it had (`run`, `Simulation.advance_to`). The total is
@@ -102,6 +113,8 @@ that no number overflows.
 latency of zero, and takeover waits above the least.
 - Monitoring resumes and stays on, for the settings and within the time that NOTES.md gives, with
   steady or wandering clocks (src/recovery.tests). This includes the least `watchdog` and `silence`.
+- With the default timings and a standby that has been running, the gap after the owner loses power
+  is under 21s, however slow one disk or link is (src/takeover.tests).
 - With one sound set of timings, no fault of one disk or of the standbys interrupts a healthy owner.
 - Stalls and power cuts last as long as the scenario says. Each reset, boot and takeover comes at
   the millisecond that a plain model of the hardware gives, and each reset has the right cause.

@@ -45,7 +45,13 @@ pub fn keep_highest(edit held: Order?, order: Order) {
 // Names one of a server's checks. The boot keeps an answer from before a reset from counting after.
 pub data CheckId { boot: Int, number: Int }
 
-// Only a change in the heartbeat means anything. It shows that someone has finished another check.
+pub fn CheckId.is_later_than(self, other: CheckId) -> Bool {
+  claim result == (@boot > other.boot or (@boot == other.boot and @number > other.number))
+
+  (@boot, @number) > (other.boot, other.number)
+}
+
+// Only a new heartbeat means anything. It shows that its sender has finished another check.
 pub data Heartbeat { sender: ServerId, check: CheckId }
 
 pub type Request =

@@ -161,6 +161,25 @@ test "the owner's slow link to one disk doesn't hold up a takeover" with scenari
   })
 }
 
+test "the owner's last heartbeat counts again when a slow disk delivers it" with scenarios {
+  input = "{steady}run 2m\nat 20s for 2m delay 1s disk 2\nat 1m for 10m power-off north"
+  with_tool(() => { expect later_gaps(input) == ["60.000s to 75.138s (15.138s)"] })
+}
+
+// South wakes to find north's new heartbeat, whose check has a lower number than the last it read.
+test "a heartbeat from a later boot breaks the silence" with scenarios {
+  input = steady + """
+    run 3m
+    boot-time 1s
+    at 2m for 100ms power-off north
+    at 121s for 4s stall south
+    """
+  with_tool(() => {
+    expect rows_under("Ownership", run_command("", input: input).stdout)
+      == ["14.014s to 120.000s (105.986s) north", "135.114s to 180.000s (44.886s) north"]
+  })
+}
+
 // Generated runs, from the scenario's text to the printed report.
 
 // The lines under a heading, with a single space between their words.

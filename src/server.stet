@@ -1,7 +1,8 @@
 // The rules that each server follows. A server knows only its own clock, in nanoseconds, and the
 // replies that reach it. Any request or reply may be late, lost or repeated.
 import ./disks { CheckId, DiskId, DiskSet, Heartbeat, Order, Reading, Reply, Request, ServerId }
-import ./disks { covers, disk_count, keep_highest }
+import ./disks { covers, keep_highest }
+import ./heartbeats { Heartbeats }
 import ./timing { Settings, ns_per_ms }
 
 pub type Role =
@@ -42,7 +43,7 @@ pub type Server {
   // For each server, the disks that have stored the order of the latest takeover in its mailbox.
   pub readonly confirmed: List<DiskSet>,
 
-  heartbeats: [Heartbeat?; disk_count] = [none; disk_count],
+  heartbeats: Heartbeats,
   last_heard: Int,
 }
   claim @check.number >= 0 and not @answered.is_majority()
@@ -76,6 +77,7 @@ pub fn Server.new(
     check_began: clock,
     next_poll: clock,
     confirmed: List.filled(server_count, DiskSet {}),
+    heartbeats: Heartbeats(server_count),
     last_heard: clock,
   }
 }
@@ -168,7 +170,7 @@ pub fn Server.receive(edit self, disk: DiskId, reply: Reply, clock: Int) -> Bool
 
   match reply {
     :checked(reading) => {
-      @read_heartbeat(disk, reading.heartbeat, clock)
+      if reading.heartbeat is some(heartbeat) { @read_heartbeat(disk, heartbeat, clock) }
       if reading.mailbox is some(order) { @read_order(order, clock) }
       @count_answer(disk, reading.check, clock)
     }
@@ -179,10 +181,8 @@ pub fn Server.receive(edit self, disk: DiskId, reply: Reply, clock: Int) -> Bool
   }
 }
 
-fn Server.read_heartbeat(edit self, disk: DiskId, heartbeat: Heartbeat?, clock: Int) {
-  if heartbeat == @heartbeats[disk] { return }
-  @heartbeats[disk] = heartbeat
-  @last_heard = clock
+fn Server.read_heartbeat(edit self, disk: DiskId, heartbeat: Heartbeat, clock: Int) {
+  if @heartbeats.record(disk, heartbeat) { @last_heard = clock }
 }
 
 // An order on even one disk is obeyed, since it may be the only one that two majorities share.
