@@ -1,7 +1,18 @@
 # Notes
 
 ## Open questions about the spec
-None.
+Rules 7 and 8 each fail in one narrow case, under the heartbeat rule as the owner gave it. Both come
+from the late heartbeats of a server that isn't the owner. src/main.tests has a run of each.
+- **Should the heartbeat of a bid that lost break the silence?** Here it does, like any other that
+  is news. If a slow disk delivers one just after the owner dies, and then the owner's last, the
+  silence starts over twice. With three servers, `at 0s for 18s delay 6.5s disk 3` and
+  `at 14.18s for 1m power-off north`, the gap is 21.012s, which breaks rule 7. A standby could
+  instead ignore a server that it knows to have been outbid.
+- **Should each server have its own place for a heartbeat on the disks?** Here a disk holds one, so
+  another server's late heartbeats can overwrite the owner's. If they hide it for a whole silence,
+  on every disk that a standby reads, the standby deposes a healthy owner, which breaks rule 8. One
+  `delay` on a server's links can do it, if it begins just as that server bids. So can a former
+  owner's slow links to two disks, if a standby can't reach the third.
 
 ## Rules that must always hold
 1. Within the stated timing limits, two servers never control the room at once. A clock whose rate

@@ -47,6 +47,9 @@ holds no heartbeat doesn't.
 **A standby forgets what it has read when it boots.** So old heartbeats may still hold up one that
 never read their sender's last, for as long as a slow disk or link goes on delivering them.
 
+The late heartbeats of a bid that lost, or of a former owner, can also hold a standby up for another
+silence, or hide a healthy owner's so that it's deposed. NOTES.md has both cases.
+
 **Real disks need an atomic compare-and-write, or two servers may control the room.** A mailbox has
 to keep the highest order written to it. On a disk that only overwrites, a late write could erase a
 newer order.
@@ -114,8 +117,10 @@ latency of zero, and takeover waits above the least.
 - Monitoring resumes and stays on, for the settings and within the time that NOTES.md gives, with
   steady or wandering clocks (src/recovery.tests). This includes the least `watchdog` and `silence`.
 - With the default timings and a standby that has been running, the gap after the owner loses power
-  is under 21s, however slow one disk or link is (src/takeover.tests).
+  is under 21s, however slow one disk or link is (src/takeover.tests). This leaves out runs in which
+  the heartbeat of a bid that lost is still on its way.
 - With one sound set of timings, no fault of one disk or of the standbys interrupts a healthy owner.
+  The faults begin once it owns the room, and no other server has bid.
 - Stalls and power cuts last as long as the scenario says. Each reset, boot and takeover comes at
   the millisecond that a plain model of the hardware gives, and each reset has the right cause.
 - A stall has no more effect once its server has been reset or has lost power.

@@ -180,6 +180,44 @@ test "a heartbeat from a later boot breaks the silence" with scenarios {
   })
 }
 
+// The limits of the heartbeat rule, which README.md and NOTES.md describe.
+
+// South's own heartbeat has replaced north's last on the other disks by the time that it boots.
+test "old heartbeats hold up a standby that has booted since their sender's last" with scenarios {
+  input = steady + """
+    run 10m
+    at 20s for 2m delay 2m north disk 3
+    at 2m for 1h power-off north
+    at 140s for 1s power-off south
+    """
+  with_tool(() => {
+    expect later_gaps(input)
+      == ["120.000s to 133.254s (13.254s)", "140.000s to 254.152s (114.152s)"]
+  })
+}
+
+test "the late heartbeat of a bid that lost can stretch a gap past 21s" with scenarios {
+  input = """
+    servers north south east
+    run 1m
+    at 0s for 18s delay 6.5s disk 3
+    at 14.18s for 1m power-off north
+    """
+  with_tool(() => { expect later_gaps(input) == ["14.180s to 35.192s (21.012s)"] })
+}
+
+// South's heartbeats land on every disk just after north's, and just before east reads them.
+test "the late heartbeats of a bid that lost can hide a healthy owner's" with scenarios {
+  input = """
+    servers north south east
+    latency 1ms 1ms
+    run 2m
+    at 0s for 500ms stall east
+    at 3.008s for 10s delay 60.2s south
+    """
+  with_tool(() => { expect later_gaps(input) == ["67.138s to 77.640s (10.502s)"] })
+}
+
 // Generated runs, from the scenario's text to the printed report.
 
 // The lines under a heading, with a single space between their words.
