@@ -28,6 +28,20 @@ After a timeline, the first of those runs prints:
 It exits with 1 if the takeover wait is refused, 2 if the scenario can't be read, and 3 if output
 was lost. The same scenario and seed always give the same run.
 
+## Warnings
+If `watchdog` or `silence` is below the least for which monitoring is promised to resume, a line for
+each goes to standard error:
+
+    fence: warning: watchdog 1.000s is below 1.012s, so monitoring may fail even without faults
+
+The first time is the setting, whether given or the default. The second is the least that is
+promised, given the scenario's `check-every`, `latency` and `drift`, as NOTES.md works it out. With
+too short a watchdog, servers may be reset between two checks. With too short a silence, a standby
+may depose a healthy owner. Two servers still never control the room at once.
+
+The run goes ahead, with the same output and exit code. A scenario that is refused or can't be read
+gets no warning.
+
 ## The rules that a server follows
 They are in src/server.stet.
 1. It reads its mailbox on every disk, and renews its watchdog when two have answered.
@@ -116,6 +130,7 @@ that no number overflows.
 latency of zero, and takeover waits above the least.
 - Monitoring resumes and stays on, for the settings and within the time that NOTES.md gives, with
   steady or wandering clocks (src/recovery.tests). This includes the least `watchdog` and `silence`.
+- A run gets a warning exactly when its `watchdog` or `silence` is below that least.
 - With the default timings and a standby that has been running, the gap after the owner loses power
   is under 21s, however slow one disk or link is (src/takeover.tests). This leaves out runs in which
   the heartbeat of a bid that lost is still on its way.

@@ -4,6 +4,7 @@ import io
 import system
 import ./report { seconds }
 import ./scenario_file { Invalid }
+import ./shortfalls { Shortfall, shortfalls }
 import ./simulation
 import ./timing { WaitTooShort }
 
@@ -38,6 +39,10 @@ fn main() -> u8 {
     }
   }
 
+  for shortfall in shortfalls(scenario.settings, scenario.latency) {
+    io.print_error(warning(shortfall))
+  }
+
   output = report.report(scenario, simulation.run(scenario, options.seed))
   io.with_stdout(print => print(output)) catch e {
     return complain(exit_output_lost, "the output is incomplete: {e}")
@@ -49,4 +54,9 @@ fn main() -> u8 {
 fn refusal(short: WaitTooShort) -> Text {
   "refused: the takeover wait of {seconds(short.wait)} is shorter than the worst-case reset time "
     + "of {seconds(short.worst_case_reset)}"
+}
+
+fn warning(short: Shortfall) -> Text {
+  "fence: warning: {short.setting.name} {seconds(short.value)} is below {seconds(short.least)}, "
+    + "so monitoring may fail even without faults"
 }

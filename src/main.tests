@@ -1,8 +1,9 @@
 // These tests run the real main on a simulated machine.
 import server/scenarios { CommandResult, run_command, write_file }
 import ./history { Event }
-import ./scenario { Fault }
-import ./storms { Storm, file_of, storm_length }
+import ./recovery { least_promised }
+import ./scenario { Fault, Scenario }
+import ./storms { Storm, Timing, file_of, storm_length }
 import ./timeline { rooms_from }
 
 // With exact clocks and an instant network, the times can be worked out by hand.
@@ -218,6 +219,81 @@ test "the late heartbeats of a bid that lost can hide a healthy owner's" with sc
   with_tool(() => { expect later_gaps(input) == ["67.138s to 77.640s (10.502s)"] })
 }
 
+// Warnings.
+
+fn warning_line(setting: Str, value: Str, least: Str) -> Text {
+  "fence: warning: {setting} {value} is below {least}, so monitoring may fail even without faults\n"
+}
+
+test "a watchdog that is too short gets a warning, and the run goes ahead" with scenarios {
+  with_tool(() => {
+    printed = run_command("", input: "{steady}run 10s\nwatchdog 1s")
+    expect printed.exit_code == 0 and printed.stderr == warning_line("watchdog", "1.000s", "1.004s")
+    expect rows_under("Gaps in monitoring", printed.stdout) == ["0.000s to 10.000s (10.000s)"]
+  })
+}
+
+test "each setting below its least gets a line, whether it's given or the default" with scenarios {
+  (lines, warnings) = each(
+    ("watchdog 1012ms\nsilence 1014ms", ""),
+    ("watchdog 1s", warning_line("watchdog", "1.000s", "1.012s")),
+    ("watchdog 1012ms\nsilence 1013ms", warning_line("silence", "1.013s", "1.014s")),
+    (
+      "check-every 5s",
+      warning_line("watchdog", "5.000s", "5.012s") + warning_line("silence", "3.000s", "5.014s"),
+    ),
+    // Heartbeats can overtake each other once the latency varies by more than a second.
+    ("latency 0s 1s", warning_line("silence", "3.000s", "4.002s")),
+    ("latency 0s 1001ms", warning_line("silence", "3.000s", "7.008s")),
+  )
+
+  with_tool(() => {
+    printed = run_command("", input: "servers north south\nrun 1s\n{lines}")
+    expect printed.exit_code == 0 and printed.stderr == warnings
+  })
+}
+
+test "a scenario that is refused or can't be read gets no warning" with scenarios {
+  with_tool(() => {
+    input = "servers north south\nrun 1m\nwatchdog 1s\n"
+    expect run_command("", input: "{input}takeover-wait 3s") == CommandResult {
+      exit_code: 1,
+      stderr: "fence: refused: the takeover wait of 3.000s is shorter than the worst-case "
+        + "reset time of 3.003s\n",
+    }
+
+    expect run_command("", input: "{input}go")
+      == CommandResult { exit_code: 2, stderr: "fence: line 4: `go` isn't a setting or a fault\n" }
+  })
+}
+
+// The limits here are the ones under which recovery.tests tries the promise.
+fn warnings_for(timing: Timing) -> Text {
+  least = least_promised(timing)
+  var warnings = ""
+  if timing.watchdog < least.watchdog {
+    warnings.add(warning_line("watchdog", stamp(timing.watchdog), stamp(least.watchdog)))
+  }
+
+  if timing.silence < least.silence {
+    warnings.add(warning_line("silence", stamp(timing.silence), stamp(least.silence)))
+  }
+
+  warnings
+}
+
+test "there is no warning exactly when monitoring is promised to resume" (storm: Storm)
+    with scenarios {
+  var timing = least_promised(storm.timing)
+  timing.watchdog -= each(0, 1)
+  timing.silence -= each(0, 1)
+  input = file_of(Scenario { ..Storm { ..storm, timing }.scenario(), length: 1 })
+  with_tool(() => {
+    printed = run_command("", input: input)
+    expect printed.exit_code == 0 and printed.stderr == warnings_for(timing)
+  })
+}
+
 // Generated runs, from the scenario's text to the printed report.
 
 // The lines under a heading, with a single space between their words.
@@ -264,14 +340,15 @@ fn gist(event: Event, names: [Text]) -> Text {
 
 test "the printed report has every event, owner, reset and gap, and the right total" (storm: Storm)
     with scenarios {
-  scenario = each(storm.variants()).scenario()
+  variant = each(storm.variants())
+  scenario = variant.scenario()
   names = scenario.names
   events = simulation.run(scenario, storm.seed).events
   rooms = rooms_from(events, names.size, storm_length)
   with_tool(() => {
     printed = run_command("--seed {storm.seed}", input: file_of(scenario))
     output = printed.stdout
-    expect printed == CommandResult { stdout: output }
+    expect printed == CommandResult { stdout: output, stderr: warnings_for(variant.timing) }
     expect output.lines()[0].ends_with("takeover wait is {stamp(scenario.settings.takeover_wait)}.")
 
     rows = rows_under("Timeline", output)

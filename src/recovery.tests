@@ -38,6 +38,10 @@ fn Timing.promised(self) -> Timing {
   }
 }
 
+pub fn least_promised(timing: Timing) -> Timing {
+  Timing { ..timing, watchdog: 1, silence: 1 }.promised()
+}
+
 // At worst, the faults leave a server that is bound to be reset, and it deposes the owner first.
 // Then everyone has to boot, sit out the silence, and wait. Each step may take a check or two.
 fn Timing.longest_recovery(self) -> Int {

@@ -53,3 +53,11 @@ at 9y for 10y delay 10y
 END
 expect_line 'the takeover wait is 2365200000.000s'
 expect_line 'unmonitored for 315360000.000s of 315360000.000s'
+
+# So is the least that a warning gives. A warning that can't be written changes nothing.
+printf 'servers a b\nrun 1s\ncheck-every 10y\nlatency 0s 10y\ndrift 500000ppm\n' > hopeless
+"$PROGRAM" hopeless > report 2> out
+expect_line 'watchdog 5.000s is below 1892160000.001s'
+expect_line 'silence 3.000s is below 3784320000.001s'
+"$PROGRAM" hopeless > out 2> /dev/full
+cmp report out
