@@ -1,7 +1,7 @@
 # Notes
 
 ## Open questions about the spec
-Rules 7 and 8 each fail in one narrow case, under the heartbeat rule as the owner gave it. Both come
+Under the heartbeat rule as the owner gave it, rules 7 and 8 fail in some narrow cases. They come
 from the late heartbeats of a server that isn't the owner. src/main.tests has a run of each.
 - **Should the heartbeat of a bid that lost break the silence?** Here it does, like any other that
   is news. If a slow disk delivers one just after the owner dies, and then the owner's last, the
@@ -26,7 +26,8 @@ from the late heartbeats of a server that isn't the owner. src/main.tests has a 
 6. The report shows every moment in which nobody was monitoring the room.
 7. With the default timings, a standby that has been running and no other fault, the gap after an
    owner loses power is under 21s, however slow one disk or one link is.
-8. One bad disk, or any trouble with the standbys, never interrupts a healthy owner.
+8. One bad disk, or any trouble with the standbys, never interrupts a healthy owner. The late
+   stop order of an earlier bid still does, since orders never lapse.
 
 For rule 5, time `check-every` on the slowest clock that the drift allows, and `watchdog` and
 `silence` on the fastest, each rounded up to a millisecond. Then:

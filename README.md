@@ -111,8 +111,9 @@ cuts, reboots and late, lost or repeated packets:
   answer never counts toward a second renewal (`Machine.receive`, `Server.receive`).
 - A server that finishes no more checks has stopped within one watchdog timeout on the slowest
   clock, plus the reset delay (`Machine`).
-- A heartbeat is taken for news exactly when no later one from its sender has been read, nor this
-  one on this disk (`Heartbeats`). That a standby times its silence from those is only tested.
+- A server's record of heartbeats takes one for news exactly when it has been given no later one
+  from that sender, nor this one on this disk (`Heartbeats`). That a standby gives it all that it
+  reads, and times its silence by the answers, is only tested.
 - While the simulation holds a server stalled, it does nothing (`Simulation.run_servers`).
 - Every millisecond of a run is recorded. It's in a gap exactly if the room had no owner or a
   stalled one, and it's under the owner that it had (`run`, `Simulation.advance_to`). The total is

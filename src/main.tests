@@ -219,6 +219,23 @@ test "the late heartbeats of a bid that lost can hide a healthy owner's" with sc
   with_tool(() => { expect later_gaps(input) == ["67.138s to 77.640s (10.502s)"] })
 }
 
+// North's old heartbeats land on disks 2 and 3 from 120s on, and east can't read disk 1.
+test "a former owner's late heartbeats can hide a healthy owner's" with scenarios {
+  input = """
+    servers north south east
+    latency 1ms 1ms
+    run 3m
+    at 0s for 500ms stall east
+    at 20s for 20s delay 100.5s north disk 2
+    at 41s for 20s delay 79.5s north disk 3
+    at 62s for 1h power-off north
+    at 110s for 1m cut east disk 1
+    """
+  with_tool(() => {
+    expect later_gaps(input) == ["62.000s to 75.138s (13.138s)", "123.252s to 133.752s (10.500s)"]
+  })
+}
+
 // Warnings.
 
 fn warning_line(setting: Str, value: Str, least: Str) -> Text {
