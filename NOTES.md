@@ -1,33 +1,26 @@
 # Notes
 
-## Open questions about the spec
-Under the heartbeat rule as the owner gave it, rules 7 and 8 fail in some narrow cases. They come
-from the late heartbeats of a server that isn't the owner. src/main.tests has a run of each.
-- **Should the heartbeat of a bid that lost break the silence?** Here it does, like any other that
-  is news. If a slow disk delivers one just after the owner dies, and then the owner's last, the
-  silence starts over twice. With three servers, `at 0s for 18s delay 6.5s disk 3` and
-  `at 14.18s for 1m power-off north`, the gap is 21.012s, which breaks rule 7. A standby could
-  instead ignore a server that it knows to have been outbid.
-- **Should each server have its own place for a heartbeat on the disks?** Here a disk holds one, so
-  another server's late heartbeats can overwrite the owner's. If they hide it for a whole silence,
-  on every disk that a standby reads, the standby deposes a healthy owner, which breaks rule 8. One
-  `delay` on a server's links can do it, if it begins just as that server bids. So can a former
-  owner's slow links to two disks, if a standby can't reach the third.
-
 ## Rules that must always hold
-1. Within the stated timing limits, two servers never control the room at once. A clock whose rate
-   wanders is within them, as long as it stays within the drift.
+1. Within the stated timing limits, two servers never control the room at once, however handovers,
+   reboots and faults coincide. A clock whose rate wanders is within them, as long as it stays
+   within the drift.
 2. Settings whose takeover wait is shorter than the worst-case reset time are refused.
 3. A server never renews its watchdog without checking a majority of the disks.
 4. A server that stops checking the disks is reset.
 5. Once the faults are over, somebody monitors the room again, and goes on doing so. This is
    promised for every setting in which `watchdog` and `silence` are above the limits below. A run
-   gets a warning exactly when they aren't.
+   gets a warning exactly when they aren't. A request for a handover counts as a fault.
 6. The report shows every moment in which nobody was monitoring the room.
 7. With the default timings, a standby that has been running and no other fault, the gap after an
-   owner loses power is under 21s, however slow one disk or one link is.
-8. One bad disk, or any trouble with the standbys, never interrupts a healthy owner. The late
-   stop order of an earlier bid still does, since orders never lapse.
+   owner loses power is under 21s, however slow one disk or one link is. This is promised only if
+   no heartbeat from anyone but the owner is still on its way.
+8. Unless a handover is asked for, one bad disk or any trouble with the standbys never interrupts a
+   healthy owner, whatever heartbeats arrive late. The late order of an earlier bid still may, since
+   orders never lapse.
+9. A wait is cut short only once every other server has answered that order. An ordinary takeover
+   always waits in full.
+10. With the default timings, every server running, no other bid under way, and no fault but one bad
+    disk, a handover resets nobody and its gap is under 2.1s.
 
 For rule 5, time `check-every` on the slowest clock that the drift allows, and `watchdog` and
 `silence` on the fastest, each rounded up to a millisecond. Then:
@@ -47,6 +40,8 @@ of the last fault, and a `delay 2s` ends 2s later than its `for` says.
 ## Other rules that a user would notice
 - A mailbox keeps the highest order that was written to it, and is never emptied. Rule 1 needs this.
 - Heartbeats go through the disks. The network joins servers to disks only.
+- Each server has its own place for a heartbeat on each disk. A check reads them all, its own too.
+- The heartbeat of a bid that lost breaks the silence like any other.
 - Every other server is a rival, and gets the stop order. A standby isn't reset by it.
 - A stalled owner still controls the room, since it could wake and act, but its stall is a gap.
 - A stop order never lapses: a needless gap is better than a risk of two owners. An owner obeys a
@@ -68,3 +63,10 @@ of the last fault, and a `delay 2s` ends 2s later than its `for` says.
   applies. If repeats overlap, each adds a copy. A disk keeps its contents through any fault.
 - A time that isn't whole milliseconds is an error. Digits finer than a nanosecond are ignored.
 - A setting that is given twice is an error. A fault at or after the end of the run never happens.
+- A request for a handover starts when a fault at that time would: after that millisecond's resets
+  and boots, in the order of the scenario's lines, and before any server acts.
+- A server ignores a request if it's down, isn't a standby, or already holds one. A stalled standby
+  holds it, and a reset or a power cut drops it. A request that is outbid isn't tried again.
+- An owner that reads a higher handover order becomes a standby, and isn't reset.
+- A standby answers its highest order if that is a handover order and it has read it on two disks.
+  An answer isn't a heartbeat.
