@@ -45,7 +45,8 @@ gets no warning.
 ## The rules that a server follows
 They are in src/server.stet.
 1. It reads its mailbox on every disk, and renews its watchdog when two have answered.
-2. While it owns the room or is taking it over, it also writes a heartbeat to the disks.
+2. While it owns the room or is taking it over, it also writes a heartbeat to the disks. Each server
+   has its own place for one on each disk, and a check reads them all, its own included.
 3. A standby that finds no heartbeat writes a stop order into every other server's mailbox, numbered
    above any that it has read. Once that is on two disks for each of them, it waits out the takeover
    wait, and then takes control.
@@ -59,10 +60,14 @@ ones that a slow disk delivers don't count. A new stop order breaks the silence 
 holds no heartbeat doesn't.
 
 **A standby forgets what it has read when it boots.** So old heartbeats may still hold up one that
-never read their sender's last, for as long as a slow disk or link goes on delivering them.
+can't find their sender's last on any disk that it reads, for as long as a slow disk or link goes on
+delivering them.
 
-The late heartbeats of a bid that lost, or of a former owner, can also hold a standby up for another
-silence, or hide a healthy owner's so that it's deposed. NOTES.md has both cases.
+**The 21s bound has a limit.** With the default timings and a standby that has been running, the gap
+after an owner loses power is under 21s, however slow one disk or link is. That is promised only if
+no heartbeat from anyone but the owner is still on its way, to a disk or from there to the standby.
+The late heartbeat of a bid that lost, or of a former owner, counts like any other, and can hold the
+standby up for another silence.
 
 **Real disks need an atomic compare-and-write, or two servers may control the room.** A mailbox has
 to keep the highest order written to it. On a disk that only overwrites, a late write could erase a
@@ -134,7 +139,7 @@ latency of zero, and takeover waits above the least.
 - A run gets a warning exactly when its `watchdog` or `silence` is below that least.
 - With the default timings and a standby that has been running, the gap after the owner loses power
   is under 21s, however slow one disk or link is (src/takeover.tests). This leaves out runs in which
-  the heartbeat of a bid that lost is still on its way.
+  a heartbeat from anyone but the owner is still on its way.
 - With one sound set of timings, no fault of one disk or of the standbys interrupts a healthy owner.
   The faults begin once it owns the room, and no other server has bid.
 - Stalls and power cuts last as long as the scenario says. Each reset, boot and takeover comes at

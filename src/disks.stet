@@ -55,17 +55,28 @@ pub fn CheckId.is_later_than(self, other: CheckId) -> Bool {
 pub data Heartbeat { sender: ServerId, check: CheckId }
 
 pub type Request =
-  | check(CheckId)                       // Read the sender's own mailbox, and the heartbeat.
-  | beat(CheckId)                        // Overwrite the heartbeat.
+  | check(CheckId)                       // Read the sender's own mailbox, and every place.
+  | beat(CheckId)                        // Overwrite the sender's own heartbeat.
   | stop(rival: ServerId, order: Order)  // Write an order into a rival's mailbox.
 
-pub data Reading { check: CheckId, mailbox: Order?, heartbeat: Heartbeat? }
+// What one server has written about itself. No other server can overwrite it.
+pub data Place { heartbeat: CheckId? = none }
+
+// One for each server. Readings share them with the disk, until it's next written to.
+pub type Places = Frozen<List<Place>>
+
+pub data Reading { check: CheckId, mailbox: Order?, places: Places }
 
 pub type Reply = checked(Reading) | stored(rival: ServerId, order: Order)
 
-pub type Disk { pub readonly mailboxes: List<Order?>, heartbeat: Heartbeat? = none }
+pub type Disk { pub readonly mailboxes: List<Order?>, pub readonly places: Places }
 
-pub fn Disk.new(server_count: Size) -> Disk { Disk { mailboxes: List.filled(server_count, none) } }
+pub fn Disk.new(server_count: Size) -> Disk {
+  Disk {
+    mailboxes: List.filled(server_count, none),
+    places: Frozen.of(List.filled(server_count, Place {})),
+  }
+}
 
 pub fn Disk.serve(edit self, sender: ServerId, request: Request) -> Reply? {
   // No order is ever lost, except to a higher one.
@@ -75,9 +86,9 @@ pub fn Disk.serve(edit self, sender: ServerId, request: Request) -> Reply? {
   }
 
   match request {
-    :check(check) => :checked(Reading { check, mailbox: @mailboxes[sender], heartbeat: @heartbeat })
+    :check(check) => :checked(Reading { check, mailbox: @mailboxes[sender], places: @places })
     :beat(check) => {
-      @heartbeat = Heartbeat { sender, check }
+      @places.edit_value(places => places[sender].heartbeat = check)
       none
     }
     :stop(rival, order) => {

@@ -30,9 +30,14 @@ test "a late write doesn't erase a higher order" {
   expect disk.read(0).mailbox == highest
 }
 
-test "a check reads the latest heartbeat" {
-  var disk = Disk(2)
-  expect disk.read(1).heartbeat is none
+fn Reading.heartbeats(self) -> List<CheckId?> { @places.map(place => place.heartbeat) }
+
+test "a check reads each server's heartbeat, its own included, as they were at the time" {
+  var disk = Disk(3)
+  before = disk.read(1)
+  later_check = CheckId { boot: 1, number: 7 }
   expect disk.serve(0, :beat(first_check)) is none
-  expect disk.read(1).heartbeat == Heartbeat { sender: 0, check: first_check }
+  expect disk.serve(1, :beat(later_check)) is none
+  expect disk.read(1).heartbeats() == [first_check, later_check, none]
+  expect before.heartbeats() == [none, none, none]
 }

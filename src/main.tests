@@ -181,10 +181,9 @@ test "a heartbeat from a later boot breaks the silence" with scenarios {
   })
 }
 
-// The limits of the heartbeat rule, which README.md and NOTES.md describe.
-
-// South's own heartbeat has replaced north's last on the other disks by the time that it boots.
-test "old heartbeats hold up a standby that has booted since their sender's last" with scenarios {
+// North's last heartbeat is still in its place on the other disks when south boots.
+test "a standby that boots reads a dead server's last heartbeat, and ignores older ones"
+    with scenarios {
   input = steady + """
     run 10m
     at 20s for 2m delay 2m north disk 3
@@ -192,8 +191,25 @@ test "old heartbeats hold up a standby that has booted since their sender's last
     at 140s for 1s power-off south
     """
   with_tool(() => {
-    expect later_gaps(input)
-      == ["120.000s to 133.254s (13.254s)", "140.000s to 254.152s (114.152s)"]
+    expect later_gaps(input) == ["120.000s to 133.254s (13.254s)", "140.000s to 185.014s (45.014s)"]
+  })
+}
+
+// The limits of the heartbeat rule, which README.md and NOTES.md describe.
+
+// From 160s to 200s, north's old heartbeats overwrite its last on both disks that south can read.
+test "old heartbeats hold up a standby that has booted, and can't find their sender's last"
+    with scenarios {
+  input = steady + """
+    run 5m
+    at 20s for 40s delay 140s north disk 3
+    at 61s for 40s delay 99s north disk 2
+    at 2m for 1h power-off north
+    at 140s for 1s power-off south
+    at 150s for 1h cut south disk 1
+    """
+  with_tool(() => {
+    expect later_gaps(input) == ["120.000s to 133.254s (13.254s)", "140.000s to 214.072s (74.072s)"]
   })
 }
 
@@ -207,8 +223,10 @@ test "the late heartbeat of a bid that lost can stretch a gap past 21s" with sce
   with_tool(() => { expect later_gaps(input) == ["14.180s to 35.192s (21.012s)"] })
 }
 
+// Late heartbeats, and a healthy owner.
+
 // South's heartbeats land on every disk just after north's, and just before east reads them.
-test "the late heartbeats of a bid that lost can hide a healthy owner's" with scenarios {
+test "the late heartbeats of a bid that lost don't hide a healthy owner's" with scenarios {
   input = """
     servers north south east
     latency 1ms 1ms
@@ -216,11 +234,11 @@ test "the late heartbeats of a bid that lost can hide a healthy owner's" with sc
     at 0s for 500ms stall east
     at 3.008s for 10s delay 60.2s south
     """
-  with_tool(() => { expect later_gaps(input) == ["67.138s to 77.640s (10.502s)"] })
+  with_tool(() => { expect later_gaps(input).is_empty() })
 }
 
 // North's old heartbeats land on disks 2 and 3 from 120s on, and east can't read disk 1.
-test "a former owner's late heartbeats can hide a healthy owner's" with scenarios {
+test "a former owner's late heartbeats don't hide a healthy owner's" with scenarios {
   input = """
     servers north south east
     latency 1ms 1ms
@@ -231,9 +249,7 @@ test "a former owner's late heartbeats can hide a healthy owner's" with scenario
     at 62s for 1h power-off north
     at 110s for 1m cut east disk 1
     """
-  with_tool(() => {
-    expect later_gaps(input) == ["62.000s to 75.138s (13.138s)", "123.252s to 133.752s (10.500s)"]
-  })
+  with_tool(() => { expect later_gaps(input) == ["62.000s to 75.138s (13.138s)"] })
 }
 
 // Warnings.

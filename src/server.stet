@@ -1,7 +1,7 @@
 // The rules that each server follows. A server knows only its own clock, in nanoseconds, and the
 // replies that reach it. Any request or reply may be late, lost or repeated.
 import ./disks { CheckId, DiskId, DiskSet, Heartbeat, Order, Reading, Reply, Request, ServerId }
-import ./disks { covers, keep_highest }
+import ./disks { Place, covers, keep_highest }
 import ./heartbeats { Heartbeats }
 import ./timing { Settings, ns_per_ms }
 
@@ -170,7 +170,7 @@ pub fn Server.receive(edit self, disk: DiskId, reply: Reply, clock: Int) -> Bool
 
   match reply {
     :checked(reading) => {
-      if reading.heartbeat is some(heartbeat) { @read_heartbeat(disk, heartbeat, clock) }
+      @read_heartbeats(disk, reading.places.value, clock)
       if reading.mailbox is some(order) { @read_order(order, clock) }
       @count_answer(disk, reading.check, clock)
     }
@@ -181,8 +181,11 @@ pub fn Server.receive(edit self, disk: DiskId, reply: Reply, clock: Int) -> Bool
   }
 }
 
-fn Server.read_heartbeat(edit self, disk: DiskId, heartbeat: Heartbeat, clock: Int) {
-  if @heartbeats.record(disk, heartbeat) { @last_heard = clock }
+fn Server.read_heartbeats(edit self, disk: DiskId, places: [Place], clock: Int) {
+  for sender, place in places {
+    check = place.heartbeat else continue
+    if @heartbeats.record(disk, Heartbeat { sender, check }) { @last_heard = clock }
+  }
 }
 
 // An order on even one disk is obeyed, since it may be the only one that two majorities share.

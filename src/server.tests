@@ -7,9 +7,13 @@ fn booted(id: ServerId) -> Server {
   Server(id, 3, Settings(Limits { drift: 0 }, Pace {}), boot: 2, clock: 0)
 }
 
-fn empty_reading(check: CheckId) -> Reply {
-  :checked(Reading { check, mailbox: none, heartbeat: none })
+fn reading(check: CheckId, mailbox: Order?, heartbeats: [Heartbeat]) -> Reply {
+  var places = List.filled(3, Place {})
+  for heartbeat in heartbeats { places[heartbeat.sender].heartbeat = heartbeat.check }
+  :checked(Reading { check, mailbox, places: Frozen.of(places) })
 }
+
+fn empty_reading(check: CheckId) -> Reply { reading(check, none, []) }
 
 test "the watchdog is renewed by the second disk to answer, and only once" {
   var server = booted(0)
@@ -41,9 +45,9 @@ fn Server.finish_check(
   edit self,
   clock: Int,
   mailbox: Order? = none,
-  heartbeat: Heartbeat? = none,
+  heartbeats: [Heartbeat] = [],
 ) -> ignorable Bool {
-  reply = Reply.checked(Reading { check: @check, mailbox, heartbeat })
+  reply = reading(@check, mailbox, heartbeats)
   _ = @receive(0, reply, clock)
   @receive(1, reply, clock)
 }
@@ -85,7 +89,7 @@ test "a standby stays one while the heartbeat changes" {
   var server = booted(1)
   for at in 0..20 {
     heartbeat = Heartbeat { sender: 0, check: CheckId { boot: 1, number: at } }
-    server.finish_check(at * second, heartbeat: heartbeat)
+    server.finish_check(at * second, heartbeats: [heartbeat])
   }
 
   expect server.role == :standby
@@ -93,35 +97,33 @@ test "a standby stays one while the heartbeat changes" {
 
 type Few = Int where 0 <= it < 3
 
-data Beat { sender: Few, boot: Few, number: Few }
-
-fn Beat.heartbeat(self) -> Heartbeat {
-  Heartbeat { sender: @sender, check: CheckId { boot: @boot, number: @number } }
-}
+data Beat { boot: Few, number: Few }
 
 fn Beat.is_later_than(self, other: Beat) -> Bool {
-  @sender == other.sender
-    and (@boot > other.boot or (@boot == other.boot and @number > other.number))
+  @boot > other.boot or (@boot == other.boot and @number > other.number)
 }
 
 test "a heartbeat breaks the silence unless a later one was read, or this one on this disk" (
-  reads: List<(DiskId, Beat?)>,
+  reads: List<(DiskId, [Beat?; 3])>,
 ) {
   var server = booted(1)
   for at, (disk, found) in reads {
-    is_news = found is some(beat) and not reads[..at].any(((earlier_disk, earlier)) => {
-      earlier is some(known)
-        and (known.is_later_than(beat) or (known == beat and earlier_disk == disk))
-    })
+    var heartbeats = List<Heartbeat>(), has_news = false
+    for sender in 0..3 {
+      beat = found[sender] else continue
+      check = CheckId { boot: beat.boot, number: beat.number }
+      heartbeats.push(Heartbeat { sender, check })
+      is_stale = reads[..at].any(((earlier_disk, earlier)) => {
+        earlier[sender] is some(known)
+          and (known.is_later_than(beat) or (known == beat and earlier_disk == disk))
+      })
+
+      if not is_stale { has_news = true }
+    }
 
     clock = at + 1
-    expected = if is_news { clock } else { server.last_heard }
-    heartbeat = found.map(beat => beat.heartbeat())
-    _ = server.receive(
-      disk,
-      :checked(Reading { check: server.check, mailbox: none, heartbeat }),
-      clock,
-    )
+    expected = if has_news { clock } else { server.last_heard }
+    _ = server.receive(disk, reading(server.check, none, heartbeats), clock)
     expect server.last_heard == expected
   }
 }
