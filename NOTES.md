@@ -1,5 +1,12 @@
 # Notes
 
+## Open questions about the spec
+- **Should a server's place always keep its latest heartbeat?** Here a late one still overwrites a
+  newer one from the same bid, as it always has. So an owner whose own links to two disks are slow
+  can hide its heartbeats from a standby that can't reach the third, and be deposed. That is more
+  than rule 8's one bad disk, and src/main.tests has a run. Keeping the latest would end it, but
+  would also change some runs that have no request, which were to stay as they are.
+
 ## Rules that must always hold
 1. Within the stated timing limits, two servers never control the room at once, however handovers,
    reboots and faults coincide. A clock whose rate wanders is within them, as long as it stays
@@ -41,6 +48,7 @@ of the last fault, and a `delay 2s` ends 2s later than its `for` says.
 - A mailbox keeps the highest order that was written to it, and is never emptied. Rule 1 needs this.
 - Heartbeats go through the disks. The network joins servers to disks only.
 - Each server has its own place for a heartbeat on each disk. A check reads them all, its own too.
+- A heartbeat never overwrites one from its sender's later bid. Rule 8 needs this.
 - The heartbeat of a bid that lost breaks the silence like any other.
 - Every other server is a rival, and gets the stop order. A standby isn't reset by it.
 - A stalled owner still controls the room, since it could wake and act, but its stall is a gap.

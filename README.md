@@ -71,7 +71,8 @@ standby up for another silence.
 
 **Real disks need an atomic compare-and-write, or two servers may control the room.** A mailbox has
 to keep the highest order written to it. On a disk that only overwrites, a late write could erase a
-newer order.
+newer order. A server's place also has to refuse the late heartbeats of its earlier bids, or they
+could hide its new ones and have it deposed.
 
 The **worst-case reset time** is two watchdog timeouts on the slowest clock, plus the reset delay,
 all as the fastest clock would measure it. The watchdog counts twice because a rival may read its
@@ -141,7 +142,8 @@ latency of zero, and takeover waits above the least.
   is under 21s, however slow one disk or link is (src/takeover.tests). This leaves out runs in which
   a heartbeat from anyone but the owner is still on its way.
 - With one sound set of timings, no fault of one disk or of the standbys interrupts a healthy owner.
-  The faults begin once it owns the room, and no other server has bid.
+  The faults begin once it owns the room. Nor does a standby bid against it when the heartbeats of
+  earlier bids arrive late, whoever sent them.
 - Stalls and power cuts last as long as the scenario says. Each reset, boot and takeover comes at
   the millisecond that a plain model of the hardware gives, and each reset has the right cause.
 - A stall has no more effect once its server has been reset or has lost power.

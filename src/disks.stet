@@ -56,11 +56,22 @@ pub data Heartbeat { sender: ServerId, check: CheckId }
 
 pub type Request =
   | check(CheckId)                       // Read the sender's own mailbox, and every place.
-  | beat(CheckId)                        // Overwrite the sender's own heartbeat.
+  | beat(check: CheckId, round: Int)     // Write a heartbeat, for the sender's bid in this round.
   | stop(rival: ServerId, order: Order)  // Write an order into a rival's mailbox.
 
 // What one server has written about itself. No other server can overwrite it.
-pub data Place { heartbeat: CheckId? = none }
+pub data Place {
+  heartbeat: CheckId? = none,
+  round: Int = 0,  // That of the bid which the heartbeat was for. It rises with each bid in a boot.
+}
+
+// A heartbeat overwrites the last, unless it's from an earlier bid. Otherwise, the slow links that
+// a server once had could hide that it's now a healthy owner.
+fn Place.write_heartbeat(edit self, check: CheckId, round: Int) {
+  if @heartbeat is some(held) and (check.boot, round) < (held.boot, @round) { return }
+  @heartbeat = check
+  @round = round
+}
 
 // One for each server. Readings share them with the disk, until it's next written to.
 pub type Places = Frozen<List<Place>>
@@ -87,8 +98,8 @@ pub fn Disk.serve(edit self, sender: ServerId, request: Request) -> Reply? {
 
   match request {
     :check(check) => :checked(Reading { check, mailbox: @mailboxes[sender], places: @places })
-    :beat(check) => {
-      @places.edit_value(places => places[sender].heartbeat = check)
+    :beat(check, round) => {
+      @places.edit_value(places => places[sender].write_heartbeat(check, round))
       none
     }
     :stop(rival, order) => {

@@ -252,6 +252,32 @@ test "a former owner's late heartbeats don't hide a healthy owner's" with scenar
   with_tool(() => { expect later_gaps(input) == ["62.000s to 75.138s (13.138s)"] })
 }
 
+// South's heartbeats from its opening bid land on every disk from 123.3s on, when it's the owner.
+test "the late heartbeats of an owner's own earlier bid don't hide its new ones" with scenarios {
+  input = steady + """
+    run 3m
+    at 3.008s for 10s delay 120.3s south
+    at 50s for 1s power-off north
+    """
+  with_tool(() => { expect later_gaps(input) == ["50.000s to 64.044s (14.044s)"] })
+}
+
+// This takes two bad links of the owner's, whose delays both end at 140s. NOTES.md asks about it.
+test "an owner that is slow to reach two disks can hide its own heartbeats" with scenarios {
+  input = """
+    servers north south east
+    latency 1ms 1ms
+    run 3m
+    at 0s for 500ms stall east
+    at 20s for 20s delay 100.5s north disk 2
+    at 41s for 20s delay 79.5s north disk 3
+    at 110s for 1m cut east disk 1
+    """
+  with_tool(() => {
+    expect later_gaps(input) == ["123.250s to 133.752s (10.502s)"]
+  })
+}
+
 // Warnings.
 
 fn warning_line(setting: Str, value: Str, least: Str) -> Text {

@@ -131,3 +131,48 @@ test "one bad disk, and any trouble with the standbys, never interrupt a healthy
   expect history.ownerships.map(held => held.owner) == [0]
   expect history.gaps.all(gap => gap.to <= 300)
 }
+
+type Lag = Int where 0 <= it <= 2000
+
+// Holds a delay's packets up for this much longer.
+fn prolonged(kind: FaultKind, by: Int) -> FaultKind {
+  if kind is :trouble(links, :delay(extra)) { :trouble(links, :delay(extra + by)) } else { kind }
+}
+
+// The drawn faults strike anyone at first, and what they delay arrives in the second half of the
+// run. Everyone boots for that, the first server soonest, and the faults come again but spare it.
+// A late order may still stop it, so what must never happen is that a standby bids against it.
+test "no standby bids against a healthy owner, whatever heartbeats of earlier bids arrive late" (
+  storm: Storm,
+  weak: DiskId,
+  lag: Lag,
+) {
+  half = 2500
+
+  // Heartbeats hide each other best when the latency is steady, and all links were slow at once.
+  timing = each(sound_timing, Timing { ..sound_timing, latency_spread: 0 })
+  scenario = Storm { ..storm, timing }.scenario()
+  var faults: List<Fault> = [
+    Fault { at: 250, kind: :trouble(Links {}, :delay(half + lag)), lasts: 60 },
+  ]
+  for fault in scenario.faults {
+    faults.push(Fault { ..fault, kind: prolonged(fault.kind, by: half + 300) })
+    faults.push(Fault { ..fault, at: fault.at + half + 300, kind: sparing_first(fault.kind, weak) })
+  }
+
+  for id in 0..scenario.names.size {
+    faults.push(Fault { at: half, kind: :power_cut(id), lasts: if id == 0 { 1 } else { 60 } })
+  }
+
+  history = run(Scenario { ..scenario, faults, length: 2 * half + 500 }, storm.seed)
+  held = history.ownerships.first_where(held => held.interval.from > half) else panic("no owner")
+  expect held.owner == 0
+  for (time, event) in history.events {
+    if held.interval.from <= time < held.interval.to {
+      expect event is not :became(_, :ordering(_))
+    }
+  }
+
+  ends = held.interval.to
+  expect ends == history.end or history.events.has((ends, :became(0, :stopped)))
+}
