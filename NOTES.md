@@ -56,6 +56,7 @@ of the last fault, and a `delay 2s` ends 2s later than its `for` says.
   higher order that it finds on even one disk, and even if the sender died an hour before.
 - Every server starts as a standby, so each run opens with a gap that lasts until the first takeover.
 - Of two orders with the same number, the one from the server that is listed first is the higher.
+  A server that has booted may use a number again, and then its handover order is the higher.
 - A takeover wait that equals the worst-case reset time is accepted.
 - A `silence` or a `watchdog` below rule 5's limits is accepted, with a warning. It may show up as
   repeated takeovers or resets, and rules 1 to 4 and 6 still hold.

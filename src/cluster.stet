@@ -70,6 +70,11 @@ pub fn Cluster.boot(edit self, id: ServerId) {
 
 pub fn Cluster.cut_power(edit self, id: ServerId) { @machines[id].cut_power(@now) }
 
+// Returns false if the request is ignored.
+pub fn Cluster.ask_to_take_room(edit self, id: ServerId) -> Bool {
+  @machines[id].ask_to_take_room(@now)
+}
+
 // No scenario can ask for this. It's here so that the proofs cover a clock whose rate wanders.
 pub fn Cluster.set_clock_error(edit self, id: ServerId, error: ClockError) {
   require id < @machines.size and error.abs() <= @machines[id].limits().drift

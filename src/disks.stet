@@ -20,12 +20,18 @@ pub fn DiskSet.is_majority(self) -> Bool {
 }
 
 // A stop order tells a server to give up any control that it holds under a lower-ranked order. So
-// an old order does no harm, and a mailbox never has to be emptied.
-pub data Order { round: Int, sender: ServerId }
+// an old order does no harm, and a mailbox never has to be emptied. A handover order is one
+// that was asked for, and spares the owner its reset.
+pub data Order { round: Int, sender: ServerId, is_handover: Bool = false }
 
 // The later round wins, and within a round, the server that is listed first.
+//
+// A server that has booted may use a round again, for the other kind of order. If those two tied,
+// a standby that read one on each disk would keep finding a new order, and never a silence.
 pub fn Order.outranks(self, other: Order) -> Bool {
-  @round > other.round or (@round == other.round and @sender < other.sender)
+  if @round != other.round { return @round > other.round }
+  if @sender != other.sender { return @sender < other.sender }
+  @is_handover and not other.is_handover
 }
 
 // Whether `held` is `order`, or one that outranks it.

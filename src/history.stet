@@ -7,6 +7,7 @@ import ./server { Role }
 pub type Event =
   | fault(Fault)
   | became(ServerId, Role)
+  | handed_over(ServerId)  // It went from owner to standby.
   | reset(ServerId, ResetCause)
   | booted(ServerId)
 

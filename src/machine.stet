@@ -197,6 +197,11 @@ proof fn fires_in_time(limits: Limits, clock: Crystal, due: Int, armed: Int, now
   claim now < fires <= armed + limits.slowest_watchdog()
 }
 
+// Returns false if the request is ignored.
+pub fn Machine.ask_to_take_room(edit self, now: Int) -> Bool {
+  @is_up(now) and @server.ask_to_take_room()
+}
+
 pub fn Machine.cut_power(edit self, now: Int) { @up_until = min(@up_until, now) }
 
 // Returns this machine as it is after a fresh boot, which keeps nothing that the server knew.

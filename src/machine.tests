@@ -66,3 +66,10 @@ test "a change of rate doesn't call off a reset, or bring back the power" {
   unplugged.set_clock_error(each(-200_000, 200_000), 5)
   expect not unplugged.is_up(5)
 }
+
+test "a machine without power ignores a request, and forgets one that it held" {
+  var holding = booted(), unplugged = booted()
+  expect holding.ask_to_take_room(5) and not holding.rebooted(100).server.holds_request
+  unplugged.cut_power(5)
+  expect not unplugged.ask_to_take_room(5)
+}

@@ -1,5 +1,6 @@
 // These tests run the real main on a simulated machine.
 import server/scenarios { CommandResult, run_command, write_file }
+import ./disks { Order }
 import ./history { Event }
 import ./recovery { least_promised }
 import ./scenario { Fault, Scenario }
@@ -278,6 +279,32 @@ test "an owner that is slow to reach two disks can hide its own heartbeats" with
   })
 }
 
+// Handovers.
+
+test "an owner hands over the room when a standby is asked to take it, and isn't reset"
+    with scenarios {
+  input = "{exact}run 1m\nat 20.5s hand-over south"
+  with_tool(() => {
+    expect rows_under("Timeline", run_command("", input: input).stdout)[5..] == [
+      "20.500s south is asked to take the room",
+      "21.000s south sends handover order 2",
+      "21.000s south has its order on a majority of the disks, and waits",
+      "22.000s north hands over the room",
+      "32.000s south takes control of the room",
+    ]
+  })
+}
+
+test "a request for a server that isn't listed exits with 2" with scenarios {
+  with_tool(() => {
+    expect run_command("", input: "servers north south\nrun 2m\nat 1m hand-over west\n")
+      == CommandResult {
+        exit_code: 2,
+        stderr: "fence: line 3: `west` isn't in a `servers` line above\n",
+      }
+  })
+}
+
 // Warnings.
 
 fn warning_line(setting: Str, value: Str, least: Str) -> Text {
@@ -385,7 +412,11 @@ fn gist(event: Event, names: [Text]) -> Text {
   match event {
     :fault(Fault { kind: :stall(id), lasts, .. }) => "fault: {names[id]} stalls for {stamp(lasts)}"
     :fault(Fault { kind: :power_cut(id), .. }) => "fault: {names[id]} loses power"
+    :fault(Fault { kind: :hand_over(id), .. }) => "{names[id]} is asked to take the room"
     :fault(_) => "fault: "
+    :handed_over(id) => "{names[id]} hands over the room"
+    :became(id, :ordering(Order { round, is_handover: true, .. })) =>
+      "{names[id]} sends handover order {round}"
     :became(id, :ordering(_)) => "{names[id]} finds no heartbeat"
     :became(id, :waiting(_, _)) => "{names[id]} has its order on a majority"
     :became(id, :in_control(_)) => "{names[id]} takes control"

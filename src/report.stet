@@ -46,8 +46,9 @@ fn interval_row(interval: Interval) -> List<Text> {
 
 fn event_row(time: Int, event: Event, names: [Text]) -> List<Text> {
   description = match event {
-    :fault(fault) => "fault: {describe_fault(fault, names)} for {seconds(fault.lasts)}"
+    :fault(fault) => describe_fault(fault, names)
     :became(id, role) => "{names[id]} {describe_role(role)}"
+    :handed_over(id) => "{names[id]} hands over the room"
     :reset(id, cause) => "{names[id]} is reset by its watchdog {describe_cause(cause)}"
     :booted(id) => "{names[id]} boots"
   }
@@ -57,6 +58,7 @@ fn event_row(time: Int, event: Event, names: [Text]) -> List<Text> {
 
 fn describe_role(role: Role) -> Text {
   match role {
+    :ordering(order) if order.is_handover => "sends handover order {order.round}"
     :ordering(order) => "finds no heartbeat, and sends stop order {order.round}"
     :waiting(_, _) => "has its order on a majority of the disks, and waits"
     :in_control(_) => "takes control of the room"
@@ -71,11 +73,14 @@ table describe_cause(cause: ResetCause) -> Str {
 }
 
 fn describe_fault(fault: Fault, names: [Text]) -> Text {
-  match fault.kind {
+  what = match fault.kind {
     :stall(id) => "{names[id]} stalls"
     :power_cut(id) => "{names[id]} loses power"
     :trouble(links, effect) => "{describe_links(links, names)} {describe_effect(effect)}"
+    :hand_over(id) => return "{names[id]} is asked to take the room"
   }
+
+  "fault: {what} for {seconds(fault.lasts)}"
 }
 
 fn describe_links(links: Links, names: [Text]) -> Text {

@@ -4,9 +4,14 @@ import ./disks { ServerId }
 import ./network { Effect, Latency, Links }
 import ./timing { Period, Settings, Span }
 
-pub type FaultKind = stall(ServerId) | power_cut(ServerId) | trouble(Links, Effect)
+pub type FaultKind =
+  | stall(ServerId)
+  | power_cut(ServerId)
+  | trouble(Links, Effect)
+  | hand_over(ServerId)  // A request to take the room, which is played in turn with the faults.
 
-pub data Fault { at: Span, kind: FaultKind, lasts: Period }
+pub data Fault { at: Span, kind: FaultKind, lasts: Span }
+  where (lasts == 0) == (kind is :hand_over(_))
 
 pub data Scenario {
   names: List<Text>,

@@ -64,6 +64,11 @@ fn Draft.read_line(edit self, words: [Str]) {
       @faults.push(Fault { at: span(at), lasts: period(lasts), kind: @fault_kind(words[4..]) })
       return
     }
+    ["at", at, "hand-over", name] => {
+      @faults.push(Fault { at: span(at), lasts: 0, kind: :hand_over(@server(name)) })
+      return
+    }
+    ["at", _, "hand-over", ..] => fail Mistake { message: "expected `at TIME hand-over SERVER`" }
     ["at", ..] => fail Mistake { message: "expected `at TIME for TIME FAULT`" }
     ["servers", ..] => @name_servers(words[1..])
     ["clock", name, error] => @clocks[@server(name)] = clock_error(error)

@@ -44,6 +44,13 @@ test "every fault is read" {
   expect kind_of("delay 2s north disk 1") == :trouble(Links { server: 0, disk: 0 }, :delay(2000))
 }
 
+test "a request for a handover is read, and keeps its place among the faults" {
+  expect parse("{start}at 2s hand-over south\nat 2s for 3s stall south").faults == [
+    Fault { at: 2000, kind: :hand_over(1), lasts: 0 },
+    Fault { at: 2000, kind: :stall(1), lasts: 3000 },
+  ]
+}
+
 test "a short wait is refused, even if the limits come after it" {
   expect parse("{start}takeover-wait 12s\ndrift 0ppm\nwatchdog 6s") fails WaitTooShort {
     wait: 12_000,
@@ -86,6 +93,9 @@ test "a mistake in a line is reported with its number" {
     ("servers a b", "`servers` is given twice"),
     ("clock west 1ppm", "`west` isn't in a `servers` line above"),
     ("at 1s stall north", "expected `at TIME for TIME FAULT`"),
+    ("at 1s hand-over", "expected `at TIME hand-over SERVER`"),
+    ("at 1s hand-over south for 1s", "expected `at TIME hand-over SERVER`"),
+    ("at 1s for 1s hand-over south", "`hand-over south` isn't a fault"),
     ("at 1s for 1s melt north", "`melt north` isn't a fault"),
     ("at 1s for 1s lose 101%", "expected 0% to 100%, but found `101%`"),
     ("at 1s for 1s cut disk 4", "expected 1 to 3, but found `4`"),

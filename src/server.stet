@@ -43,6 +43,9 @@ pub type Server {
   // For each server, the disks that have stored the order of the latest takeover in its mailbox.
   pub readonly confirmed: List<DiskSet>,
 
+  // It was asked to take the room, and bids when it next finishes a check.
+  pub readonly holds_request: Bool = false,
+
   heartbeats: Heartbeats,
   last_heard: Int,
 }
@@ -80,6 +83,13 @@ pub fn Server.new(
     heartbeats: Heartbeats(server_count),
     last_heard: clock,
   }
+}
+
+// Returns false if it ignores the request.
+pub fn Server.ask_to_take_room(edit self) -> Bool {
+  if @role is not :standby or @holds_request { return false }
+  @holds_request = true
+  true
 }
 
 // The clock reading at which `tick` next has something to do.
@@ -196,7 +206,7 @@ fn Server.read_order(edit self, order: Order, clock: Int) {
   // A new order may arrive before its sender's first heartbeat, so it breaks the silence too.
   if @highest_seen != was_highest { @last_heard = clock }
   if @role.order() is some(own) and order.outranks(own) {
-    @role = if @role is :in_control(_) { :stopped } else { :standby }
+    @role = if @role is :in_control(_) and not order.is_handover { :stopped } else { :standby }
   }
 }
 
@@ -209,7 +219,7 @@ fn Server.count_answer(edit self, disk: DiskId, check: CheckId, clock: Int) -> B
   @check.number += 1
   @answered = DiskSet {}
   @next_poll = clock + @settings.pace.check_every * ns_per_ms
-  if @role is :standby and @found_silence() { @begin_takeover(clock) }
+  if @role is :standby and (@holds_request or @found_silence()) { @begin_takeover(clock) }
   @check_began = @next_poll
   true
 }
@@ -224,7 +234,8 @@ fn Server.begin_takeover(edit self, clock: Int) {
   proved require @check.number > 0
 
   last_round = @highest_seen?.round else 0
-  @role = :ordering(Order { round: last_round + 1, sender: @id })
+  @role = :ordering(Order { round: last_round + 1, sender: @id, is_handover: @holds_request })
+  @holds_request = false
   @confirmed = List.filled(@confirmed.size, DiskSet {})
   @next_poll = clock
 }

@@ -188,3 +188,51 @@ test "an owner stops at a higher order, and never renews its watchdog again" {
   expect server.role == :stopped and server.next_tick() is none
   expect server.tick(17 * second).is_empty() and not server.finish_check(17 * second)
 }
+
+// Handovers.
+
+const own_handover = Order { ..own_order, is_handover: true }
+const rival_handover = Order { round: 2, sender: 2, is_handover: true }
+
+test "a standby that is asked bids when it finishes a check, whatever heartbeats it has read" {
+  var server = booted(1)
+  expect server.ask_to_take_room() and server.tick(0) == [:check(server.check)]
+  server.finish_check(0, heartbeats: [Heartbeat { sender: 0, check: server.check }])
+  expect server.tick(0).filter(request => request is :stop(_, _))
+    == [:stop(0, own_handover), :stop(2, own_handover)]
+}
+
+test "a server ignores a request if it isn't a standby, or already holds one" {
+  var holding = booted(1), stopped = in_control()
+  _ = holding.ask_to_take_room()
+  stopped.finish_check(16 * second, Order { round: 2, sender: 2 })
+  before = each(holding, ordering(), waiting(), in_control(), stopped)
+  var server = copy before
+  expect not server.ask_to_take_room() and server == before
+}
+
+test "a request that is outbid isn't tried again" {
+  var server = booted(1)
+  _ = server.ask_to_take_room()
+  server.finish_check(0)
+  for at in 1..3 { server.finish_check(at * second, rival_handover) }
+  expect server.role == :standby
+}
+
+test "a higher handover order makes a standby of an owner or a bidder, and its watchdog is renewed" {
+  var server = each(ordering(), waiting(), in_control())
+  _ = server.receive(2, reading(server.check, rival_handover, []), 16 * second)
+  expect server.role == :standby
+  expect server.receive(0, empty_reading(server.check), 16 * second)
+}
+
+test "a standby finds a silence though the disks hold both kinds of order with one number" {
+  var server = booted(1)
+  for at in 0..=3 {
+    for disk, order in [rival_handover, Order { ..rival_handover, is_handover: false }] {
+      _ = server.receive(disk, reading(server.check, order, []), at * second)
+    }
+  }
+
+  expect server.role == :ordering(Order { round: 3, sender: 1 })
+}

@@ -146,6 +146,7 @@ fn Simulation.start_fault(edit self, fault: Fault) {
         :down(if @statuses[id] is :down(planned) { max(planned, boots) } else { boots })
     }
     :trouble(links, effect) => @cluster.add_trouble(Trouble { links, effect, until })
+    :hand_over(id) => _ = @cluster.ask_to_take_room(id)
   }
 }
 
@@ -156,7 +157,11 @@ fn Simulation.is_running(self, id: ServerId) -> Bool {
 fn Simulation.role(self, id: ServerId) -> Role { @cluster.machines[id].server.role }
 
 fn Simulation.note_role(edit self, id: ServerId, was: Role) {
-  if @role(id) != was { @history.add_event(@cluster.now, :became(id, @role(id))) }
+  role = @role(id)
+  if role == was { return }
+
+  hands_over = was is :in_control(_) and role is :standby
+  @history.add_event(@cluster.now, if hands_over { :handed_over(id) } else { :became(id, role) })
 }
 
 // The next time at which anything happens, or `end` if that comes first.

@@ -112,7 +112,8 @@ pub fn file_of(scenario: Scenario) -> Text {
 
   for id, name in scenario.names { lines.push("clock {name} {scenario.clocks[id]}ppm") }
   for fault in scenario.faults {
-    lines.push("at {fault.at}ms for {fault.lasts}ms {words_for(fault.kind, scenario.names)}")
+    length = if fault.kind is :hand_over(_) { "" } else { " for {fault.lasts}ms" }
+    lines.push("at {fault.at}ms{length} {words_for(fault.kind, scenario.names)}")
   }
 
   lines.join("\n")
@@ -122,6 +123,7 @@ fn words_for(kind: FaultKind, names: [Text]) -> Text {
   match kind {
     :stall(id) => "stall {names[id]}"
     :power_cut(id) => "power-off {names[id]}"
+    :hand_over(id) => "hand-over {names[id]}"
     :trouble(links, effect) => {
       server = links.server.map(id => " {names[id]}") else ""
       disk = links.disk.map(id => " disk {id + 1}") else ""
