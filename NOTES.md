@@ -78,4 +78,6 @@ of the last fault, and a `delay 2s` ends 2s later than its `for` says.
   holds it, and a reset or a power cut drops it. A request that is outbid isn't tried again.
 - An owner that reads a higher handover order becomes a standby, and isn't reset.
 - A standby answers its highest order if that is a handover order and it has read it on two disks.
-  An answer isn't a heartbeat.
+  An answer isn't a heartbeat. Each server has its own place for one, which keeps the highest.
+- An answer never lapses. If a server boots and sends the same handover order again, the answers
+  that are still on the disks count.

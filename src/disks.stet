@@ -64,11 +64,13 @@ pub type Request =
   | check(CheckId)                       // Read the sender's own mailbox, and every place.
   | beat(check: CheckId, round: Int)     // Write a heartbeat, for the sender's bid in this round.
   | stop(rival: ServerId, order: Order)  // Write an order into a rival's mailbox.
+  | answer(Order)                        // Write the sender's answer to a handover order.
 
 // What one server has written about itself. No other server can overwrite it.
 pub data Place {
   heartbeat: CheckId? = none,
   round: Int = 0,  // That of the bid which the heartbeat was for. It rises with each bid in a boot.
+  answer: Order? = none,  // The highest handover order that it has answered.
 }
 
 // A heartbeat overwrites the last, unless it's from an earlier bid. Otherwise, the slow links that
@@ -111,6 +113,10 @@ pub fn Disk.serve(edit self, sender: ServerId, request: Request) -> Reply? {
     :stop(rival, order) => {
       keep_highest(edit @mailboxes[rival], order)
       :stored(rival, order)
+    }
+    :answer(order) => {
+      @places.edit_value(places => keep_highest(edit places[sender].answer, order))
+      none
     }
   }
 }

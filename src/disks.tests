@@ -51,3 +51,12 @@ test "a late heartbeat overwrites a newer one, unless it's from an earlier bid" 
   _ = disk.serve(0, :beat(arriving, round))
   expect disk.read(1).heartbeats()[0] == if overwrites { arriving } else { held }
 }
+
+test "an answer goes into its sender's place, isn't a heartbeat, and outlasts a late one" {
+  var disk = Disk(3)
+  order = Order { round: 3, sender: 0, is_handover: true }
+  expect disk.serve(2, :answer(order)) is none
+  _ = disk.serve(2, :answer(Order { ..order, round: 2 }))
+  expect disk.read(0).places.map(place => place.answer) == [none, none, order]
+  expect disk.read(0).heartbeats() == [none, none, none]
+}

@@ -290,7 +290,7 @@ test "an owner hands over the room when a standby is asked to take it, and isn't
       "21.000s south sends handover order 2",
       "21.000s south has its order on a majority of the disks, and waits",
       "22.000s north hands over the room",
-      "32.000s south takes control of the room",
+      "23.000s south takes control of the room",
     ]
   })
 }

@@ -37,14 +37,22 @@ pub type Server {
   check_began: Int,
   next_poll: Int,
 
-  // The highest order that it has read in its own mailbox.
+  // The highest order that it has read in its own mailbox, and the disks on which it has read that.
   pub readonly highest_seen: Order? = none,
+  pub readonly seen_on: DiskSet = DiskSet {},
 
   // For each server, the disks that have stored the order of the latest takeover in its mailbox.
   pub readonly confirmed: List<DiskSet>,
 
+  // For each server, whether a check has shown its answer to the order of the latest takeover.
+  pub readonly has_answer_from: List<Bool>,
+
   // It was asked to take the room, and bids when it next finishes a check.
   pub readonly holds_request: Bool = false,
+
+  // A reply may call for a new answer, or end the wait. Either is due from when the reply came.
+  last_reply: Int,
+  last_answer: Order? = none,
 
   heartbeats: Heartbeats,
   last_heard: Int,
@@ -80,6 +88,8 @@ pub fn Server.new(
     check_began: clock,
     next_poll: clock,
     confirmed: List.filled(server_count, DiskSet {}),
+    has_answer_from: List.filled(server_count, false),
+    last_reply: clock,
     heartbeats: Heartbeats(server_count),
     last_heard: clock,
   }
@@ -94,6 +104,7 @@ pub fn Server.ask_to_take_room(edit self) -> Bool {
 
 // The clock reading at which `tick` next has something to do.
 pub fn Server.next_tick(self) -> Int? {
+  if @owes_answer() or @can_cut_wait_short() { return @last_reply }
   match @role {
     :stopped => none
     :waiting(_, until) => min(@next_poll, until)
@@ -101,20 +112,54 @@ pub fn Server.next_tick(self) -> Int? {
   }
 }
 
+// The order that it answers. An answer promises never to bid below that order, so it has to be on
+// two disks: then the server's first check finds it again, even after a boot.
+pub fn Server.answer(self) -> Order? {
+  order = try @highest_seen
+  if @role is :standby and order.is_handover and @seen_on.is_majority() { order } else { none }
+}
+
+fn Server.owes_answer(self) -> Bool { @answer() is some(order) and @last_answer != order }
+
+pub fn Server.has_every_answer(self) -> Bool {
+  every rival, has_answer in @has_answer_from { rival == @id or has_answer }
+}
+
+fn Server.can_cut_wait_short(self) -> Bool {
+  @role is :waiting(order, _) and order.is_handover and @has_every_answer()
+}
+
 // Returns the requests to send to every disk.
 pub fn Server.tick(edit self, clock: Int) -> List<Request> {
-  // Control only comes when the wait is over.
+  // Control only comes when the wait is over, or every rival has answered a handover order.
   claim @role == old @role
-    or (old @role is :waiting(order, until) and clock >= until and @role == :in_control(order))
+    or (old @role is :waiting(order, until)
+      and (clock >= until or (order.is_handover and @has_every_answer()))
+      and @role == :in_control(order))
   claim every request in result {
     if request is :check(check) { check == @check }
   }
 
-  if @role is :waiting(order, until) and clock >= until { @role = :in_control(order) }
-  if @role is :stopped or clock < @next_poll { return [] }
+  if @role is :waiting(order, until) and (clock >= until or @can_cut_wait_short()) {
+    @role = :in_control(order)
+  }
 
-  @next_poll = clock + @settings.pace.check_every * ns_per_ms
-  @requests()
+  is_polling = @role is not :stopped and clock >= @next_poll
+  if not is_polling and not @owes_answer() { return [] }
+
+  var requests = List<Request>()
+  if is_polling {
+    @next_poll = clock + @settings.pace.check_every * ns_per_ms
+    requests = @requests()
+  }
+
+  // A new answer is written at once, and then again with each check.
+  if @answer() is some(order) {
+    requests.push(:answer(order))
+    @last_answer = order
+  }
+
+  requests
 }
 
 fn Server.requests(self) -> List<Request> {
@@ -178,10 +223,12 @@ pub fn Server.receive(edit self, disk: DiskId, reply: Reply, clock: Int) -> Bool
       and until == clock + @settings.takeover_wait * ns_per_ms
   }
 
+  @last_reply = clock
   match reply {
     :checked(reading) => {
       @read_heartbeats(disk, reading.places.value, clock)
-      if reading.mailbox is some(order) { @read_order(order, clock) }
+      if reading.mailbox is some(order) { @read_order(disk, order, clock) }
+      @read_answers(reading.places.value)
       @count_answer(disk, reading.check, clock)
     }
     :stored(rival, order) => {
@@ -199,14 +246,26 @@ fn Server.read_heartbeats(edit self, disk: DiskId, places: [Place], clock: Int) 
 }
 
 // An order on even one disk is obeyed, since it may be the only one that two majorities share.
-fn Server.read_order(edit self, order: Order, clock: Int) {
+fn Server.read_order(edit self, disk: DiskId, order: Order, clock: Int) {
   was_highest = @highest_seen
   keep_highest(edit @highest_seen, order)
 
   // A new order may arrive before its sender's first heartbeat, so it breaks the silence too.
-  if @highest_seen != was_highest { @last_heard = clock }
+  if @highest_seen != was_highest {
+    @last_heard = clock
+    @seen_on = DiskSet {}
+  }
+
+  if @highest_seen == order { @seen_on.add(disk) }
   if @role.order() is some(own) and order.outranks(own) {
     @role = if @role is :in_control(_) and not order.is_handover { :stopped } else { :standby }
+  }
+}
+
+fn Server.read_answers(edit self, places: [Place]) {
+  own = @role.order() else return
+  for rival, place in places {
+    if place.answer == own { @has_answer_from[rival] = true }
   }
 }
 
@@ -237,6 +296,7 @@ fn Server.begin_takeover(edit self, clock: Int) {
   @role = :ordering(Order { round: last_round + 1, sender: @id, is_handover: @holds_request })
   @holds_request = false
   @confirmed = List.filled(@confirmed.size, DiskSet {})
+  @has_answer_from = List.filled(@confirmed.size, false)
   @next_poll = clock
 }
 

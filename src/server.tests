@@ -236,3 +236,108 @@ test "a standby finds a silence though the disks hold both kinds of order with o
 
   expect server.role == :ordering(Order { round: 3, sender: 1 })
 }
+
+fn Server.read_mailbox(edit self, disk: DiskId, order: Order, clock: Int) {
+  _ = @receive(disk, reading(CheckId { boot: 2, number: 0 }, order, []), clock)
+}
+
+test "a standby answers once it has read the order on two disks, and again with each check" {
+  var server = booted(1)
+  server.finish_check(0)
+  for _ in 0..2 { server.read_mailbox(2, rival_handover, 1) }
+  expect server.next_tick() == second and server.tick(1).is_empty()
+
+  server.read_mailbox(0, rival_handover, 2)
+  expect server.next_tick() == 2 and server.tick(2) == [:answer(rival_handover)]
+  expect server.next_tick() == second and server.tick(3).is_empty()
+  expect server.tick(second) == [:check(server.check), :answer(rival_handover)]
+}
+
+test "a standby doesn't answer an ordinary order, or one that it has read a higher one than" {
+  ordinary = Order { round: 3, sender: 0 }
+  higher = Order { ..ordinary, is_handover: true }
+  orders = each(
+    [ordinary, ordinary, ordinary],
+    [rival_handover, rival_handover, higher],
+    [higher, rival_handover, rival_handover],
+  )
+
+  var server = booted(1)
+  for disk, order in orders { server.read_mailbox(disk, order, 0) }
+  expect server.tick(second) == [:check(server.check)]
+}
+
+test "a server stops answering when it bids" {
+  var server = booted(1)
+  for at in 0..=3 { server.finish_check(at * second, rival_handover) }
+  expect server.role is :ordering(_)
+  expect not server.tick(3 * second).any(request => request is :answer(_))
+}
+
+fn Server.read_answer(edit self, disk: DiskId, rival: ServerId, answer: Order, clock: Int) {
+  var places = List.filled(3, Place {})
+  places[rival].answer = answer
+  found = Reading { check: @check, mailbox: none, places: Frozen.of(places) }
+  _ = @receive(disk, :checked(found), clock)
+}
+
+// Server 1, which was asked to take the room and has just bid.
+fn asked() -> Server {
+  var server = booted(1)
+  _ = server.ask_to_take_room()
+  server.finish_check(0)
+  _ = server.tick(0)
+  server
+}
+
+fn Server.place_order(edit self, clock: Int) {
+  order = @role.order() else panic("it has bid")
+  for rival in [0, 2] {
+    for disk in 0..2 { _ = @receive(disk, :stored(rival, order), clock) }
+  }
+}
+
+test "the wait ends as soon as every rival's answer to this order has been read, on any disks" {
+  var server = asked()
+  server.place_order(0)
+  server.read_answer(0, 0, own_handover, 1)
+  server.read_answer(0, 2, each(rival_handover, Order { ..own_handover, round: 0 }), 1)
+  _ = server.tick(1)
+  expect server.role == :waiting(own_handover, 11 * second)
+
+  server.read_answer(2, 2, own_handover, 2)
+  expect server.next_tick() == 2
+  _ = server.tick(2)
+  expect server.role == :in_control(own_handover)
+}
+
+test "answers that come before the order is known to be in place count once it is" {
+  var server = asked()
+  for rival in [0, 2] { server.read_answer(0, rival, own_handover, 1) }
+  _ = server.tick(1)
+  expect server.role == :ordering(own_handover)
+
+  server.place_order(2)
+  _ = server.tick(2)
+  expect server.role == :in_control(own_handover)
+}
+
+test "the answers to a bid that lost don't count toward the next" {
+  var server = asked()
+  for rival in [0, 2] { server.read_answer(0, rival, own_handover, 1) }
+  server.finish_check(second, rival_handover)
+  expect server.ask_to_take_room()
+  server.finish_check(2 * second)
+  server.place_order(2 * second)
+  _ = server.tick(2 * second)
+  expect server.role is :waiting(_, _)
+}
+
+// Before it booted, it may have sent a handover order with the same number.
+test "an ordinary takeover waits in full, whatever answers it reads" {
+  answer = each(own_order, own_handover)
+  var server = waiting()
+  for rival in [0, 2] { server.read_answer(0, rival, answer, 5 * second) }
+  _ = server.tick(15 * second - 1)
+  expect server.role is :waiting(_, _)
+}
