@@ -1,5 +1,6 @@
 // What happened in a run, in true time.
 import ./disks { ServerId }
+import ./handovers { Handovers }
 import ./machine { ResetCause }
 import ./scenario { Fault }
 import ./server { Role }
@@ -24,6 +25,7 @@ pub type History {
   pub readonly events: List<(Int, Event)> = [],
   pub readonly ownerships: List<Ownership> = [],
   pub readonly gaps: List<Interval> = [],
+  pub handovers: Handovers = Handovers(),
 
   // Every millisecond before this has been recorded.
   pub readonly end: Int = 0,

@@ -1,5 +1,6 @@
 // Words a run's history for the person who asked for it.
 import unicode { Align }
+import ./handovers { Handover, Outcome }
 import ./history { Event, History, Interval }
 import ./machine { ResetCause }
 import ./network { Effect, Links }
@@ -14,13 +15,18 @@ pub fn report(scenario: Scenario, history: History) -> Text {
   })
 
   owners = history.ownerships.map(held => interval_row(held.interval) + [names[held.owner]])
+  handovers = history.handovers.all.map(handover => handover_row(handover, names))
   gaps = history.gaps.map(interval_row)
   unmonitored = history.unmonitored()
-  paragraphs = [
+  var paragraphs: List<Text> = [
     "The worst-case reset time is {seconds(scenario.settings.limits.worst_case_reset())}, "
       + "and the takeover wait is {seconds(scenario.settings.takeover_wait)}.\n",
     section("Timeline", timeline, [:right]),
     section("Ownership", owners, interval_columns),
+  ]
+
+  if not handovers.is_empty() { paragraphs.push(section("Handovers", handovers, [:right])) }
+  paragraphs += [
     section("Resets", resets, [:right]),
     section("Gaps in monitoring", gaps, interval_columns),
     "The room was unmonitored for {seconds(unmonitored)} of {seconds(scenario.length)}.\n",
@@ -64,6 +70,21 @@ fn describe_role(role: Role) -> Text {
     :in_control(_) => "takes control of the room"
     :standby => "gives way to a higher order"
     :stopped => "reads a stop order, and lets go of the room"
+  }
+}
+
+fn handover_row(handover: Handover, names: [Text]) -> List<Text> {
+  [seconds(handover.asked_at), "{names[handover.server]} {describe_outcome(handover.outcome)}"]
+}
+
+fn describe_outcome(outcome: Outcome) -> Text {
+  match outcome {
+    :took_control(at, false) => "took control at {seconds(at)}"
+    :took_control(at, true) => "took control at {seconds(at)}, after the full wait"
+    :ignored => "ignored the request"
+    :outbid => "was outbid"
+    :went_down => "went down first"
+    :still_trying => "was still trying"
   }
 }
 

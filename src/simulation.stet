@@ -117,6 +117,7 @@ fn Simulation.reset_or_boot(edit self, id: ServerId) {
   now = @cluster.now
   if @statuses[id] is :up(_) and not @cluster.machines[id].is_up(now) {
     @history.add_event(now, :reset(id, @cluster.machines[id].reset_cause))
+    @history.handovers.settle(id, :went_down)
     @statuses[id] = :down(now + @boot_time)
   }
 
@@ -141,12 +142,13 @@ fn Simulation.start_fault(edit self, fault: Fault) {
     :stall(id) => if @statuses[id] is :up(wakes) { @statuses[id] = :up(max(wakes, until)) }
     :power_cut(id) => {
       @cluster.cut_power(id)
+      @history.handovers.settle(id, :went_down)
       boots = until + @boot_time
       @statuses[id] =
         :down(if @statuses[id] is :down(planned) { max(planned, boots) } else { boots })
     }
     :trouble(links, effect) => @cluster.add_trouble(Trouble { links, effect, until })
-    :hand_over(id) => _ = @cluster.ask_to_take_room(id)
+    :hand_over(id) => @history.handovers.add(fault.at, id, @cluster.ask_to_take_room(id))
   }
 }
 
@@ -160,8 +162,14 @@ fn Simulation.note_role(edit self, id: ServerId, was: Role) {
   role = @role(id)
   if role == was { return }
 
+  now = @cluster.now
   hands_over = was is :in_control(_) and role is :standby
-  @history.add_event(@cluster.now, if hands_over { :handed_over(id) } else { :became(id, role) })
+  @history.add_event(now, if hands_over { :handed_over(id) } else { :became(id, role) })
+  if role is :standby { @history.handovers.settle(id, :outbid) }
+  if role is :in_control(_) and was is :waiting(_, until) {
+    waited_in_full = @cluster.machines[id].clock.read(now) >= until
+    @history.handovers.settle(id, :took_control(now, waited_in_full))
+  }
 }
 
 // The next time at which anything happens, or `end` if that comes first.
