@@ -84,7 +84,7 @@ test "under any promised settings, monitoring resumes in time and then nothing d
 
 // The first server has the slowest clock and a head start, and the second has the fastest clock.
 fn calm(timing: Timing) -> History {
-  pair = Storm { timing, tilts: [-1, 1, 0, 0], spares: 0, blows: [], seed: 1 }.scenario()
+  pair = Storm { timing, tilts: [-1, 1, 0, 0], spares: 0, blows: [], asks: [], seed: 1 }.scenario()
   run(Scenario { ..pair, faults: [Fault { at: 0, kind: :power_cut(1), lasts: 1 }] }, seed: 1)
 }
 
@@ -118,7 +118,7 @@ test "one bad disk, and any trouble with the standbys, never interrupt a healthy
   storm: Storm,
   weak: DiskId,
 ) {
-  scenario = Storm { ..storm, timing: sound_timing }.scenario()
+  scenario = Storm { ..storm, timing: sound_timing, asks: [] }.scenario()
   var faults = scenario.faults.map(fault => {
     Fault { ..fault, at: fault.at + 300, kind: sparing_first(fault.kind, weak) }
   })
@@ -151,7 +151,7 @@ test "no standby bids against a healthy owner, whatever heartbeats of earlier bi
 
   // Heartbeats hide each other best when the latency is steady, and all links were slow at once.
   timing = each(sound_timing, Timing { ..sound_timing, latency_spread: 0 })
-  scenario = Storm { ..storm, timing }.scenario()
+  scenario = Storm { ..storm, timing, asks: [] }.scenario()
   var faults: List<Fault> = [
     Fault { at: 250, kind: :trouble(Links {}, :delay(half + lag)), lasts: 60 },
   ]

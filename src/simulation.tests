@@ -1,5 +1,6 @@
 import random
 import ./crystal { ClockError }
+import ./disks { Order }
 import ./history { Event, Interval }
 import ./machine { ResetCause }
 import ./network { Latency, Links }
@@ -268,17 +269,25 @@ fn Board.suffer(edit self, fault: Fault, boot_time: Int) {
 
 fn Board.is_running(self, now: Int) -> Bool { @boots_at is none and @stalled_until <= now }
 
-// Takes note of what the server did in the last millisecond.
-fn Board.observe(edit self, server: Server) {
+// Takes note of what the server did in the last millisecond. `answers` has each order that a server
+// has ever been in a position to answer.
+fn Board.observe(edit self, server: Server, answers: Set<(ServerId, Order)>) {
   if server.check != @server.check { @since_renewal = 0 }
 
-  // A running server takes control as soon as it has sat out the whole wait, and no sooner.
+  // A running server takes control as soon as it has sat out the whole wait. It only does so
+  // sooner under a handover order that every other server has answered.
   has_waited =
     @server.role is :waiting(_, _) and @in_role >= server.settings.takeover_wait * 1_000_000
   if server.role == @server.role {
     expect not has_waited
   } else {
-    if server.role is :in_control(_) { expect has_waited }
+    if server.role is :in_control(order) and not has_waited {
+      expect order.is_handover
+      for rival in 0..server.confirmed.size {
+        expect rival == server.id or answers.has((rival, order))
+      }
+    }
+
     @in_role = 0
   }
 
@@ -298,8 +307,25 @@ test "resets, boots and takeovers come on time and for cause, and a stalled serv
   var errors = copy scenario.clocks, rng = random.new(storm.seed)
   var simulation = Simulation(scenario, storm.seed), restarts = List<(Int, Event)>()
   var boards = simulation.cluster.machines.map(machine => Board { server: machine.server })
+  var answers = Set<(ServerId, Order)>()
   for now in 0..storm_length {
-    simulation.play_millisecond()
+    // A server may answer and then bid within one millisecond, so each pass is looked at.
+    loop {
+      simulation.play_moment()
+      for id, machine in simulation.cluster.machines {
+        server = machine.server
+        if server.role is :standby and server.highest_seen is some(order) {
+          holders = simulation.cluster.disks.count(disk => {
+            disk.mailboxes[id] is some(held) and not order.outranks(held)
+          })
+
+          if holders >= 2 { answers.add((id, order)) }
+        }
+      }
+
+      if simulation.cluster.network.next_flight()?.due != now { break }
+    }
+
     for id, edit board in boards {
       machine = simulation.cluster.machines[id]
       for event in board.restart(scenario, errors[id], now) { restarts.push((now, event)) }
@@ -310,7 +336,7 @@ test "resets, boots and takeovers come on time and for cause, and a stalled serv
       expect machine.is_up(now) == (board.boots_at is none)
       if board.is_running(now) {
         expect not (machine.next_tick() is some(due) and due <= now)
-        board.observe(machine.server)
+        board.observe(machine.server, answers)
       } else {
         expect machine.server == board.server
       }

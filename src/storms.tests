@@ -57,7 +57,17 @@ data Blow { at: Onset, lasts: Lasting, mishap: Mishap, server: Seat, disk: DiskI
 // Hundreds of repeats at once make millions of packets, so test/run.sh tries those.
 type Blows = List<Blow> where it.size <= 32
 
-pub data Storm { timing: Timing, tilts: [Tilt; 4], spares: Seat, blows: Blows, seed: Int }
+// A request for a handover.
+data Ask { at: Onset, server: Seat }
+
+pub data Storm {
+  timing: Timing,
+  tilts: [Tilt; 4],
+  spares: Seat,
+  blows: Blows,
+  asks: List<Ask>,
+  seed: Int,
+}
 
 pub const storm_length = 3500
 
@@ -70,6 +80,8 @@ pub fn Storm.variants(self) -> List<Storm> {
 
 pub fn Storm.scenario(self) -> Scenario {
   count = 2 + @spares % 3
+  blows = @blows.map(blow => Fault { at: blow.at, lasts: blow.lasts, kind: blow.kind(count) })
+  asks = @asks.map(ask => Fault { at: ask.at, lasts: 0, kind: :hand_over(ask.server % count) })
   Scenario {
     names: List.filled_by(count, id => "s{id}"),
     clocks: List.filled_by(count, id => @tilts[id] * @timing.drift),
@@ -77,7 +89,7 @@ pub fn Storm.scenario(self) -> Scenario {
     latency: @timing.latency(),
     boot_time: @timing.boot_time,
     length: storm_length,
-    faults: @blows.map(blow => Fault { at: blow.at, lasts: blow.lasts, kind: blow.kind(count) }),
+    faults: blows + asks,
   }
 }
 
