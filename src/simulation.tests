@@ -7,7 +7,7 @@ import ./network { Latency, Links }
 import ./recovery { promised_runs }
 import ./server { Server }
 import ./storms { Storm, sound_timing, storm_length }
-import ./timeline { rooms_from }
+import ./timeline { rooms_from, takes_down }
 import ./timing { Limits, Pace, Settings }
 
 // Two servers with exact clocks and an instant network, so that the times can be worked out by
@@ -158,10 +158,6 @@ test "jumping ahead misses nothing that a step for each millisecond finds" (stor
   expect stepped.history == run(scenario, storm.seed)
 }
 
-fn takes_down(event: Event, id: ServerId) -> Bool {
-  event is :reset(down, _) | :fault(Fault { kind: :power_cut(down), .. }) and down == id
-}
-
 // The faults of a run, with each stall cut off just after its server next went down.
 fn History.faults_with_short_stalls(self) -> List<Fault> {
   var faults = List<Fault>()
@@ -265,6 +261,9 @@ fn Board.suffer(edit self, fault: Fault, boot_time: Int) {
   until = fault.at + fault.lasts
   if fault.kind == :stall(@server.id) { @stalled_until = max(@stalled_until, until) }
   if fault.kind == :power_cut(@server.id) { @boots_at = max(@boots_at else 0, until + boot_time) }
+
+  // A request reaches a server that is up, even if it's stalled.
+  if fault.kind == :hand_over(@server.id) and @boots_at is none { _ = @server.ask_to_take_room() }
 }
 
 fn Board.is_running(self, now: Int) -> Bool { @boots_at is none and @stalled_until <= now }

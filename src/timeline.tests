@@ -21,6 +21,10 @@ fn replay(edit servers: List<Seen>, event: Event) {
   }
 }
 
+pub fn takes_down(event: Event, id: ServerId) -> Bool {
+  event is :reset(down, _) | :fault(Fault { kind: :power_cut(down), .. }) and down == id
+}
+
 // The events have to be in order, within the run, and never show two owners.
 pub fn rooms_from(events: [(Int, Event)], server_count: Size, length: Size) -> List<Room> {
   var servers = List.filled(server_count, Seen {}), next = 0, rooms = List<Room>()
