@@ -1,12 +1,14 @@
 // The machines, the disks and the network together. Each method is one thing that can happen, and
 // the caller chooses what happens when. So a stall is just a time in which a machine isn't ticked
 // and its replies aren't delivered.
-part exclusion
+part answers, exclusion
 
 import ./crystal { ClockError }
 import ./disks { CheckId, Disk, DiskId, Order, Reply, Request, ServerId, covers, disk_count }
+import ./disks { DiskSet, Place }
 import ./machine { Machine }
 import ./network { Body, Latency, Network, Packet, Trouble }
+import ./server { Server }
 import ./timing { Settings }
 
 pub type Cluster {
@@ -14,6 +16,7 @@ pub type Cluster {
   pub readonly machines: List<Machine>,
   pub readonly disks: List<Disk>,
   pub readonly network: Network,
+  answers_sent: ProofOnly<List<Answer>> = proof_only([]),
 }
   // These are why there is never a second owner. exclusion.stet has the argument.
   claim is_well_formed(@machines, @disks)
@@ -26,6 +29,23 @@ pub type Cluster {
 
   claim every packet in @network.packets() {
     every taker in @machines { shows_order(packet, @machines[packet.server], taker) }
+  }
+
+  // An answer that a taker has was really sent, to that order. answers.stet has the argument.
+  claim every machine in @machines { has_true_answers(machine.server, @answers_sent) }
+  claim every disk in @disks { places_are_true(disk.places.value, @answers_sent) }
+  claim every packet in @network.packets() { carries_true_answers(packet, @answers_sent) }
+
+  // And its sender stays bound by it, through any boots.
+  claim every machine in @machines { sightings_are_true(machine.server, @disks) }
+  claim every answer in @answers_sent {
+    answer.server < @machines.size
+      and is_on_majority(answer, @disks)
+      and remembers(@machines[answer.server].server, answer)
+  }
+
+  claim every packet in @network.packets() {
+    every answer in @answers_sent { recalls_order(packet, answer) }
   }
 
 // Boots one machine for each clock.
@@ -52,6 +72,10 @@ pub fn Cluster.new(
 pub fn Cluster.owner(self) -> ServerId? {
   // Two servers never control the room at once.
   claim every id, machine in @machines { machine.controls_room(@now) == (result == id) }
+
+  prove every taker in @machines {
+    every rival in @machines { knows_order(rival, taker, @now) }
+  }
 
   @machines.find_where(machine => machine.controls_room(@now))
 }
@@ -96,7 +120,18 @@ pub fn Cluster.tick(edit self, id: ServerId) {
     if other != id or not machine.is_up(@now) { @machines[other] == machine }
   }
 
-  for request in @machines[id].tick(@now) {
+  // A wait is cut short only once every other server has answered that order, in a handover.
+  claim if (old @machines)[id].server.role is :waiting(order, until)
+      and @machines[id].server.role is :in_control(_)
+      and @machines[id].clock.shows(@now) < until {
+    order.is_handover and every rival in 0..@machines.size {
+      rival == id or was_sent(old @answers_sent, rival, order)
+    }
+  }
+
+  requests = @machines[id].tick(@now)
+  @answers_sent = proof_only(@answers_sent + answers_in(requests, @machines[id].server))
+  for request in requests {
     for disk in 0..disk_count {
       @network.send(Packet { server: id, disk, body: :request(request) }, @now)
     }
@@ -123,7 +158,9 @@ pub fn Cluster.deliver_next_packet(edit self) {
 }
 
 fn Cluster.serve(edit self, id: ServerId, disk: DiskId, request: Request) {
-  proved require is_genuine(Packet { server: id, disk, body: :request(request) }, @machines, @disks)
+  spec packet = Packet { server: id, disk, body: :request(request) }
+  proved require is_genuine(packet, @machines, @disks)
+  proved require carries_true_answers(packet, @answers_sent)
 
   if @disks[disk].serve(id, request) is some(reply) {
     @network.send(Packet { server: id, disk, body: :reply(reply) }, @now)
@@ -134,6 +171,8 @@ fn Cluster.receive(edit self, id: ServerId, disk: DiskId, reply: Reply) {
   spec packet = Packet { server: id, disk, body: :reply(reply) }
   proved require is_genuine(packet, @machines, @disks)
   proved require every taker in @machines { shows_order(packet, @machines[id], taker) }
+  proved require carries_true_answers(packet, @answers_sent)
+  proved require every answer in @answers_sent { recalls_order(packet, answer) }
 
   @machines[id].receive(disk, reply, @now)
 }

@@ -5,6 +5,7 @@
 // The taker only takes control after the slowest stop, and a rival that is still up by then has
 // finished such a check. So if both were in control, each would have read an order at least as high
 // as the other's. But their orders differ, and no owner has read one that is higher than its own.
+// A taker that has every rival's answer needn't wait to know this, as answers.stet shows.
 part of cluster
 
 spec fn is_well_formed(machines: [Machine], disks: [Disk]) -> Bool {
@@ -17,12 +18,13 @@ spec fn is_well_formed(machines: [Machine], disks: [Disk]) -> Bool {
     }
 }
 
-// No packet is about a check that has yet to be opened, or confirms an order that wasn't stored.
+// No packet is about a check that has yet to be opened, or reports an order that wasn't stored.
 spec fn is_genuine(packet: Packet, machines: [Machine], disks: [Disk]) -> Bool {
   packet.server < machines.size and match packet.body {
     :request(:check(check)) => has_opened(machines[packet.server], check)
     :request(_) => true
     :reply(:checked(reading)) => has_opened(machines[packet.server], reading.check)
+      and if reading.mailbox is some(order) { holds(disks, packet.disk, packet.server, order) }
     :reply(:stored(rival, order)) => holds(disks, packet.disk, rival, order)
   }
 }
@@ -74,5 +76,13 @@ spec fn shows_order(packet: Packet, rival: Machine, taker: Machine) -> Bool {
       and taker.order_placed < rival.check_opened
       and has_confirmed(taker, packet.server, packet.disk) {
     covers(reading.mailbox, order)
+  }
+}
+
+// If both are in control, the rival has read the taker's order or a higher one.
+spec fn knows_order(rival: Machine, taker: Machine, now: Int) -> Bool {
+  :in_control(order) = taker.server.role else return true
+  if taker.controls_room(now) and rival.controls_room(now) and rival.server.id != taker.server.id {
+    covers(rival.server.highest_seen, order)
   }
 }

@@ -78,10 +78,14 @@ pub type Machine {
 
 pub fn Machine.limits(self) -> Limits { @server.settings.limits }
 
-// Nothing that the machine has done lies in the future, and an owner has waited for long enough.
+// Nothing that the machine has done lies in the future, and an owner has waited for long enough,
+// unless every rival has answered its handover order.
 pub spec fn Machine.fits_time(self, now: Int) -> Bool {
   @steady_since <= now
-    and (@server.role is not :in_control(_) or @order_placed + @limits().slowest_stop() <= now)
+    and if @server.role is :in_control(order) {
+      @order_placed + @limits().slowest_stop() <= now
+        or (order.is_handover and @server.has_every_answer())
+    }
 }
 
 // Boots a machine, which arms its watchdog.

@@ -58,6 +58,7 @@ pub type Server {
   last_heard: Int,
 }
   claim @check.number >= 0 and not @answered.is_majority()
+  claim @has_answer_from.size == @confirmed.size
 
   // A server only bids after a check, and never goes on once it has read a higher order.
   claim if @role.order() is some(own) {
@@ -140,6 +141,10 @@ pub fn Server.tick(edit self, clock: Int) -> List<Request> {
     if request is :check(check) { check == @check }
   }
 
+  claim every request in result {
+    if request is :answer(order) { @answer() == order }
+  }
+
   if @role is :waiting(order, until) and (clock >= until or @can_cut_wait_short()) {
     @role = :in_control(order)
   }
@@ -166,6 +171,8 @@ fn Server.requests(self) -> List<Request> {
   claim every request in result {
     if request is :check(check) { check == @check }
   }
+
+  claim every request in result { request is not :answer(_) }
 
   var requests: List<Request> = [:check(@check)]
 
@@ -263,6 +270,13 @@ fn Server.read_order(edit self, disk: DiskId, order: Order, clock: Int) {
 }
 
 fn Server.read_answers(edit self, places: [Place]) {
+  claim @has_answer_from.size == old @has_answer_from.size
+  claim every rival, has_answer in @has_answer_from {
+    has_answer
+      == ((old @has_answer_from)[rival]
+        or (@role.order() is some(own) and rival < places.size and places[rival].answer == own))
+  }
+
   own = @role.order() else return
   for rival, place in places {
     if place.answer == own { @has_answer_from[rival] = true }
