@@ -28,6 +28,58 @@ After a timeline, the first of those runs prints:
 It exits with 1 if the takeover wait is refused, 2 if the scenario can't be read, and 3 if output
 was lost. The same scenario and seed always give the same run.
 
+## Maintenance
+Switching the owner off leaves the room unmonitored for 13s, as a crash does. So hand the room over
+first, as examples/maintenance.txt does:
+
+    servers north south
+    run 10m
+
+    at 1m hand-over south
+    at 70s for 5m power-off north
+    at 8m hand-over north
+
+Its report ends:
+
+    Ownership
+       14.035s  to   61.376s   (47.341s)  north
+       61.382s  to  480.894s  (419.512s)  south
+      481.500s  to  600.000s  (118.500s)  north
+
+    Handovers
+       60.000s  south took control at 61.382s
+      480.000s  north took control at 481.500s
+
+    Resets
+      none
+
+    Gaps in monitoring
+        0.000s  to   14.035s  (14.035s)
+       61.376s  to   61.382s   (0.006s)
+      480.894s  to  481.500s   (0.606s)
+
+    The room was unmonitored for 14.647s of 600.000s.
+
+With the default timings, every server running, no other bid under way, and no fault but one bad
+disk, a handover resets nobody and its gap is under 2.1s.
+
+**An absent server costs the full wait.** A handover is quick because every other server answers
+that it has read the order. One that is switched off can't answer, and through the disks it looks
+just like one that is stalled or cut off, which may still believe that it owns the room. Only the
+takeover wait proves that such a server has stopped. The owner lets go at once all the same, so the
+gap is about 10s to 11s. With three or more servers, bring one back before you hand over again.
+
+`Handovers` only appears if a request is made during the run. Each request has one outcome:
+
+| Outcome | Meaning |
+|-|-|
+| `took control at 61.382s` | Every other server answered, and the wait was cut short |
+| `took control at 71.304s, after the full wait` | The wait ran to its end |
+| `ignored the request` | The server was down, wasn't a standby, or already held a request |
+| `was outbid` | It gave way to a higher order. It doesn't try again |
+| `went down first` | It was reset or lost power |
+| `was still trying` | The run ended first |
+
 ## Warnings
 If `watchdog` or `silence` is below the least for which monitoring is promised to resume, a line for
 each goes to standard error:
@@ -52,6 +104,14 @@ They are in src/server.stet.
    wait, and then takes control.
 4. On reading an order higher than its own, a server abandons its takeover. An owner lets go of the
    room and stops renewing its watchdog.
+5. A standby that is asked to take the room bids when it next finishes a check, whatever heartbeats
+   it has read. Its handover order is a stop order, except that an owner that reads it becomes a
+   standby, and goes on renewing its watchdog.
+6. A standby whose highest order is a handover order answers it, once it has read it on two disks,
+   so that not even a boot can make it forget. It writes the answer to the disks at once, and again
+   with each check. An answer isn't a heartbeat.
+7. The sender of a handover order ends its wait as soon as it has read every other server's answer
+   to that order, on any disks. An ordinary takeover always waits in full.
 
 A heartbeat breaks a standby's silence unless the standby has already read a later one from the same
 server, on any disk, or this same one on this same disk. Later means from a later boot, or from a
@@ -96,6 +156,7 @@ A scenario has one setting or fault on each line, and `#` begins a comment. Time
 | `latency 1ms 5ms` | The least and most time that a packet takes | 1ms 5ms |
 | `clock north -40ppm` | One server's actual error, within the drift | 0ppm |
 | `at 30s for 20s FAULT` | One of the faults below | |
+| `at 1m hand-over south` | Asks that server to take the room | |
 
 | Fault | Meaning |
 |-|-|
@@ -108,9 +169,12 @@ A scenario has one setting or fault on each line, and `#` begins a comment. Time
 LINKS is `north`, `disk 2`, `north disk 2`, or nothing for every link. The disks are 1, 2 and 3.
 
 ## What's proved and what's tested
-**Proved,** of the code that the simulation runs, for any number of servers and any stalls, power
-cuts, reboots and late, lost or repeated packets:
-- Two servers never control the room at once (`Cluster.owner`, argued in src/exclusion.stet).
+**Proved,** of the code that the simulation runs, for any number of servers and any handovers,
+stalls, power cuts, reboots and late, lost or repeated packets:
+- Two servers never control the room at once (`Cluster.owner`, argued in src/exclusion.stet and
+  src/answers.stet).
+- A wait is cut short only under a handover order, and only once every other server has sent its
+  answer to that order (`Cluster.tick`). That the answers do cut it short is only tested.
 - A takeover wait is refused exactly when it's shorter than the worst-case reset time, and no server
   can be given a shorter one (`Settings`).
 - A server renews its watchdog only when two different disks have answered its current check, and an
@@ -127,23 +191,26 @@ cuts, reboots and late, lost or repeated packets:
 
 **Where the proofs stop.** They are about simulated hardware that keeps the timing limits: watchdogs
 always work, a mailbox keeps the highest order written to it, and each clock stays within the drift.
-The first four hold even if a clock's rate changes every millisecond, although a scenario can only
+The first five hold even if a clock's rate changes every millisecond, although a scenario can only
 give it one steady rate. They don't show that a run ends, or that it never panics.
 
 **Checked at run time:** that each clock is within the drift, that time never goes backward, and
 that no number overflows.
 
-**Only tested,** on generated faults and settings. Those include a reset delay, boot time, drift and
-latency of zero, and takeover waits above the least.
+**Only tested,** on generated faults, requests and settings. Those include a reset delay, boot time,
+drift and latency of zero, and takeover waits above the least.
 - Monitoring resumes and stays on, for the settings and within the time that NOTES.md gives, with
   steady or wandering clocks (src/recovery.tests). This includes the least `watchdog` and `silence`.
 - A run gets a warning exactly when its `watchdog` or `silence` is below that least.
 - With the default timings and a standby that has been running, the gap after the owner loses power
   is under 21s, however slow one disk or link is (src/takeover.tests). This leaves out runs in which
   a heartbeat from anyone but the owner is still on its way.
-- With one sound set of timings, no fault of one disk or of the standbys interrupts a healthy owner.
-  The faults begin once it owns the room. Nor does a standby bid against it when the heartbeats of
-  earlier bids arrive late, whoever sent them.
+- With one sound set of timings and no request, no fault of one disk or of the standbys interrupts a
+  healthy owner. The faults begin once it owns the room. Nor does a standby bid against it when the
+  heartbeats of earlier bids arrive late, whoever sent them.
+- With the default timings and no fault but one bad disk, a handover resets nobody and its gap is
+  under 2.1s (src/handovers.tests).
+- Each request has one outcome, which is the one that the timeline shows.
 - Stalls and power cuts last as long as the scenario says. Each reset, boot and takeover comes at
   the millisecond that a plain model of the hardware gives, and each reset has the right cause.
 - A stall has no more effect once its server has been reset or has lost power.

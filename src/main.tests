@@ -112,6 +112,19 @@ test "the example gives the owners that README.md shows" with scenarios {
   with_tool(() => { expect run_command("", input: night).stdout.contains(owners) })
 }
 
+const maintenance: [u8] = embed "../examples/maintenance.txt"
+
+test "the maintenance run gives what README.md shows" with scenarios {
+  with_tool(() => {
+    output = run_command("", input: maintenance).stdout
+    expect rows_under("Handovers", output)
+      == ["60.000s south took control at 61.382s", "480.000s north took control at 481.500s"]
+    expect rows_under("Resets", output).is_empty()
+    expect later_gaps(maintenance.utf8_lossy())
+      == ["61.376s to 61.382s (0.006s)", "480.894s to 481.500s (0.606s)"]
+  })
+}
+
 // Two servers whose packets each take a millisecond.
 const steady = "servers north south\nlatency 1ms 1ms\n"
 

@@ -28,6 +28,21 @@ echo "at 25s for 1m power-off $owner" >> wide
 expect_count 2 'takes control'
 expect_count 0 'is reset'
 
+# For a day, three servers hand the room round, every five seconds.
+{
+  printf 'servers s0 s1 s2\nrun 1d\nat 0s for 1s stall s1\nat 0s for 1s stall s2\n'
+  seq 17000 | awk '{ print "at " 20 + 5 * $1 "s hand-over s" $1 % 3 }'
+} > round
+"$PROGRAM" round > out
+expect_count 17000 'took control at [0-9.]*s$'
+expect_count 0 'is reset'
+
+# One of three hundred servers is handed the room, and all the rest answer.
+printf 'servers %s\nrun 1m\nat 0s for 1s stall 77\nat 30s hand-over 77\n' "$(seq -s ' ' 300)" > crowd
+"$PROGRAM" crowd > out
+expect_count 1 '77 took control at 3[0-9.]*s$'
+expect_count 0 'is reset'
+
 # Hundreds of repeats overlap, and each adds a copy of every request and reply.
 {
   printf 'servers a b\nrun 30s\n'
