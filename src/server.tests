@@ -219,7 +219,7 @@ test "a request that is outbid isn't tried again" {
   expect server.role == :standby
 }
 
-test "a higher handover order makes a standby of an owner or a bidder, and its watchdog is renewed" {
+test "a higher handover order makes a standby of an owner or a bidder, which renews its watchdog" {
   var server = each(ordering(), waiting(), in_control())
   _ = server.receive(2, reading(server.check, rival_handover, []), 16 * second)
   expect server.role == :standby

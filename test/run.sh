@@ -38,7 +38,8 @@ expect_count 17000 'took control at [0-9.]*s$'
 expect_count 0 'is reset'
 
 # One of three hundred servers is handed the room, and all the rest answer.
-printf 'servers %s\nrun 1m\nat 0s for 1s stall 77\nat 30s hand-over 77\n' "$(seq -s ' ' 300)" > crowd
+printf 'servers %s\nrun 1m\n' "$(seq -s ' ' 300)" > crowd
+printf 'at 0s for 1s stall 77\nat 30s hand-over 77\n' >> crowd
 "$PROGRAM" crowd > out
 expect_count 1 '77 took control at 3[0-9.]*s$'
 expect_count 0 'is reset'
