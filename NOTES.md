@@ -1,11 +1,7 @@
 # Notes
 
 ## Open questions about the spec
-- **Should a server's place always keep its latest heartbeat?** Here a late one still overwrites a
-  newer one from the same bid, as it always has. So an owner whose own links to two disks are slow
-  can hide its heartbeats from a standby that can't reach the third, and be deposed. That is more
-  than rule 8's one bad disk, and src/main.tests has a run. Keeping the latest would end it, but
-  would also change some runs that have no request, which were to stay as they are.
+None.
 
 ## Rules that must always hold
 1. Within the stated timing limits, two servers never control the room at once, however handovers,
@@ -28,6 +24,10 @@
    always waits in full.
 10. With the default timings, every server running, no other bid under way, and no fault but one bad
     disk, a handover resets nobody and its gap is under 2.1s.
+11. A server that stays a standby is reset only once it has gone a whole `standby-watchdog` without
+    finishing a check, and then it always is.
+12. The worst-case reset time, the takeover wait and the warnings don't depend on `standby-watchdog`.
+13. A server's place always keeps its latest heartbeat, so a late one never overwrites a newer one.
 
 For rule 5, time `check-every` on the slowest clock that the drift allows, and `watchdog` and
 `silence` on the fastest, each rounded up to a millisecond. Then:
@@ -48,7 +48,6 @@ of the last fault, and a `delay 2s` ends 2s later than its `for` says.
 - A mailbox keeps the highest order that was written to it, and is never emptied. Rule 1 needs this.
 - Heartbeats go through the disks. The network joins servers to disks only.
 - Each server has its own place for a heartbeat on each disk. A check reads them all, its own too.
-- A heartbeat never overwrites one from its sender's later bid. Rule 8 needs this.
 - The heartbeat of a bid that lost breaks the silence like any other.
 - Every other server is a rival, and gets the stop order. A standby isn't reset by it.
 - A stalled owner still controls the room, since it could wake and act, but its stall is a gap.
@@ -62,6 +61,9 @@ of the last fault, and a `delay 2s` ends 2s later than its `for` says.
   repeated takeovers or resets, and rules 1 to 4 and 6 still hold.
 - While two disks are out of reach, servers are reset over and over, and no new takeover gets as far
   as its wait. A server that was already waiting may still take the room, until it's reset.
+- A renewal goes by the role that the check leaves the server in. So the check on which a standby
+  bids renews for `watchdog`, and one that makes it a standby again renews for `standby-watchdog`.
+- A `standby-watchdog` below `watchdog` is an error, which comes before a refusal of the wait.
 - A reset is listed when it's complete, which is always the full reset delay after the watchdog
   fires. A server that loses power isn't listed as reset.
 - A reset is put down to a stop order only if the server let go of the room because of one before
