@@ -119,9 +119,10 @@ later check in the same boot. So a server's latest heartbeat counts once on each
 ones that a slow disk delivers don't count. A new stop order breaks the silence too, and a disk that
 holds no heartbeat doesn't.
 
-**A standby forgets what it has read when it boots.** So old heartbeats may still hold up one that
-can't find their sender's last on any disk that it reads, for as long as a slow disk or link goes on
-delivering them.
+**A place always keeps its server's latest heartbeat.** A late one never overwrites a newer one. So
+old heartbeats can't hide a healthy owner's, or hide a dead one's last from a standby that has booted
+and forgotten what it read. A late heartbeat can still hold a standby up if the standby has found no
+later one from that sender, as when it's the sender's last. It then counts once on each disk.
 
 **The 21s bound has a limit.** With the default timings and a standby that has been running, the gap
 after an owner loses power is under 21s, however slow one disk or link is. That is promised only if
@@ -131,8 +132,8 @@ standby up for another silence.
 
 **Real disks need an atomic compare-and-write, or two servers may control the room.** A mailbox has
 to keep the highest order written to it. On a disk that only overwrites, a late write could erase a
-newer order. A server's place also has to refuse the late heartbeats of its earlier bids, or they
-could hide its new ones and have it deposed.
+newer order. A server's place also has to keep its latest heartbeat, or late ones could hide the new
+ones and have it deposed.
 
 The **worst-case reset time** is two watchdog timeouts on the slowest clock, plus the reset delay,
 all as the fastest clock would measure it. The watchdog counts twice because a rival may read its
@@ -181,6 +182,7 @@ stalls, power cuts, reboots and late, lost or repeated packets:
   answer never counts toward a second renewal (`Machine.receive`, `Server.receive`).
 - A server that finishes no more checks has stopped within one watchdog timeout on the slowest
   clock, plus the reset delay (`Machine`).
+- A place on a disk keeps the latest heartbeat that its server has written there (`Disk.serve`).
 - A server's record of heartbeats takes one for news exactly when it has been given no later one
   from that sender, nor this one on this disk (`Heartbeats`). That a standby gives it all that it
   reads, and times its silence by the answers, is only tested.

@@ -62,23 +62,21 @@ pub data Heartbeat { sender: ServerId, check: CheckId }
 
 pub type Request =
   | check(CheckId)                       // Read the sender's own mailbox, and every place.
-  | beat(check: CheckId, round: Int)     // Write a heartbeat, for the sender's bid in this round.
+  | beat(CheckId)                        // Write a heartbeat.
   | stop(rival: ServerId, order: Order)  // Write an order into a rival's mailbox.
   | answer(Order)                        // Write the sender's answer to a handover order.
 
 // What one server has written about itself. No other server can overwrite it.
 pub data Place {
   heartbeat: CheckId? = none,
-  round: Int = 0,  // That of the bid which the heartbeat was for. It rises with each bid in a boot.
   answer: Order? = none,  // The highest handover order that it has answered.
 }
 
-// A heartbeat overwrites the last, unless it's from an earlier bid. Otherwise, the slow links that
-// a server once had could hide that it's now a healthy owner.
-fn Place.write_heartbeat(edit self, check: CheckId, round: Int) {
-  if @heartbeat is some(held) and (check.boot, round) < (held.boot, @round) { return }
+// A late heartbeat never overwrites a newer one. Otherwise, the slow links that a server once had
+// could hide that it's now a healthy owner.
+fn Place.write_heartbeat(edit self, check: CheckId) {
+  if @heartbeat is some(held) and held.is_later_than(check) { return }
   @heartbeat = check
-  @round = round
 }
 
 // One for each server. Readings share them with the disk, until it's next written to.
@@ -104,10 +102,23 @@ pub fn Disk.serve(edit self, sender: ServerId, request: Request) -> Reply? {
     if held is some(order) { covers(@mailboxes[server], order) }
   }
 
+  // A place keeps the latest heartbeat that its own server has written.
+  claim @places.size == old @places.size
+  claim every server, place in old @places.value {
+    @places[server].heartbeat
+      == if server == sender
+          and request is :beat(check)
+          and not (place.heartbeat is some(held) and held.is_later_than(check)) {
+            some(check)
+          } else {
+            place.heartbeat
+          }
+  }
+
   match request {
     :check(check) => :checked(Reading { check, mailbox: @mailboxes[sender], places: @places })
-    :beat(check, round) => {
-      @places.edit_value(places => places[sender].write_heartbeat(check, round))
+    :beat(check) => {
+      @places.edit_value(places => places[sender].write_heartbeat(check))
       none
     }
     :stop(rival, order) => {

@@ -36,19 +36,19 @@ test "a check reads each server's heartbeat, its own included, as they were at t
   var disk = Disk(3)
   before = disk.read(1)
   later_check = CheckId { boot: 1, number: 7 }
-  expect disk.serve(0, :beat(first_check, 1)) is none
-  expect disk.serve(1, :beat(later_check, 1)) is none
+  expect disk.serve(0, :beat(first_check)) is none
+  expect disk.serve(1, :beat(later_check)) is none
   expect disk.read(1).heartbeats() == [first_check, later_check, none]
   expect before.heartbeats() == [none, none, none]
 }
 
-test "a late heartbeat overwrites a newer one, unless it's from an earlier bid" {
-  (boot, round, overwrites) = each((2, 5, true), (2, 4, false), (1, 6, false), (3, 1, true))
+test "a heartbeat only overwrites one from an earlier boot, or an earlier check in the same boot" {
+  (boot, number, overwrites) = each((2, 10, true), (2, 3, false), (1, 12, false), (3, 3, true))
   var disk = Disk(2)
   held = CheckId { boot: 2, number: 9 }
-  arriving = CheckId { boot, number: 3 }
-  _ = disk.serve(0, :beat(held, 5))
-  _ = disk.serve(0, :beat(arriving, round))
+  arriving = CheckId { boot, number }
+  _ = disk.serve(0, :beat(held))
+  _ = disk.serve(0, :beat(arriving))
   expect disk.read(1).heartbeats()[0] == if overwrites { arriving } else { held }
 }
 

@@ -209,11 +209,8 @@ test "a standby that boots reads a dead server's last heartbeat, and ignores old
   })
 }
 
-// The limits of the heartbeat rule, which README.md and NOTES.md describe.
-
-// From 160s to 200s, north's old heartbeats overwrite its last on both disks that south can read.
-test "old heartbeats hold up a standby that has booted, and can't find their sender's last"
-    with scenarios {
+// From 160s to 200s, north's old heartbeats land after its last on both disks that south can read.
+test "old heartbeats don't hide their sender's last from a standby that has booted" with scenarios {
   input = steady + """
     run 5m
     at 20s for 40s delay 140s north disk 3
@@ -223,8 +220,23 @@ test "old heartbeats hold up a standby that has booted, and can't find their sen
     at 150s for 1h cut south disk 1
     """
   with_tool(() => {
-    expect later_gaps(input) == ["120.000s to 133.254s (13.254s)", "140.000s to 214.072s (74.072s)"]
+    expect later_gaps(input) == ["120.000s to 133.254s (13.254s)", "140.000s to 185.014s (45.014s)"]
   })
+}
+
+// The limits of the heartbeat rule, which README.md and NOTES.md describe.
+
+// North's last heartbeat reaches the disks at 62.1s, 64.1s and 66.1s, and south bids at 69.1s.
+test "a dead owner's last heartbeat holds a standby up once for each disk that it's late to reach"
+    with scenarios {
+  input = steady + """
+    run 2m
+    at 60s for 1s delay 2s north disk 1
+    at 60s for 1s delay 4s north disk 2
+    at 60s for 1s delay 6s north disk 3
+    at 61s for 1h power-off north
+    """
+  with_tool(() => { expect later_gaps(input) == ["61.000s to 80.148s (19.148s)"] })
 }
 
 test "the late heartbeat of a bid that lost can stretch a gap past 21s" with scenarios {
@@ -276,8 +288,8 @@ test "the late heartbeats of an owner's own earlier bid don't hide its new ones"
   with_tool(() => { expect later_gaps(input) == ["50.000s to 64.044s (14.044s)"] })
 }
 
-// This takes two bad links of the owner's, whose delays both end at 140s. NOTES.md asks about it.
-test "an owner that is slow to reach two disks can hide its own heartbeats" with scenarios {
+// North's old heartbeats land on disks 2 and 3 from 120s on, while it's still the owner.
+test "an owner that was slow to reach two disks doesn't hide its own heartbeats" with scenarios {
   input = """
     servers north south east
     latency 1ms 1ms
@@ -287,9 +299,30 @@ test "an owner that is slow to reach two disks can hide its own heartbeats" with
     at 41s for 20s delay 79.5s north disk 3
     at 110s for 1m cut east disk 1
     """
-  with_tool(() => {
-    expect later_gaps(input) == ["123.250s to 133.752s (10.502s)"]
-  })
+  report = """
+    Timeline
+        0.000s  fault: east stalls for 0.500s
+        3.008s  north finds no heartbeat, and sends stop order 1
+        3.008s  south finds no heartbeat, and sends stop order 1
+        3.010s  north has its order on a majority of the disks, and waits
+        3.010s  south gives way to a higher order
+       14.014s  north takes control of the room
+       20.000s  fault: north's link to disk 2 is 100.500s slower for 20.000s
+       41.000s  fault: north's link to disk 3 is 79.500s slower for 20.000s
+      110.000s  fault: east's link to disk 1 is cut for 60.000s
+
+    Ownership
+      14.014s  to  180.000s  (165.986s)  north
+
+    Resets
+      none
+
+    Gaps in monitoring
+      0.000s  to  14.014s  (14.014s)
+
+    The room was unmonitored for 14.014s of 180.000s.
+    """
+  expect_report(input, report)
 }
 
 // Handovers.

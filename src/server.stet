@@ -177,7 +177,7 @@ fn Server.requests(self) -> List<Request> {
   var requests: List<Request> = [:check(@check)]
 
   // The heartbeat starts with the takeover, so that other standbys don't outbid it during the wait.
-  if @role.order() is some(own) { requests.push(:beat(@check, own.round)) }
+  if @role.order() is not none { requests.push(:beat(@check)) }
   if @role is :ordering(order) {
     for rival in 0..@confirmed.size {
       if @needs_order(rival) { requests.push(:stop(rival, order)) }

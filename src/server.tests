@@ -82,7 +82,7 @@ fn in_control() -> Server {
 test "after a silence, a standby sends a stop order to every rival" {
   var server = ordering()
   expect server.tick(3 * second)
-    == [:check(server.check), :beat(server.check, 1), :stop(0, own_order), :stop(2, own_order)]
+    == [:check(server.check), :beat(server.check), :stop(0, own_order), :stop(2, own_order)]
 }
 
 test "a standby stays one while the heartbeat changes" {
