@@ -80,6 +80,23 @@ gap is about 10s to 11s. With three or more servers, bring one back before you h
 | `went down first` | It was reset or lost power |
 | `was still trying` | The run ended first |
 
+## Riding out a short loss of the disks
+If the disks are out of reach for 6s, every server is reset, and the room goes unmonitored for 44s
+while they boot and one takes over. A standby controls nothing, so it can have a longer watchdog:
+
+    servers north south
+    run 2m
+    standby-watchdog 1m
+
+    at 1m for 6s cut
+
+The owner is still reset, but the standby stays up and takes over, so the gap is 13s to 15s.
+
+It helps when the standbys lose the disks, or stall, for longer than `watchdog` but not as long as
+`standby-watchdog`. It doesn't save an owner or a bidder, or speed up an ordinary takeover. The cost
+is that a standby that has hung for good is reset later, and can't take over or answer until it has
+booted. The worst-case reset time, the takeover wait and the warnings don't depend on it.
+
 ## Warnings
 If `watchdog` or `silence` is below the least for which monitoring is promised to resume, a line for
 each goes to standard error:
@@ -96,7 +113,8 @@ gets no warning.
 
 ## The rules that a server follows
 They are in src/server.stet.
-1. It reads its mailbox on every disk, and renews its watchdog when two have answered.
+1. It reads its mailbox on every disk, and renews its watchdog when two have answered: for
+   `standby-watchdog` if that check leaves it a standby, and otherwise for `watchdog`.
 2. While it owns the room or is taking it over, it also writes a heartbeat to the disks. Each server
    has its own place for one on each disk, and a check reads them all, its own included.
 3. A standby that finds no heartbeat writes a stop order into every other server's mailbox, numbered
@@ -147,7 +165,8 @@ A scenario has one setting or fault on each line, and `#` begins a comment. Time
 |-|-|-|
 | `servers north south` | Two or more names. It comes before any line that uses one | required |
 | `run 3m` | How long to simulate | required |
-| `watchdog 5s` | The watchdog's timeout | 5s |
+| `watchdog 5s` | The watchdog's timeout for a bidder or an owner | 5s |
+| `standby-watchdog 1m` | Its timeout after a boot, and for a standby. An error if it's below `watchdog` | `watchdog` |
 | `reset-delay 1s` | How long a server may run on after its watchdog fires | 1s |
 | `drift 100ppm` | The most that any clock is fast or slow, up to 500000ppm | 100ppm |
 | `takeover-wait 12s` | Refused if it's below the worst-case reset time | that time |

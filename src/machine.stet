@@ -3,7 +3,7 @@
 import ./crystal { ClockError, Crystal, keeps_pace }
 import ./disks { DiskId, DiskSet, Reply, Request, ServerId }
 import ./server { Server }
-import ./timing { Limits, Settings, ns_per_ms }
+import ./timing { Limits, Period, Settings, ns_per_ms }
 
 pub type ResetCause = stop_order | missed_checks
 
@@ -42,11 +42,11 @@ pub type Machine {
   claim if @steady_since < @watchdog_fires {
     @clock.first_shows(@watchdog_due, @watchdog_fires)
       and (@steady_since - @check_opened) * (ns_per_ms - @limits().drift)
-        <= @limits().watchdog * ns_per_ms - @clock.left_until(@watchdog_due, @steady_since)
+        <= @server.timeout * ns_per_ms - @clock.left_until(@watchdog_due, @steady_since)
   }
 
   // A server that finishes no more checks is reset.
-  claim @watchdog_fires <= @check_opened + @limits().slowest_watchdog()
+  claim @watchdog_fires <= @check_opened + @limits().slowest(@server.timeout)
   claim @up_until <= @watchdog_fires + @limits().reset_delay
 
   // It can't stay up for long on the strength of what it read in its last check.
@@ -88,6 +88,13 @@ pub spec fn Machine.fits_time(self, now: Int) -> Bool {
     }
 }
 
+// It's reset after exactly this timeout on its own clock and the reset delay, if nothing changes.
+spec fn Machine.is_armed_for(self, timeout: Period, now: Int) -> Bool {
+  @clock.left_until(@watchdog_due, now) == timeout * ns_per_ms
+    and @clock.first_shows(@watchdog_due, @watchdog_fires)
+    and @up_until == @watchdog_fires + @limits().reset_delay
+}
+
 // Boots a machine, which arms its watchdog.
 pub fn Machine.new(
   id: ServerId,
@@ -98,9 +105,10 @@ pub fn Machine.new(
   now: Int,
 ) -> Machine {
   proved require clock_error.abs() <= settings.limits.drift
+  claim result.is_armed_for(settings.standby_watchdog, now)
 
   clock = Crystal { error: clock_error }
-  watchdog_due = clock.read(now) + settings.limits.watchdog * ns_per_ms
+  watchdog_due = clock.read(now) + settings.standby_watchdog * ns_per_ms
   watchdog_fires = clock.time_of(watchdog_due)
   Machine {
     server: Server(id, server_count, settings, boot, clock.read(now)),
@@ -144,10 +152,14 @@ pub fn Machine.receive(edit self, disk: DiskId, reply: Reply, now: Int) {
       and @server.answered == DiskSet {}
   }
 
-  // A check that's finished in time does renew it, for exactly one timeout.
+  // A check that's finished in time does renew it, for exactly one timeout of its new role.
   claim @clock == old @clock
   claim if @server.check != old @server.check and now < old @watchdog_fires {
-    @clock.left_until(@watchdog_due, now) == @limits().watchdog * ns_per_ms
+    if @server.role is :standby {
+      @is_armed_for(@server.settings.standby_watchdog, now)
+    } else {
+      @is_armed_for(@limits().watchdog, now)
+    }
   }
 
   if not @is_up(now) { return }
@@ -164,7 +176,7 @@ pub fn Machine.receive(edit self, disk: DiskId, reply: Reply, now: Int) {
 
   // Once the watchdog has fired, nothing calls the reset off.
   if now < @watchdog_fires {
-    @watchdog_due = @clock.read(now) + limits.watchdog * ns_per_ms
+    @watchdog_due = @clock.read(now) + @server.timeout * ns_per_ms
     @watchdog_fires = @clock.time_of(@watchdog_due)
     @up_until = @watchdog_fires + limits.reset_delay
   }
@@ -185,20 +197,28 @@ pub fn Machine.set_clock_error(edit self, error: ClockError, now: Int) {
   if now >= @watchdog_fires { return }
 
   @watchdog_fires = @clock.time_of(@watchdog_due)
-  proof fires_in_time(limits, @clock, @watchdog_due, @check_opened, now, @watchdog_fires)
+  proof fires_in_time(
+    limits, @server.timeout, @clock, @watchdog_due, @check_opened, now, @watchdog_fires,
+  )
   if was_up { @up_until = @watchdog_fires + limits.reset_delay }
 }
 
 // A watchdog that has kept up with the slowest clock so far fires no later than it would on that.
-proof fn fires_in_time(limits: Limits, clock: Crystal, due: Int, armed: Int, now: Int, fires: Int) {
+proof fn fires_in_time(
+  limits: Limits,
+  timeout: Period,
+  clock: Crystal,
+  due: Int,
+  armed: Int,
+  now: Int,
+  fires: Int,
+) {
   spec slowest_rate = ns_per_ms - limits.drift
 
   require clock.error.abs() <= limits.drift and clock.first_shows(due, fires)
-  require 0
-    < clock.left_until(due, now)
-    <= limits.watchdog * ns_per_ms - (now - armed) * slowest_rate
+  require 0 < clock.left_until(due, now) <= timeout * ns_per_ms - (now - armed) * slowest_rate
 
-  claim now < fires <= armed + limits.slowest_watchdog()
+  claim now < fires <= armed + limits.slowest(timeout)
 }
 
 // Returns false if the request is ignored.

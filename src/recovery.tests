@@ -5,7 +5,7 @@ import ./history { History }
 import ./network { Links }
 import ./scenario { Fault, FaultKind, Scenario }
 import ./simulation { run }
-import ./storms { Storm, Timing, sound_timing }
+import ./storms { Storm, Timing, patient_timing, sound_timing }
 
 const million = 1_000_000
 
@@ -118,7 +118,7 @@ test "one bad disk, and any trouble with the standbys, never interrupt a healthy
   storm: Storm,
   weak: DiskId,
 ) {
-  scenario = Storm { ..storm, timing: sound_timing, asks: [] }.scenario()
+  scenario = Storm { ..storm, timing: each(sound_timing, patient_timing), asks: [] }.scenario()
   var faults = scenario.faults.map(fault => {
     Fault { ..fault, at: fault.at + 300, kind: sparing_first(fault.kind, weak) }
   })
@@ -150,7 +150,7 @@ test "no standby bids against a healthy owner, whatever heartbeats of earlier bi
   half = 2500
 
   // Heartbeats hide each other best when the latency is steady, and all links were slow at once.
-  timing = each(sound_timing, Timing { ..sound_timing, latency_spread: 0 })
+  timing = each(sound_timing, Timing { ..sound_timing, latency_spread: 0 }, patient_timing)
   scenario = Storm { ..storm, timing, asks: [] }.scenario()
   var faults: List<Fault> = [
     Fault { at: 250, kind: :trouble(Links {}, :delay(half + lag)), lasts: 60 },

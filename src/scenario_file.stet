@@ -17,6 +17,7 @@ type Draft {
   limits: Limits = Limits {},
   pace: Pace = Pace {},
   takeover_wait: Span? = none,
+  standby_watchdog: Period? = none,
   latency: Latency = Latency {},
   boot_time: Span = 30_000,
   length: Period? = none,
@@ -47,10 +48,14 @@ fn Draft.finish(self) -> Scenario {
     }
   }
 
+  if @standby_watchdog is some(timeout) and timeout < @limits.watchdog {
+    fail Invalid { message: "`standby-watchdog` is shorter than `watchdog`" }
+  }
+
   Scenario {
     names: @names,
     clocks: @clocks,
-    settings: Settings(@limits, @pace, @takeover_wait),
+    settings: Settings(@limits, @pace, @takeover_wait, @standby_watchdog),
     latency: @latency,
     boot_time: @boot_time,
     length,
@@ -74,6 +79,7 @@ fn Draft.read_line(edit self, words: [Str]) {
     ["clock", name, error] => @clocks[@server(name)] = clock_error(error)
     ["run", word] => @length = period(word)
     ["watchdog", word] => @limits.watchdog = period(word)
+    ["standby-watchdog", word] => @standby_watchdog = period(word)
     ["reset-delay", word] => @limits.reset_delay = span(word)
     ["drift", word] => @limits.drift = drift(word)
     ["takeover-wait", word] => @takeover_wait = span(word)

@@ -12,6 +12,7 @@ test "every setting is read" {
     clock south -40ppm
     clock east +50ppm
     watchdog 2s
+    standby-watchdog 3s
     reset-delay 250ms
     drift 50ppm
     takeover-wait 4.5s
@@ -24,9 +25,16 @@ test "every setting is read" {
   scenario = parse(text)
   expect scenario.names == ["north", "south", "east"] and scenario.clocks == [0, -40, 50]
   expect scenario.settings.limits == limits and scenario.settings.takeover_wait == 4500
+  expect scenario.settings.standby_watchdog == 3000
   expect scenario.settings.pace == Pace { check_every: 400, silence: 1200 }
   expect scenario.latency == Latency { least: 2, most: 9 }
   expect scenario.boot_time == 0 and scenario.length == 5_400_000
+}
+
+test "the standby-watchdog defaults to the scenario's watchdog, and can only be given once" {
+  expect parse("{start}watchdog 8s").settings.standby_watchdog == 8000
+  expect complaint("{start}standby-watchdog 1m\nstandby-watchdog 1m")
+    == "line 4: `standby-watchdog` is given twice"
 }
 
 fn kind_of(fault: Str) -> FaultKind {
@@ -85,6 +93,7 @@ test "a mistake in a line is reported with its number" {
     ("watchdog 5", "expected a time such as 1.5s, but found `5`"),
     ("watchdog 0s", "expected at least 1ms, but found `0s`"),
     ("watchdog 1.5ms", "expected whole milliseconds, but found `1.5ms`"),
+    ("standby-watchdog 0s", "expected at least 1ms, but found `0s`"),
     ("reset-delay -1s", "expected a time from 0s to 10y, but found `-1s`"),
     ("reset-delay 11y", "expected a time from 0s to 10y, but found `11y`"),
     ("drift -1ppm", "expected 0ppm to 500000ppm, but found `-1ppm`"),

@@ -3,7 +3,7 @@
 import ./disks { CheckId, DiskId, DiskSet, Heartbeat, Order, Reading, Reply, Request, ServerId }
 import ./disks { Place, covers, keep_highest }
 import ./heartbeats { Heartbeats }
-import ./timing { Settings, ns_per_ms }
+import ./timing { Period, Settings, ns_per_ms }
 
 pub type Role =
   | standby
@@ -37,6 +37,9 @@ pub type Server {
   check_began: Int,
   next_poll: Int,
 
+  // The timeout for which it last renewed its watchdog, or armed it when it booted.
+  pub readonly timeout: Period,
+
   // The highest order that it has read in its own mailbox, and the disks on which it has read that.
   pub readonly highest_seen: Order? = none,
   pub readonly seen_on: DiskSet = DiskSet {},
@@ -59,6 +62,10 @@ pub type Server {
 }
   claim @check.number >= 0 and not @answered.is_majority()
   claim @has_answer_from.size == @confirmed.size
+
+  // Only a standby ever has the longer timeout.
+  claim @timeout == @settings.limits.watchdog
+    or (@timeout == @settings.standby_watchdog and @role is :standby)
 
   // A server only bids after a check, and never goes on once it has read a higher order.
   claim if @role.order() is some(own) {
@@ -88,6 +95,7 @@ pub fn Server.new(
     check: CheckId { boot, number: 0 },
     check_began: clock,
     next_poll: clock,
+    timeout: settings.standby_watchdog,
     confirmed: List.filled(server_count, DiskSet {}),
     has_answer_from: List.filled(server_count, false),
     last_reply: clock,
@@ -198,7 +206,7 @@ pub spec fn Server.is_second_answer(self, disk: DiskId, reply: Reply) -> Bool {
     and any other in 0..3 { other != disk and @answered.has(other) }
 }
 
-// Returns true if the watchdog is to be renewed.
+// Returns true if the watchdog is to be renewed, for `timeout`.
 pub fn Server.receive(edit self, disk: DiskId, reply: Reply, clock: Int) -> Bool {
   // A renewal takes answers to the open check from two different disks, and uses them up.
   claim result == ((old self).is_second_answer(disk, reply) and @role is not :stopped)
@@ -294,6 +302,7 @@ fn Server.count_answer(edit self, disk: DiskId, check: CheckId, clock: Int) -> B
   @next_poll = clock + @settings.pace.check_every * ns_per_ms
   if @role is :standby and (@holds_request or @found_silence()) { @begin_takeover(clock) }
   @check_began = @next_poll
+  @timeout = if @role is :standby { @settings.standby_watchdog } else { @settings.limits.watchdog }
   true
 }
 

@@ -6,7 +6,7 @@ import ./machine { ResetCause }
 import ./network { Latency, Links }
 import ./recovery { promised_runs }
 import ./server { Server }
-import ./storms { Storm, sound_timing, storm_length }
+import ./storms { Storm, patient_timing, sound_timing, storm_length }
 import ./timeline { rooms_from, takes_down }
 import ./timing { Limits, Pace, Settings }
 
@@ -137,7 +137,8 @@ test "each millisecond has at most one owner, and is reported as the timeline ha
 
 // The last fault is over by 2.2s. A hasty standby may depose a healthy owner for ever.
 test "once the faults are over, the room is monitored again and stays so" (storm: Storm) {
-  history = run(Storm { ..storm, timing: sound_timing }.scenario(), storm.seed)
+  history =
+    run(Storm { ..storm, timing: each(sound_timing, patient_timing) }.scenario(), storm.seed)
   expect history.gaps.all(gap => gap.to < 3000)
 }
 
@@ -229,6 +230,7 @@ data Board {
   stalled_until: Int = 0,
   since_renewal: Int = 0,            // In nanoseconds, by its own clock.
   in_role: Int = 0,                  // Likewise.
+  timeout: Int? = none,              // That of its last renewal, if it has had one since it booted.
   fired: (Int, ResetCause)? = none,  // When the watchdog fired, and why it hadn't been renewed.
   was_deposed: Bool = false,
 }
@@ -238,7 +240,8 @@ fn Board.restart(edit self, scenario: Scenario, clock_error: Int, now: Int) -> L
   var events = List<Event>()
   id = @server.id
   limits = scenario.settings.limits
-  if @fired is none and @since_renewal >= limits.watchdog * 1_000_000 {
+  timeout: Int = @timeout else scenario.settings.standby_watchdog
+  if @fired is none and @since_renewal >= timeout * 1_000_000 {
     @fired = (now, if @was_deposed { :stop_order } else { :missed_checks })
   }
 
@@ -269,9 +272,12 @@ fn Board.suffer(edit self, fault: Fault, boot_time: Int) {
 fn Board.is_running(self, now: Int) -> Bool { @boots_at is none and @stalled_until <= now }
 
 // Takes note of what the server did in the last millisecond. `answers` has each order that a server
-// has ever been in a position to answer.
-fn Board.observe(edit self, server: Server, answers: Set<(ServerId, Order)>) {
-  if server.check != @server.check { @since_renewal = 0 }
+// has ever been in a position to answer, and `timeout` is that of its last renewal.
+fn Board.observe(edit self, server: Server, timeout: Int, answers: Set<(ServerId, Order)>) {
+  if server.check != @server.check {
+    @since_renewal = 0
+    @timeout = timeout
+  }
 
   // A running server takes control as soon as it has sat out the whole wait. It only does so
   // sooner under a handover order that every other server has answered.
@@ -298,6 +304,18 @@ fn Board.observe(edit self, server: Server, answers: Set<(ServerId, Order)>) {
   @server = server
 }
 
+// The timeout of a renewal, from the events of the pass in which it came. If the server also became
+// a standby in that pass, only it knows which came first, and `Machine.receive` claims the rule.
+fn timeout_after(server: Server, events: [(Int, Event)]) -> Int {
+  id = server.id
+  if events.any(((_, event)) => event == :became(id, :standby) or event == :handed_over(id)) {
+    return server.timeout
+  }
+
+  settings = server.settings
+  if server.role is :standby { settings.standby_watchdog } else { settings.limits.watchdog }
+}
+
 test "resets, boots and takeovers come on time and for cause, and a stalled server does nothing" (
   storm: Storm,
 ) {
@@ -307,12 +325,19 @@ test "resets, boots and takeovers come on time and for cause, and a stalled serv
   var simulation = Simulation(scenario, storm.seed), restarts = List<(Int, Event)>()
   var boards = simulation.cluster.machines.map(machine => Board { server: machine.server })
   var answers = Set<(ServerId, Order)>()
+  var timeouts = List.filled(boards.size, 0)
   for now in 0..storm_length {
     // A server may answer and then bid within one millisecond, so each pass is looked at.
     loop {
+      checks = simulation.cluster.machines.map(machine => machine.server.check)
+      first_event = simulation.history.events.size
       simulation.play_moment()
       for id, machine in simulation.cluster.machines {
         server = machine.server
+        if server.check != checks[id] {
+          timeouts[id] = timeout_after(server, simulation.history.events[first_event..])
+        }
+
         if server.role is :standby and server.highest_seen is some(order) {
           holders = simulation.cluster.disks.count(disk => {
             disk.mailboxes[id] is some(held) and not order.outranks(held)
@@ -335,7 +360,7 @@ test "resets, boots and takeovers come on time and for cause, and a stalled serv
       expect machine.is_up(now) == (board.boots_at is none)
       if board.is_running(now) {
         expect not (machine.next_tick() is some(due) and due <= now)
-        board.observe(machine.server, answers)
+        board.observe(machine.server, timeouts[id], answers)
       } else {
         expect machine.server == board.server
       }

@@ -13,6 +13,7 @@ type Lag = Int where 0 <= it <= 150
 // The settings of a run. Each one that may be zero in a scenario may be zero here.
 pub data Timing {
   watchdog: Timeout,
+  extra_watchdog: Lag,  // How far the standby's watchdog is above that.
   reset_delay: Lag,
   drift: Drift,
   extra_wait: Lag,  // How far the takeover wait is above the least.
@@ -26,6 +27,7 @@ pub data Timing {
 // Settings that work well, so that the faults decide what happens.
 pub const sound_timing = Timing {
   watchdog: 50,
+  extra_watchdog: 0,
   reset_delay: 10,
   drift: 100_000,
   extra_wait: 0,
@@ -36,10 +38,13 @@ pub const sound_timing = Timing {
   latency_spread: 3,
 }
 
+// The same, with standbys that outlast most faults, and a whole takeover.
+pub const patient_timing = Timing { ..sound_timing, extra_watchdog: 150 }
+
 pub fn Timing.settings(self) -> Settings {
   limits = Limits { watchdog: @watchdog, reset_delay: @reset_delay, drift: @drift }
   pace = Pace { check_every: @check_every, silence: @silence }
-  Settings(limits, pace, limits.worst_case_reset() + @extra_wait)
+  Settings(limits, pace, limits.worst_case_reset() + @extra_wait, @watchdog + @extra_watchdog)
 }
 
 pub fn Timing.latency(self) -> Latency {
@@ -71,11 +76,11 @@ pub data Storm {
 
 pub const storm_length = 3500
 
-// The same faults under the drawn settings, sound ones, hasty ones, and ones with no slack at all.
+// The same faults under the drawn settings, sound, patient and hasty ones, and ones with no slack.
 pub fn Storm.variants(self) -> List<Storm> {
   hasty = Timing { ..sound_timing, silence: 12 }
   instant = Timing { ..sound_timing, reset_delay: 0, drift: 0, boot_time: 0 }
-  [@timing, sound_timing, hasty, instant].map(timing => Storm { ..self, timing })
+  [@timing, sound_timing, patient_timing, hasty, instant].map(timing => Storm { ..self, timing })
 }
 
 pub fn Storm.scenario(self) -> Scenario {
@@ -113,6 +118,7 @@ pub fn file_of(scenario: Scenario) -> Text {
     "servers {scenario.names.join(" ")}",
     "run {scenario.length}ms",
     "watchdog {settings.limits.watchdog}ms",
+    "standby-watchdog {settings.standby_watchdog}ms",
     "reset-delay {settings.limits.reset_delay}ms",
     "drift {settings.limits.drift}ppm",
     "takeover-wait {settings.takeover_wait}ms",

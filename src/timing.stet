@@ -22,12 +22,15 @@ pub data Limits {
   drift: Drift = 100,        // No clock runs faster or slower than this.
 }
 
-// The most true time that can pass between a renewal and the watchdog's firing.
-pub fn Limits.slowest_watchdog(self) -> Int {
-  spec slowest_rate = ns_per_ms - @drift
-  claim (result - 1) * slowest_rate < @watchdog * ns_per_ms <= result * slowest_rate
+// The most true time from a bidder's or an owner's renewal until its watchdog fires.
+pub fn Limits.slowest_watchdog(self) -> Int { @slowest(@watchdog) }
 
-  (@watchdog * ns_per_ms).ceil_div(ns_per_ms - @drift)
+// The most true time that a clock can take to measure this timeout.
+pub fn Limits.slowest(self, timeout: Period) -> Int {
+  spec slowest_rate = ns_per_ms - @drift
+  claim (result - 1) * slowest_rate < timeout * ns_per_ms <= result * slowest_rate
+
+  (timeout * ns_per_ms).ceil_div(ns_per_ms - @drift)
 }
 
 // The most true time for which a rival may stay in control after a stop order reaches a majority of
@@ -55,15 +58,28 @@ pub type Settings {
   pub readonly limits: Limits,
   pub readonly pace: Pace,
   pub readonly takeover_wait: Int,
+
+  // The watchdog's timeout after a boot or a standby's renewal. It isn't one of the limits, since a
+  // standby controls nothing.
+  pub readonly standby_watchdog: Period,
 }
   claim @takeover_wait >= @limits.worst_case_reset()
 
 pub data WaitTooShort { wait: Int, worst_case_reset: Int }
 
 // If no wait is given, it's the shortest that is safe.
-pub fn Settings.new(limits: Limits, pace: Pace, takeover_wait: Span? = none) -> Settings {
+pub fn Settings.new(
+  limits: Limits,
+  pace: Pace,
+  takeover_wait: Span? = none,
+  standby_watchdog: Period? = none,
+) -> Settings {
   claim fails == (takeover_wait is some(wait) and wait < limits.worst_case_reset())
   claim if succeeds { result.limits == limits and result.pace == pace }
+  claim if succeeds {
+    result.standby_watchdog == (standby_watchdog else limits.watchdog)
+  }
+
   claim if succeeds {
     result.takeover_wait == (takeover_wait else limits.worst_case_reset())
   }
@@ -71,5 +87,10 @@ pub fn Settings.new(limits: Limits, pace: Pace, takeover_wait: Span? = none) -> 
   worst_case_reset = limits.worst_case_reset()
   wait: Int = takeover_wait else worst_case_reset
   if wait < worst_case_reset { fail WaitTooShort { wait, worst_case_reset } }
-  Settings { limits, pace, takeover_wait: wait }
+  Settings {
+    limits,
+    pace,
+    takeover_wait: wait,
+    standby_watchdog: standby_watchdog else limits.watchdog,
+  }
 }
