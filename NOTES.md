@@ -63,6 +63,8 @@ of the last fault, and a `delay 2s` ends 2s later than its `for` says.
   as its wait. A server that was already waiting may still take the room, until it's reset.
 - A renewal goes by the role that the check leaves the server in. So the check on which a standby
   bids renews for `watchdog`, and one that makes it a standby again renews for `standby-watchdog`.
+- With a longer `standby-watchdog`, a server that bids more than `watchdog` after its last renewal
+  doesn't cut its wait short until it has finished another check. Rule 1 needs this.
 - A `standby-watchdog` below `watchdog` is an error, which comes before a refusal of the wait.
 - A reset is listed when it's complete, which is always the full reset delay after the watchdog
   fires. A server that loses power isn't listed as reset.

@@ -894,6 +894,39 @@ test "the standby-watchdog may equal the watchdog" with scenarios {
   expect_report(input, report, wait: "7.003s")
 }
 
+test "a standby that holds a request through a long stall bids when it wakes" with scenarios {
+  input = "{pair}standby-watchdog 1m\nrun 2m\nat 59s for 20s stall south\nat 1m hand-over south"
+  with_tool(() => {
+    expect rows_under("Handovers", run_command("", input: input).stdout)
+      == ["60.000s south took control at 81.000s"]
+  })
+}
+
+// South boots, and stalls on the replies to its first check while north takes the room back. It
+// wakes to send handover order 2 again, whose old answer is on disk 3 and north's order isn't. With
+// some seeds, the order is confirmed before either of the other disks shows north's.
+test "a standby that slept through a takeover doesn't take the room on old answers" with scenarios {
+  input = """
+    servers north south
+    run 1m
+    standby-watchdog 1m
+    boot-time 1s
+    at 0s for 300ms stall south
+    at 30s hand-over south
+    at 30.9s for 1s power-off south
+    at 32.9s hand-over south
+    at 32.901s for 20s stall south
+    at 33s for 1m cut north disk 3
+    """
+  seed = each(4, 9, 17, 18, 19)
+  with_tool(() => {
+    output = run_command("--seed {seed}", input: input).stdout
+    expect output.contains("south has its order on a majority of the disks, and waits\n  52.9")
+    expect rows_under("Handovers", output)
+      == ["30.000s south went down first", "32.900s south was outbid"]
+  })
+}
+
 test "a standby-watchdog below the watchdog exits with 2, even if the wait is too short as well"
     with scenarios {
   lines = each(

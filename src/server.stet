@@ -37,8 +37,13 @@ pub type Server {
   check_began: Int,
   next_poll: Int,
 
-  // The timeout for which it last renewed its watchdog, or armed it when it booted.
+  // When it last renewed its watchdog, or armed it at its boot, and for how long.
+  pub readonly renewed_at: Int,
   pub readonly timeout: Period,
+
+  // It only lived to finish its last check because it had the longer timeout. What it read then may
+  // be older than the takeover wait allows for.
+  pub readonly was_overdue: Bool = false,
 
   // The highest order that it has read in its own mailbox, and the disks on which it has read that.
   pub readonly highest_seen: Order? = none,
@@ -95,6 +100,7 @@ pub fn Server.new(
     check: CheckId { boot, number: 0 },
     check_began: clock,
     next_poll: clock,
+    renewed_at: clock,
     timeout: settings.standby_watchdog,
     confirmed: List.filled(server_count, DiskSet {}),
     has_answer_from: List.filled(server_count, false),
@@ -134,8 +140,10 @@ pub fn Server.has_every_answer(self) -> Bool {
   every rival, has_answer in @has_answer_from { rival == @id or has_answer }
 }
 
+// A bid on an overdue check may have missed a whole takeover, and have the same order as a bid from
+// before a boot, whose answers are still on the disks. The next check finds the new owner's order.
 fn Server.can_cut_wait_short(self) -> Bool {
-  @role is :waiting(order, _) and order.is_handover and @has_every_answer()
+  @role is :waiting(order, _) and order.is_handover and not @was_overdue and @has_every_answer()
 }
 
 // Returns the requests to send to every disk.
@@ -302,8 +310,20 @@ fn Server.count_answer(edit self, disk: DiskId, check: CheckId, clock: Int) -> B
   @next_poll = clock + @settings.pace.check_every * ns_per_ms
   if @role is :standby and (@holds_request or @found_silence()) { @begin_takeover(clock) }
   @check_began = @next_poll
-  @timeout = if @role is :standby { @settings.standby_watchdog } else { @settings.limits.watchdog }
+  @renew(clock)
   true
+}
+
+fn Server.renew(edit self, clock: Int) {
+  watchdog = @settings.limits.watchdog
+  @was_overdue = @has_outlived(@renewed_at, watchdog, clock)
+  @renewed_at = clock
+  @timeout = if @role is :standby { @settings.standby_watchdog } else { watchdog }
+}
+
+// Whether it has the longer timeout, and more than `limit` has passed since this clock reading.
+fn Server.has_outlived(self, since: Int, limit: Int, clock: Int) -> Bool {
+  @timeout > @settings.limits.watchdog and clock - since > limit * ns_per_ms
 }
 
 // Silence counts only up to the start of the check, or a standby would mistake its own stall for

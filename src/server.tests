@@ -3,8 +3,8 @@ import ./timing { Limits, Pace }
 const second = 1000 * ns_per_ms
 
 // It checks every second, takes over after 3s of silence, and then waits for 11s.
-fn booted(id: ServerId) -> Server {
-  Server(id, 3, Settings(Limits { drift: 0 }, Pace {}), boot: 2, clock: 0)
+fn booted(id: ServerId, standby_watchdog: Period? = none) -> Server {
+  Server(id, 3, Settings(Limits { drift: 0 }, Pace {}, none, standby_watchdog), boot: 2, clock: 0)
 }
 
 fn reading(check: CheckId, mailbox: Order?, heartbeats: [Heartbeat]) -> Reply {
@@ -340,4 +340,23 @@ test "an ordinary takeover waits in full, whatever answers it reads" {
   for rival in [0, 2] { server.read_answer(0, rival, answer, 5 * second) }
   _ = server.tick(15 * second - 1)
   expect server.role is :waiting(_, _)
+}
+
+// The standby's watchdog.
+
+// Without the longer timeout, a server that is this late has only its reset delay left.
+test "a bid on an overdue check doesn't cut its wait short until the next check is finished" {
+  (standby_watchdog, bids_at, is_held_back) =
+    each((60_000, 5 * second, false), (60_000, 5 * second + 1, true), (5000, 5 * second + 1, false))
+  var server = booted(1, standby_watchdog)
+  _ = server.ask_to_take_room()
+  server.finish_check(bids_at)
+  server.place_order(bids_at)
+  for rival in [0, 2] { server.read_answer(0, rival, own_handover, bids_at) }
+  _ = server.tick(bids_at)
+  expect (server.role is :waiting(_, _)) == is_held_back
+
+  server.finish_check(bids_at + 1)
+  _ = server.tick(bids_at + 1)
+  expect server.role == :in_control(own_handover)
 }
