@@ -65,6 +65,8 @@ of the last fault, and a `delay 2s` ends 2s later than its `for` says.
   bids renews for `watchdog`, and one that makes it a standby again renews for `standby-watchdog`.
 - With a longer `standby-watchdog`, a server that bids more than `watchdog` after its last renewal
   doesn't cut its wait short until it has finished another check. Rule 1 needs this.
+- With a longer `standby-watchdog`, a check finds no silence if either disk's answer to it was asked
+  for more than twice `watchdog` ago. The next check may. Rule 8 needs this.
 - A `standby-watchdog` below `watchdog` is an error, which comes before a refusal of the wait.
 - A reset is listed when it's complete, which is always the full reset delay after the watchdog
   fires. A server that loses power isn't listed as reset.

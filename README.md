@@ -131,7 +131,8 @@ They are in src/server.stet.
 7. The sender of a handover order ends its wait as soon as it has read every other server's answer
    to that order, on any disks. An ordinary takeover always waits in full.
 8. A standby with the longer watchdog can sleep through a whole takeover. So if it bids more than
-   `watchdog` after its last renewal, it finishes another check before it cuts its wait short.
+   `watchdog` after its last renewal, it finishes another check before it cuts its wait short. And
+   it finds no silence in answers that it asked for more than twice `watchdog` ago.
 
 A heartbeat breaks a standby's silence unless the standby has already read a later one from the same
 server, on any disk, or this same one on this same disk. Later means from a later boot, or from a

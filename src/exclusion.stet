@@ -21,7 +21,7 @@ spec fn is_well_formed(machines: [Machine], disks: [Disk]) -> Bool {
 // No packet is about a check that has yet to be opened, or reports an order that wasn't stored.
 spec fn is_genuine(packet: Packet, machines: [Machine], disks: [Disk]) -> Bool {
   packet.server < machines.size and match packet.body {
-    :request(:check(check)) => has_opened(machines[packet.server], check)
+    :request(:check(check, _)) => has_opened(machines[packet.server], check)
     :request(_) => true
     :reply(:checked(reading)) => has_opened(machines[packet.server], reading.check)
       and if reading.mailbox is some(order) { holds(disks, packet.disk, packet.server, order) }

@@ -927,6 +927,25 @@ test "a standby that slept through a takeover doesn't take the room on old answe
   })
 }
 
+// North stalls on the replies that would have had it bid, and south bids instead.
+test "a standby that slept through a takeover doesn't bid against the new owner" with scenarios {
+  input = "{steady}standby-watchdog 1m\nrun 1m\nat 3.007s for 30s stall north"
+  with_tool(() => {
+    output = run_command("", input: input).stdout
+    expect rows_under("Ownership", output) == ["14.014s to 60.000s (45.986s) south"]
+    expect rows_under("Resets", output).is_empty()
+  })
+}
+
+test "a standby bids as soon as a long cut ends, if it had already sat out the silence"
+    with scenarios {
+  input = "{steady}standby-watchdog 1m\nrun 1m\nat 3s for 30s cut"
+  with_tool(() => {
+    expect rows_under("Timeline", run_command("", input: input).stdout)[1]
+      == "33.008s north finds no heartbeat, and sends stop order 1"
+  })
+}
+
 test "a standby-watchdog below the watchdog exits with 2, even if the wait is too short as well"
     with scenarios {
   lines = each(

@@ -132,6 +132,26 @@ test "one bad disk, and any trouble with the standbys, never interrupt a healthy
   expect history.gaps.all(gap => gap.to <= 300)
 }
 
+type Nap = Int where 1 <= it <= 300
+
+// Nobody owns the room yet, so the second server may be about to bid when it's held up.
+test "however long a standby is held up, it never bids against a healthy owner" (
+  storm: Storm,
+  lasts: Nap,
+) {
+  timing = Timing { ..sound_timing, extra_watchdog: 150, watchdog: each(20, 50) }
+  scenario = Storm { ..storm, timing, blows: [], asks: [] }.scenario()
+  kind = each(FaultKind.stall(1), FaultKind.trouble(Links { server: 1 }, :delay(lasts)))
+  for at in 35..65 {
+    faults = [Fault { at, kind, lasts: if kind is :stall(_) { lasts } else { 200 } }]
+    history = run(Scenario { ..scenario, faults, length: 600 }, storm.seed)
+    for (time, event) in history.events {
+      if event is not :became(1, :ordering(_)) { continue }
+      expect not history.ownerships.any(held => held.interval.from < time < held.interval.to)
+    }
+  }
+}
+
 type Lag = Int where 0 <= it <= 2000
 
 // Holds a delay's packets up for this much longer.

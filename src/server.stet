@@ -34,6 +34,7 @@ pub type Server {
   // only then is the next one begun, so no check is older than the renewal before it.
   pub readonly check: CheckId,
   pub readonly answered: DiskSet = DiskSet {},
+  answered_as_of: Int,  // When it sent the latest request that a check's first disk has answered.
   check_began: Int,
   next_poll: Int,
 
@@ -98,6 +99,7 @@ pub fn Server.new(
     id,
     settings,
     check: CheckId { boot, number: 0 },
+    answered_as_of: clock,
     check_began: clock,
     next_poll: clock,
     renewed_at: clock,
@@ -154,7 +156,7 @@ pub fn Server.tick(edit self, clock: Int) -> List<Request> {
       and (clock >= until or (order.is_handover and @has_every_answer()))
       and @role == :in_control(order))
   claim every request in result {
-    if request is :check(check) { check == @check }
+    if request is :check(check, _) { check == @check }
   }
 
   claim every request in result {
@@ -171,7 +173,7 @@ pub fn Server.tick(edit self, clock: Int) -> List<Request> {
   var requests = List<Request>()
   if is_polling {
     @next_poll = clock + @settings.pace.check_every * ns_per_ms
-    requests = @requests()
+    requests = @requests(clock)
   }
 
   // A new answer is written at once, and then again with each check.
@@ -183,14 +185,14 @@ pub fn Server.tick(edit self, clock: Int) -> List<Request> {
   requests
 }
 
-fn Server.requests(self) -> List<Request> {
+fn Server.requests(self, clock: Int) -> List<Request> {
   claim every request in result {
-    if request is :check(check) { check == @check }
+    if request is :check(check, _) { check == @check }
   }
 
   claim every request in result { request is not :answer(_) }
 
-  var requests: List<Request> = [:check(@check)]
+  var requests: List<Request> = [:check(@check, clock)]
 
   // The heartbeat starts with the takeover, so that other standbys don't outbid it during the wait.
   if @role.order() is not none { requests.push(:beat(@check)) }
@@ -252,7 +254,7 @@ pub fn Server.receive(edit self, disk: DiskId, reply: Reply, clock: Int) -> Bool
       @read_heartbeats(disk, reading.places.value, clock)
       if reading.mailbox is some(order) { @read_order(disk, order, clock) }
       @read_answers(reading.places.value)
-      @count_answer(disk, reading.check, clock)
+      @count_answer(disk, reading, clock)
     }
     :stored(rival, order) => {
       @confirm_order(disk, rival, order, clock)
@@ -300,15 +302,22 @@ fn Server.read_answers(edit self, places: [Place]) {
 }
 
 // Returns true if this answer completes the open check.
-fn Server.count_answer(edit self, disk: DiskId, check: CheckId, clock: Int) -> Bool {
-  if @role is :stopped or check != @check { return false }
+fn Server.count_answer(edit self, disk: DiskId, reading: Reading, clock: Int) -> Bool {
+  if @role is :stopped or reading.check != @check { return false }
   @answered.add(disk)
-  if not @answered.is_majority() { return false }
+  if not @answered.is_majority() {
+    @answered_as_of = max(@answered_as_of, reading.sent_at)
+    return false
+  }
 
   @check.number += 1
   @answered = DiskSet {}
   @next_poll = clock + @settings.pace.check_every * ns_per_ms
-  if @role is :standby and (@holds_request or @found_silence()) { @begin_takeover(clock) }
+  as_of = min(@answered_as_of, reading.sent_at)
+  if @role is :standby and (@holds_request or @found_silence(as_of, clock)) {
+    @begin_takeover(clock)
+  }
+
   @check_began = @next_poll
   @renew(clock)
   true
@@ -327,9 +336,11 @@ fn Server.has_outlived(self, since: Int, limit: Int, clock: Int) -> Bool {
 }
 
 // Silence counts only up to the start of the check, or a standby would mistake its own stall for
-// the owner's.
-fn Server.found_silence(self) -> Bool {
+// the owner's. And the disks' answers have to be too recent for a rival to have sat out its wait
+// since, which always takes two watchdog timeouts, or it could be a healthy owner by now.
+fn Server.found_silence(self, as_of: Int, clock: Int) -> Bool {
   @check_began - @last_heard >= @settings.pace.silence * ns_per_ms
+    and not @has_outlived(as_of, 2 * @settings.limits.watchdog, clock)
 }
 
 fn Server.begin_takeover(edit self, clock: Int) {

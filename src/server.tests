@@ -7,10 +7,10 @@ fn booted(id: ServerId, standby_watchdog: Period? = none) -> Server {
   Server(id, 3, Settings(Limits { drift: 0 }, Pace {}, none, standby_watchdog), boot: 2, clock: 0)
 }
 
-fn reading(check: CheckId, mailbox: Order?, heartbeats: [Heartbeat]) -> Reply {
+fn reading(check: CheckId, mailbox: Order?, heartbeats: [Heartbeat], sent_at: Int = 0) -> Reply {
   var places = List.filled(3, Place {})
   for heartbeat in heartbeats { places[heartbeat.sender].heartbeat = heartbeat.check }
-  :checked(Reading { check, mailbox, places: Frozen.of(places) })
+  :checked(Reading { check, sent_at, mailbox, places: Frozen.of(places) })
 }
 
 fn empty_reading(check: CheckId) -> Reply { reading(check, none, []) }
@@ -31,10 +31,10 @@ test "answers from before a reset don't renew the watchdog" {
 test "an unanswered check is repeated, and a late answer to it still counts" {
   var server = booted(0)
   check = server.check
-  expect server.tick(0) == [:check(check)]
+  expect server.tick(0) == [:check(check, 0)]
   expect not server.receive(0, empty_reading(check), 1)
   expect server.tick(second - 1).is_empty()
-  expect server.tick(second) == [:check(check)]
+  expect server.tick(second) == [:check(check, second)]
   expect server.receive(1, empty_reading(check), 2 * second)
   expect server.next_tick() == 3 * second
 }
@@ -47,7 +47,7 @@ fn Server.finish_check(
   mailbox: Order? = none,
   heartbeats: [Heartbeat] = [],
 ) -> ignorable Bool {
-  reply = reading(@check, mailbox, heartbeats)
+  reply = reading(@check, mailbox, heartbeats, sent_at: clock)
   _ = @receive(0, reply, clock)
   @receive(1, reply, clock)
 }
@@ -81,8 +81,12 @@ fn in_control() -> Server {
 
 test "after a silence, a standby sends a stop order to every rival" {
   var server = ordering()
-  expect server.tick(3 * second)
-    == [:check(server.check), :beat(server.check), :stop(0, own_order), :stop(2, own_order)]
+  expect server.tick(3 * second) == [
+    :check(server.check, 3 * second),
+    :beat(server.check),
+    :stop(0, own_order),
+    :stop(2, own_order),
+  ]
 }
 
 test "a standby stays one while the heartbeat changes" {
@@ -196,7 +200,7 @@ const rival_handover = Order { round: 2, sender: 2, is_handover: true }
 
 test "a standby that is asked bids when it finishes a check, whatever heartbeats it has read" {
   var server = booted(1)
-  expect server.ask_to_take_room() and server.tick(0) == [:check(server.check)]
+  expect server.ask_to_take_room() and server.tick(0) == [:check(server.check, 0)]
   server.finish_check(0, heartbeats: [Heartbeat { sender: 0, check: server.check }])
   expect server.tick(0).filter(request => request is :stop(_, _))
     == [:stop(0, own_handover), :stop(2, own_handover)]
@@ -250,7 +254,7 @@ test "a standby answers once it has read the order on two disks, and again with 
   server.read_mailbox(0, rival_handover, 2)
   expect server.next_tick() == 2 and server.tick(2) == [:answer(rival_handover)]
   expect server.next_tick() == second and server.tick(3).is_empty()
-  expect server.tick(second) == [:check(server.check), :answer(rival_handover)]
+  expect server.tick(second) == [:check(server.check, second), :answer(rival_handover)]
 }
 
 test "a standby doesn't answer an ordinary order, or one that it has read a higher one than" {
@@ -264,7 +268,7 @@ test "a standby doesn't answer an ordinary order, or one that it has read a high
 
   var server = booted(1)
   for disk, order in orders { server.read_mailbox(disk, order, 0) }
-  expect server.tick(second) == [:check(server.check)]
+  expect server.tick(second) == [:check(server.check, second)]
 }
 
 test "a server stops answering when it bids" {
@@ -277,7 +281,7 @@ test "a server stops answering when it bids" {
 fn Server.read_answer(edit self, disk: DiskId, rival: ServerId, answer: Order, clock: Int) {
   var places = List.filled(3, Place {})
   places[rival].answer = answer
-  found = Reading { check: @check, mailbox: none, places: Frozen.of(places) }
+  found = Reading { check: @check, sent_at: clock, mailbox: none, places: Frozen.of(places) }
   _ = @receive(disk, :checked(found), clock)
 }
 
@@ -359,4 +363,27 @@ test "a bid on an overdue check doesn't cut its wait short until the next check 
   server.finish_check(bids_at + 1)
   _ = server.tick(bids_at + 1)
   expect server.role == :in_control(own_handover)
+}
+
+// Each reply is a disk and the second in which its request was sent. They're all read at 20s.
+test "a standby with the longer timeout finds no silence in an answer over two watchdogs old" {
+  (standby_watchdog, replies, bids) = each(
+    (60_000, [(0, 10), (0, 10), (1, 10)], true),
+    (60_000, [(0, 9), (0, 9), (1, 20)], false),
+    (60_000, [(0, 20), (0, 20), (1, 9)], false),
+    (60_000, [(0, 3), (0, 20), (1, 20)], true),
+    (60_000, [(0, 20), (0, 3), (1, 20)], true),
+    (5000, [(0, 3), (0, 3), (1, 3)], true),
+  )
+
+  var server = booted(1, standby_watchdog)
+  for at in 0..3 { server.finish_check(at * second) }
+  check = server.check
+  for (disk, sent) in replies {
+    _ = server.receive(disk, reading(check, none, [], sent_at: sent * second), 20 * second)
+  }
+
+  expect server.check != check and (server.role is :ordering(_)) == bids
+  server.finish_check(21 * second)
+  expect server.role == :ordering(own_order)
 }
