@@ -5,6 +5,8 @@
 // The taker only takes control after the slowest stop, and a rival that is still up by then has
 // finished such a check. So if both were in control, each would have read an order at least as high
 // as the other's. But their orders differ, and no owner has read one that is higher than its own.
+// A standby's longer watchdog lets it stay up without such a check, but it can't take control until
+// it has finished one that wasn't overdue.
 // A taker that has every rival's answer needn't wait to know this, as answers.stet shows.
 part of cluster
 

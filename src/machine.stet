@@ -49,13 +49,27 @@ pub type Machine {
   claim @watchdog_fires <= @check_opened + @limits().slowest(@server.timeout)
   claim @up_until <= @watchdog_fires + @limits().reset_delay
 
-  // It can't stay up for long on the strength of what it read in its last check.
-  claim if @server.check.number > 0 {
-    @up_until <= @previous_check_opened + @limits().slowest_stop()
-  }
+  // Its clock has gained at least as much since that check as the slowest would have.
+  claim (@steady_since - @check_opened) * (ns_per_ms - @limits().drift)
+    <= @clock.shows(@steady_since) - @server.renewed_at
 
-  claim if @server.check.number > 0 and @check_opened < @watchdog_fires {
-    @check_opened <= @previous_check_opened + @limits().slowest_watchdog()
+  // It can't stay up for long on the strength of what it read in its last check, unless it has the
+  // longer timeout or that check was overdue. Neither is ever so of an owner.
+  claim if @server.check.number > 0
+      and @server.timeout == @limits().watchdog
+      and not @server.was_overdue {
+        @up_until <= @previous_check_opened + @limits().slowest_stop()
+      }
+
+  claim if @server.check.number > 0
+      and @check_opened < @watchdog_fires
+      and not @server.was_overdue {
+        @check_opened <= @previous_check_opened + @limits().slowest_watchdog()
+      }
+
+  // Only the check on which it bid can be overdue, so it has to finish another to outlast its wait.
+  claim if @server.was_overdue and @server.role.placed_order() is not none {
+    @check_opened <= @order_placed
   }
 
   // The takeover wait has run down at most as on the fastest clock.
@@ -72,6 +86,9 @@ pub type Machine {
       and @server.answered == old @server.answered
   }
 
+  // Nothing else brings a reset forward.
+  claim every method except [receive, set_clock_error, cut_power] { @up_until == old @up_until }
+
   claim every method except [receive, set_clock_error] {
     @watchdog_fires == old @watchdog_fires and @clock == old @clock
   }
@@ -79,12 +96,13 @@ pub type Machine {
 pub fn Machine.limits(self) -> Limits { @server.settings.limits }
 
 // Nothing that the machine has done lies in the future, and an owner has waited for long enough,
-// unless every rival has answered its handover order.
+// unless every rival has answered its handover order. Its last check wasn't overdue.
 pub spec fn Machine.fits_time(self, now: Int) -> Bool {
   @steady_since <= now
     and if @server.role is :in_control(order) {
-      @order_placed + @limits().slowest_stop() <= now
-        or (order.is_handover and @server.has_every_answer())
+      not @server.was_overdue
+        and (@order_placed + @limits().slowest_stop() <= now
+          or (order.is_handover and @server.has_every_answer()))
     }
 }
 
@@ -146,7 +164,9 @@ pub fn Machine.receive(edit self, disk: DiskId, reply: Reply, now: Int) {
   claim @check_opened == if @server.check == old @server.check { old @check_opened } else { now }
 
   // A server never renews its watchdog without checking a majority of the disks.
-  claim if @watchdog_due != old @watchdog_due or @watchdog_fires != old @watchdog_fires {
+  claim if @watchdog_due != old @watchdog_due
+      or @watchdog_fires != old @watchdog_fires
+      or @up_until != old @up_until {
     (old @server).is_second_answer(disk, reply)
       and @server.check.number > old @server.check.number
       and @server.answered == DiskSet {}
@@ -170,6 +190,12 @@ pub fn Machine.receive(edit self, disk: DiskId, reply: Reply, now: Int) {
   @steady_since = proof_only(now)
   if @server.role is :stopped and now < @watchdog_fires { @reset_cause = :stop_order }
   if not renews { return }
+
+  // A check that wasn't overdue took no longer than an owner's could, or else came too late.
+  prove if not @server.was_overdue {
+    now <= @check_opened + limits.slowest_watchdog()
+      or @watchdog_fires <= @check_opened + limits.slowest_watchdog()
+  }
 
   @previous_check_opened = @check_opened
   @check_opened = proof_only(now)

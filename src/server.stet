@@ -73,6 +73,8 @@ pub type Server {
   claim @timeout == @settings.limits.watchdog
     or (@timeout == @settings.standby_watchdog and @role is :standby)
 
+  claim if @was_overdue { @settings.standby_watchdog > @settings.limits.watchdog }
+
   // A server only bids after a check, and never goes on once it has read a higher order.
   claim if @role.order() is some(own) {
     own.sender == @id
@@ -241,6 +243,19 @@ pub fn Server.receive(edit self, disk: DiskId, reply: Reply, clock: Int) -> Bool
 
   claim if old @highest_seen is some(order) { covers(@highest_seen, order) }
 
+  // A disk only confirms an order by saying that it has stored it.
+  claim @confirmed.size == old @confirmed.size
+  claim if @role.order() is some(own) {
+    every rival, disks in @confirmed {
+      every counted in 0..3 {
+        if disks.has(counted) {
+          ((old @role).order() == own and (old @confirmed)[rival].has(counted))
+            or (counted == disk and reply == :stored(rival, own))
+        }
+      }
+    }
+  }
+
   // The whole takeover wait starts when the order is in place.
   claim if @role != old @role and @role.placed_order() is some(order) {
     old @role == :ordering(order)
@@ -314,20 +329,18 @@ fn Server.count_answer(edit self, disk: DiskId, reading: Reading, clock: Int) ->
   @answered = DiskSet {}
   @next_poll = clock + @settings.pace.check_every * ns_per_ms
   as_of = min(@answered_as_of, reading.sent_at)
-  if @role is :standby and (@holds_request or @found_silence(as_of, clock)) {
-    @begin_takeover(clock)
-  }
-
+  bids = @role is :standby and (@holds_request or @found_silence(as_of, clock))
   @check_began = @next_poll
-  @renew(clock)
+  @renew(clock, bids)
+  if bids { @begin_takeover(clock) }
   true
 }
 
-fn Server.renew(edit self, clock: Int) {
+fn Server.renew(edit self, clock: Int, bids: Bool) {
   watchdog = @settings.limits.watchdog
   @was_overdue = @has_outlived(@renewed_at, watchdog, clock)
   @renewed_at = clock
-  @timeout = if @role is :standby { @settings.standby_watchdog } else { watchdog }
+  @timeout = if @role is :standby and not bids { @settings.standby_watchdog } else { watchdog }
 }
 
 // Whether it has the longer timeout, and more than `limit` has passed since this clock reading.
@@ -344,7 +357,7 @@ fn Server.found_silence(self, as_of: Int, clock: Int) -> Bool {
 }
 
 fn Server.begin_takeover(edit self, clock: Int) {
-  proved require @check.number > 0
+  proved require @check.number > 0 and @timeout == @settings.limits.watchdog
 
   last_round = @highest_seen?.round else 0
   @role = :ordering(Order { round: last_round + 1, sender: @id, is_handover: @holds_request })
@@ -352,6 +365,7 @@ fn Server.begin_takeover(edit self, clock: Int) {
   @confirmed = List.filled(@confirmed.size, DiskSet {})
   @has_answer_from = List.filled(@confirmed.size, false)
   @next_poll = clock
+  @check_began = clock
 }
 
 // The wait starts only when the order is on a majority of the disks for every rival.

@@ -64,6 +64,7 @@ pub type Settings {
   pub readonly standby_watchdog: Period,
 }
   claim @takeover_wait >= @limits.worst_case_reset()
+  claim @standby_watchdog >= @limits.watchdog
 
 pub data WaitTooShort { wait: Int, worst_case_reset: Int }
 
@@ -74,6 +75,7 @@ pub fn Settings.new(
   takeover_wait: Span? = none,
   standby_watchdog: Period? = none,
 ) -> Settings {
+  proved require if standby_watchdog is some(timeout) { timeout >= limits.watchdog }
   claim fails == (takeover_wait is some(wait) and wait < limits.worst_case_reset())
   claim if succeeds { result.limits == limits and result.pace == pace }
   claim if succeeds {
