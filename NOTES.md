@@ -1,7 +1,10 @@
 # Notes
 
 ## Open questions about the spec
-None.
+- **Are two exceptions for a standby with the longer watchdog acceptable?** It can now stay up
+  through another server's whole takeover, and wake to replies from before it. Acting on those gave
+  two owners at once (rule 1), or deposed a healthy one (rule 8), and src/main.tests has both runs.
+  So it makes one more check first, in the two cases below that begin "With a longer".
 
 ## Rules that must always hold
 1. Within the stated timing limits, two servers never control the room at once, however handovers,
@@ -26,7 +29,7 @@ None.
     disk, a handover resets nobody and its gap is under 2.1s.
 11. A server that stays a standby is reset only once it has gone a whole `standby-watchdog` without
     finishing a check, and then it always is.
-12. The worst-case reset time, the takeover wait and the warnings don't depend on `standby-watchdog`.
+12. `standby-watchdog` doesn't affect the worst-case reset time, the takeover wait or the warnings.
 13. A server's place always keeps its latest heartbeat, so a late one never overwrites a newer one.
 
 For rule 5, time `check-every` on the slowest clock that the drift allows, and `watchdog` and
@@ -59,8 +62,9 @@ of the last fault, and a `delay 2s` ends 2s later than its `for` says.
 - A takeover wait that equals the worst-case reset time is accepted.
 - A `silence` or a `watchdog` below rule 5's limits is accepted, with a warning. It may show up as
   repeated takeovers or resets, and rules 1 to 4 and 6 still hold.
-- While two disks are out of reach, servers are reset over and over, and no new takeover gets as far
-  as its wait. A server that was already waiting may still take the room, until it's reset.
+- While two disks are out of reach, servers are reset over and over, each time that their timeout
+  runs out, and no new takeover gets as far as its wait. A server that was already waiting may still
+  take the room, until it's reset.
 - A renewal goes by the role that the check leaves the server in. So the check on which a standby
   bids renews for `watchdog`, and one that makes it a standby again renews for `standby-watchdog`.
 - With a longer `standby-watchdog`, a server that bids more than `watchdog` after its last renewal

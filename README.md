@@ -141,9 +141,9 @@ ones that a slow disk delivers don't count. A new stop order breaks the silence 
 holds no heartbeat doesn't.
 
 **A place always keeps its server's latest heartbeat.** A late one never overwrites a newer one. So
-old heartbeats can't hide a healthy owner's, or hide a dead one's last from a standby that has booted
-and forgotten what it read. A late heartbeat can still hold a standby up if the standby has found no
-later one from that sender, as when it's the sender's last. It then counts once on each disk.
+old heartbeats can't hide a healthy owner's, or hide a dead one's last from a standby that has
+booted. A late heartbeat can still hold a standby up if it has read no later one from that sender
+since it booted, as when it's the sender's last. It then counts once on each disk.
 
 **The 21s bound has a limit.** With the default timings and a standby that has been running, the gap
 after an owner loses power is under 21s, however slow one disk or link is. That is promised only if
@@ -202,8 +202,12 @@ stalls, power cuts, reboots and late, lost or repeated packets:
   can be given a shorter one (`Settings`).
 - A server renews its watchdog only when two different disks have answered its current check, and an
   answer never counts toward a second renewal (`Machine.receive`, `Server.receive`).
-- A server that finishes no more checks has stopped within one watchdog timeout on the slowest
-  clock, plus the reset delay (`Machine`).
+- A server that finishes no more checks has stopped within the timeout that it last armed, on the
+  slowest clock, plus the reset delay (`Machine`).
+- A boot, or a check that is finished in time and leaves the server a standby, sets its reset for
+  exactly `standby-watchdog` on its own clock, plus the reset delay. A bidder's or an owner's check
+  does so for `watchdog`. No other reply or action moves it, but a power cut or a change in the
+  clock's rate (`Machine.new`, `Machine.receive`). That the run resets it then is only tested.
 - A place on a disk keeps the latest heartbeat that its server has written there (`Disk.serve`).
 - A server's record of heartbeats takes one for news exactly when it has been given no later one
   from that sender, nor this one on this disk (`Heartbeats`). That a standby gives it all that it
@@ -215,14 +219,14 @@ stalls, power cuts, reboots and late, lost or repeated packets:
 
 **Where the proofs stop.** They are about simulated hardware that keeps the timing limits: watchdogs
 always work, a mailbox keeps the highest order written to it, and each clock stays within the drift.
-The first five hold even if a clock's rate changes every millisecond, although a scenario can only
+The first six hold even if a clock's rate changes every millisecond, although a scenario can only
 give it one steady rate. They don't show that a run ends, or that it never panics.
 
 **Checked at run time:** that each clock is within the drift, that time never goes backward, and
 that no number overflows.
 
 **Only tested,** on generated faults, requests and settings. Those include a reset delay, boot time,
-drift and latency of zero, and takeover waits above the least.
+drift and latency of zero, takeover waits above the least, and a longer `standby-watchdog`.
 - Monitoring resumes and stays on, for the settings and within the time that NOTES.md gives, with
   steady or wandering clocks (src/recovery.tests). This includes the least `watchdog` and `silence`.
 - A run gets a warning exactly when its `watchdog` or `silence` is below that least.
@@ -231,7 +235,8 @@ drift and latency of zero, and takeover waits above the least.
   a heartbeat from anyone but the owner is still on its way.
 - With one sound set of timings and no request, no fault of one disk or of the standbys interrupts a
   healthy owner. The faults begin once it owns the room. Nor does a standby bid against it when the
-  heartbeats of earlier bids arrive late, whoever sent them.
+  heartbeats of earlier bids arrive late, whoever sent them, or after a stall or slow links have
+  held the standby up through the whole takeover.
 - With the default timings and no fault but one bad disk, a handover resets nobody and its gap is
   under 2.1s (src/handovers.tests).
 - Each request has one outcome, which is the one that the timeline shows.

@@ -182,6 +182,8 @@ pub fn Machine.receive(edit self, disk: DiskId, reply: Reply, now: Int) {
     }
   }
 
+  claim if now >= old @watchdog_fires { @up_until == old @up_until }
+
   if not @is_up(now) { return }
   limits = @limits()
   spec was = @server.role

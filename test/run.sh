@@ -77,3 +77,19 @@ expect_line 'watchdog 5.000s is below 1892160000.001s'
 expect_line 'silence 3.000s is below 3784320000.001s'
 "$PROGRAM" hopeless > out 2> /dev/full
 cmp report out
+
+# The longest standby-watchdog outlasts a nine-year cut, so only the owner is reset, and once.
+"$PROGRAM" > out <<END
+servers fast slow
+run 10y
+watchdog 1d
+standby-watchdog 10y
+check-every 1h
+silence 6h
+drift 500000ppm
+clock slow -500000ppm
+at 30d for 9y cut
+END
+expect_count 2 'fast is reset'  # It's in the timeline, and under Resets.
+expect_count 0 'slow is reset'
+expect_count 2 'takes control'
