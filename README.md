@@ -192,35 +192,45 @@ A scenario has one setting or fault on each line, and `#` begins a comment. Time
 LINKS is `north`, `disk 2`, `north disk 2`, or nothing for every link. The disks are 1, 2 and 3.
 
 ## What's proved and what's tested
-**Proved,** of the code that the simulation runs, for any number of servers and any handovers,
-stalls, power cuts, reboots and late, lost or repeated packets:
+**Proved of the servers and disks,** for any number of servers, any handovers, stalls, power cuts
+and reboots, any late, lost or repeated packets, and clocks whose rates wander within the drift:
 - Two servers never control the room at once (`Cluster.owner`, argued in src/exclusion.stet and
   src/answers.stet).
-- A wait is cut short only under a handover order, and only once every other server has sent its
-  answer to that order (`Cluster.tick`). That the answers do cut it short is only tested.
+- A wait is cut short only under a handover order, and only once every other server has answered
+  that order (`Cluster.tick`).
 - A takeover wait is refused exactly when it's shorter than the worst-case reset time, and no server
   can be given a shorter one (`Settings`).
-- A server renews its watchdog only when two different disks have answered its current check, and an
-  answer never counts toward a second renewal (`Machine.receive`, `Server.receive`).
-- A server that finishes no more checks has stopped within the timeout that it last armed, on the
-  slowest clock, plus the reset delay (`Machine`).
-- A boot, or a check that is finished in time and leaves the server a standby, sets its reset for
-  exactly `standby-watchdog` on its own clock, plus the reset delay. A bidder's or an owner's check
-  does so for `watchdog`. No other reply or action moves it, but a power cut or a change in the
-  clock's rate (`Machine.new`, `Machine.receive`). That the run resets it then is only tested.
-- A place on a disk keeps the latest heartbeat that its server has written there (`Disk.serve`).
-- A server's record of heartbeats takes one for news exactly when it has been given no later one
-  from that sender, nor this one on this disk (`Heartbeats`). That a standby gives it all that it
-  reads, and times its silence by the answers, is only tested.
-- While the simulation holds a server stalled, it does nothing (`Simulation.run_servers`).
-- Every millisecond of a run is recorded. It's in a gap exactly if the room had no owner or a
-  stalled one, and it's under the owner that it had (`run`, `Simulation.advance_to`). The total is
-  the number of milliseconds in gaps (`History.unmonitored`). Printing all this is only tested.
+- A server renews its watchdog only when two different disks have answered its current check. No
+  reply counts toward a second renewal (`Machine.receive`, `Server.receive`).
+- A server that finishes no more checks stops within its watchdog's timeout, on the slowest clock,
+  plus the reset delay (`Machine`).
+- A boot arms the watchdog for exactly `standby-watchdog`. So does a check that leaves the server a
+  standby, while a bidder's or an owner's arms it for `watchdog`. Nothing else arms it, and once it
+  has fired, no check calls the reset off (`Machine.new`, `Machine.receive`).
+- A server's place on a disk keeps the latest heartbeat that it has written there (`Disk.serve`).
+- A heartbeat counts as new unless the server has already recorded a later one from that sender, or
+  this one on this disk (`Heartbeats`). That a standby records all that it reads, and times its
+  silence from the new ones, is only tested.
 
-**Where the proofs stop.** They are about simulated hardware that keeps the timing limits: watchdogs
-always work, a mailbox keeps the highest order written to it, and each clock stays within the drift.
-The first six hold even if a clock's rate changes every millisecond, although a scenario can only
-give it one steady rate. They don't show that a run ends, or that it never panics.
+**Proved of a run:**
+- A stalled server reads no reply, renews nothing and keeps its role (`Simulation.run_servers`).
+- Every millisecond is recorded under the owner that the room had. It's in a gap exactly if there
+  was no owner, or a stalled one (`run`, `Simulation.advance_to`).
+- The unmonitored total is the number of milliseconds in gaps (`History.unmonitored`).
+
+**The proofs assume these things,** which the simulation provides and no scenario can break. On real
+hardware that lacks one, two servers may control the room.
+- Watchdogs always work, and each clock stays within the drift.
+- A mailbox keeps the highest order written to it, and a disk never loses what it holds. So
+  `cut disk 2` stands for a disk that is out of reach, and not for one that is replaced by a blank.
+- Each server counts its boots, and keeps that count through a reset or a power cut.
+- Every server has the same list of servers, `watchdog`, `reset-delay` and `drift`.
+- No packet is damaged, and an owner that lets go of the room stops acting on it at once.
+
+**Where the proofs stop.** They don't show that anyone ever takes the room, that a takeover or a
+handover is quick, or that a healthy owner is left alone. Nor do they show that a run ends, or never
+panics. Reading the scenario, giving each server its settings at every boot, playing each event on
+time and printing the report are only tested.
 
 **Checked at run time:** that each clock is within the drift, that time never goes backward, and
 that no number overflows.
@@ -238,7 +248,8 @@ drift and latency of zero, takeover waits above the least, and a longer `standby
   heartbeats of earlier bids arrive late, whoever sent them, or after a stall or slow links have
   held the standby up through the whole takeover.
 - With the default timings and no fault but one bad disk, a handover resets nobody and its gap is
-  under 2.1s (src/handovers.tests).
+  under 2.1s (src/handovers.tests). This leaves out runs in which an earlier bid failed on bad
+  links. After one, a handover can cost the full wait (bug 1 in REVIEWS.md).
 - Each request has one outcome, which is the one that the timeline shows.
 - Stalls and power cuts last as long as the scenario says. Each reset, boot and takeover comes at
   the millisecond that a plain model of the hardware gives, and each reset has the right cause.
