@@ -963,6 +963,195 @@ test "a standby-watchdog below the watchdog exits with 2, even if the wait is to
   })
 }
 
+// Late checks.
+
+// B's watchdog fires at 34.062s, and it finishes a check just after.
+test "an owner keeps the room if the standby that is asked for it is about to be reset"
+    with scenarios {
+  input = """
+    servers a b
+    latency 1ms 1ms
+    run 2m
+    at 30s for 3.3s cut b
+    at 34s hand-over b
+    """
+  report = """
+    Timeline
+       3.008s  a finds no heartbeat, and sends stop order 1
+       3.008s  b finds no heartbeat, and sends stop order 1
+       3.010s  a has its order on a majority of the disks, and waits
+       3.010s  b gives way to a higher order
+      14.014s  a takes control of the room
+      30.000s  fault: each of b's links is cut for 3.300s
+      34.000s  b is asked to take the room
+      35.062s  b is reset by its watchdog for not checking a majority of the disks
+      65.062s  b boots
+
+    Ownership
+      14.014s  to  120.000s  (105.986s)  a
+
+    Handovers
+      34.000s  b went down first
+
+    Resets
+      35.062s  b is reset by its watchdog for not checking a majority of the disks
+
+    Gaps in monitoring
+      0.000s  to  14.014s  (14.014s)
+
+    The room was unmonitored for 14.014s of 120.000s.
+    """
+  expect_report(input, report)
+}
+
+test "a standby whose watchdog has fired doesn't bid, however promptly it checks afterward"
+    with scenarios {
+  input = """
+    servers a b
+    latency 1ms 1ms
+    run 2m
+    reset-delay 20s
+    at 1m for 6s cut b
+    at 75s hand-over b
+    """
+  report = """
+    Timeline
+        3.008s  a finds no heartbeat, and sends stop order 1
+        3.008s  b finds no heartbeat, and sends stop order 1
+        3.010s  a has its order on a majority of the disks, and waits
+        3.010s  b gives way to a higher order
+       33.016s  a takes control of the room
+       60.000s  fault: each of b's links is cut for 6.000s
+       75.000s  b is asked to take the room
+       84.122s  b is reset by its watchdog for not checking a majority of the disks
+      114.122s  b boots
+
+    Ownership
+      33.016s  to  120.000s  (86.984s)  a
+
+    Handovers
+      75.000s  b went down first
+
+    Resets
+      84.122s  b is reset by its watchdog for not checking a majority of the disks
+
+    Gaps in monitoring
+      0.000s  to  33.016s  (33.016s)
+
+    The room was unmonitored for 33.016s of 120.000s.
+    """
+  expect_report(input, report, wait: "30.006s")
+}
+
+test "a standby that wakes to slow links doesn't bid on the check that it stalled in"
+    with scenarios {
+  input = """
+    servers a b
+    latency 1ms 1ms
+    run 2m
+    standby-watchdog 1m
+    at 3.007s for 9.9s stall a
+    at 12.9s for 10s delay 4s a
+    """
+  report = """
+    Timeline
+       3.007s  fault: a stalls for 9.900s
+       3.008s  b finds no heartbeat, and sends stop order 1
+       3.010s  b has its order on a majority of the disks, and waits
+      12.900s  fault: each of a's links is 4.000s slower for 10.000s
+      14.014s  b takes control of the room
+
+    Ownership
+      14.014s  to  120.000s  (105.986s)  b
+
+    Resets
+      none
+
+    Gaps in monitoring
+      0.000s  to  14.014s  (14.014s)
+
+    The room was unmonitored for 14.014s of 120.000s.
+    """
+  expect_report(input, report)
+}
+
+test "a standby that wakes doesn't bid on a silence that ended while it was stalled"
+    with scenarios {
+  input = """
+    servers a b
+    latency 1ms 1ms
+    run 2m
+    standby-watchdog 1m
+    at 0s for 500ms stall b
+    at 4.5s for 4s stall a
+    at 7.515s for 9.9s stall b
+    """
+  report = """
+    Timeline
+       0.000s  fault: b stalls for 0.500s
+       3.008s  a finds no heartbeat, and sends stop order 1
+       3.010s  a has its order on a majority of the disks, and waits
+       4.500s  fault: a stalls for 4.000s
+       7.515s  fault: b stalls for 9.900s
+      14.014s  a takes control of the room
+
+    Ownership
+      14.014s  to  120.000s  (105.986s)  a
+
+    Resets
+      none
+
+    Gaps in monitoring
+      0.000s  to  14.014s  (14.014s)
+
+    The room was unmonitored for 14.014s of 120.000s.
+    """
+  expect_report(input, report)
+}
+
+test "a standby that is too slow to own the room keeps its request until it's quick again"
+    with scenarios {
+  input = """
+    servers a b
+    latency 1ms 1ms
+    run 2m
+    standby-watchdog 1m
+    at 30s for 1m delay 3s b
+    at 1m hand-over b
+    """
+  report = """
+    Timeline
+       3.008s  a finds no heartbeat, and sends stop order 1
+       3.008s  b finds no heartbeat, and sends stop order 1
+       3.010s  a has its order on a majority of the disks, and waits
+       3.010s  b gives way to a higher order
+      14.014s  a takes control of the room
+      30.000s  fault: each of b's links is 3.000s slower for 60.000s
+      60.000s  b is asked to take the room
+      91.082s  b sends handover order 2
+      91.084s  b has its order on a majority of the disks, and waits
+      91.186s  a hands over the room
+      92.080s  b takes control of the room
+
+    Ownership
+      14.014s  to   91.186s  (77.172s)  a
+      92.080s  to  120.000s  (27.920s)  b
+
+    Handovers
+      60.000s  b took control at 92.080s
+
+    Resets
+      none
+
+    Gaps in monitoring
+       0.000s  to  14.014s  (14.014s)
+      91.186s  to  92.080s   (0.894s)
+
+    The room was unmonitored for 14.908s of 120.000s.
+    """
+  expect_report(input, report)
+}
+
 // Warnings.
 
 fn warning_line(setting: Str, value: Str, least: Str) -> Text {
