@@ -84,6 +84,7 @@ pub type Machine {
       and @check_opened == old @check_opened
       and @server.check == old @server.check
       and @server.answered == old @server.answered
+      and @server.renewed_at == old @server.renewed_at
   }
 
   // Nothing else brings a reset forward.
@@ -113,6 +114,15 @@ spec fn Machine.is_armed_for(self, timeout: Period, now: Int) -> Bool {
     and @up_until == @watchdog_fires + @limits().reset_delay
 }
 
+// Its watchdog hasn't fired, and less than `watchdog` has passed since its last check or its boot.
+spec fn Machine.is_fit_to_bid(self, now: Int) -> Bool {
+  now < @watchdog_fires and @clock.shows(now) - @server.renewed_at < @limits().watchdog * ns_per_ms
+}
+
+spec fn Machine.has_bid_since(self, earlier: Machine) -> Bool {
+  @server.role is :ordering(_) and @server.role != earlier.server.role
+}
+
 // Boots a machine, which arms its watchdog.
 pub fn Machine.new(
   id: ServerId,
@@ -124,6 +134,7 @@ pub fn Machine.new(
 ) -> Machine {
   proved require clock_error.abs() <= settings.limits.drift
   claim result.is_armed_for(settings.standby_watchdog, now)
+  claim result.server.renewed_at == result.clock.shows(now)
 
   clock = Crystal { error: clock_error }
   watchdog_due = clock.read(now) + settings.standby_watchdog * ns_per_ms
@@ -183,6 +194,25 @@ pub fn Machine.receive(edit self, disk: DiskId, reply: Reply, now: Int) {
   }
 
   claim if now >= old @watchdog_fires { @up_until == old @up_until }
+
+  // A server only bids as it finishes a check, and only if it's fit to.
+  claim if @has_bid_since(old self) {
+    @server.check != old @server.check and (old self).is_fit_to_bid(now)
+  }
+
+  claim @server.renewed_at
+    == if @server.check == old @server.check { old @server.renewed_at } else { @clock.shows(now) }
+
+  // So nobody gives up the room to a server whose reset is already on its way.
+  claim if @has_bid_since(old self) { @is_armed_for(@limits().watchdog, now) }
+
+  // A request is kept until the first check on which the server is fit to bid, and then it does.
+  claim if old @server.holds_request {
+    @server.holds_request == not @has_bid_since(old self)
+      and if @server.check != old @server.check and (old self).is_fit_to_bid(now) {
+        @has_bid_since(old self)
+      }
+  }
 
   if not @is_up(now) { return }
   limits = @limits()

@@ -271,6 +271,10 @@ fn Board.suffer(edit self, fault: Fault, boot_time: Int) {
 
 fn Board.is_running(self, now: Int) -> Bool { @boots_at is none and @stalled_until <= now }
 
+fn Board.is_fit_to_bid(self) -> Bool {
+  @fired is none and @since_renewal < @server.settings.limits.watchdog * 1_000_000
+}
+
 // Takes note of what the server did in the last millisecond. `answers` has each order that a server
 // has ever been in a position to answer, and `timeout` is that of its last renewal.
 fn Board.observe(edit self, server: Server, timeout: Int, answers: Set<(ServerId, Order)>) {
@@ -316,7 +320,7 @@ fn timeout_after(server: Server, events: [(Int, Event)]) -> Int {
   if server.role is :standby { settings.standby_watchdog } else { settings.limits.watchdog }
 }
 
-test "resets, boots and takeovers come on time and for cause, and a stalled server does nothing" (
+test "resets, boots, bids and takeovers come on time and for cause, and a stall stops a server" (
   storm: Storm,
 ) {
   scenario = each(storm.variants()).scenario()
@@ -327,6 +331,8 @@ test "resets, boots and takeovers come on time and for cause, and a stalled serv
   var answers = Set<(ServerId, Order)>()
   var timeouts = List.filled(boards.size, 0)
   for now in 0..storm_length {
+    earlier_events = simulation.history.events.size
+
     // A server may answer and then bid within one millisecond, so each pass is looked at.
     loop {
       checks = simulation.cluster.machines.map(machine => machine.server.check)
@@ -360,6 +366,11 @@ test "resets, boots and takeovers come on time and for cause, and a stalled serv
       expect machine.is_up(now) == (board.boots_at is none)
       if board.is_running(now) {
         expect not (machine.next_tick() is some(due) and due <= now)
+        has_bid = simulation.history.events[earlier_events..].any(((_, event)) => {
+          event is :became(who, :ordering(_)) and who == id
+        })
+
+        expect board.is_fit_to_bid() or not has_bid
         board.observe(machine.server, timeouts[id], answers)
       } else {
         expect machine.server == board.server
