@@ -1,10 +1,7 @@
 # Notes
 
 ## Open questions about the spec
-- **Are two exceptions for a standby with the longer watchdog acceptable?** It can now stay up
-  through another server's whole takeover, and wake to replies from before it. Acting on those gave
-  two owners at once (rule 1), or deposed a healthy one (rule 8), and src/main.tests has both runs.
-  So it makes one more check first, in the two cases below that begin "With a longer".
+None.
 
 ## Rules that must always hold
 1. Within the stated timing limits, two servers never control the room at once, however handovers,
@@ -31,6 +28,9 @@
     finishing a check, and then it always is.
 12. `standby-watchdog` doesn't affect the worst-case reset time, the takeover wait or the warnings.
 13. A server's place always keeps its latest heartbeat, so a late one never overwrites a newer one.
+14. A server bids only on a check that it finishes less than `watchdog` after its previous check or
+    its boot, on its own clock, and never once its watchdog has fired. Otherwise it stays a standby,
+    renews as one, and keeps any request for a later check. Rules 1 and 8 need this.
 
 For rule 5, time `check-every` on the slowest clock that the drift allows, and `watchdog` and
 `silence` on the fastest, each rounded up to a millisecond. Then:
@@ -67,10 +67,6 @@ of the last fault, and a `delay 2s` ends 2s later than its `for` says.
   take the room, until it's reset.
 - A renewal goes by the role that the check leaves the server in. So the check on which a standby
   bids renews for `watchdog`, and one that makes it a standby again renews for `standby-watchdog`.
-- With a longer `standby-watchdog`, a server that bids more than `watchdog` after its last renewal
-  doesn't cut its wait short until it has finished another check. Rule 1 needs this.
-- With a longer `standby-watchdog`, a check finds no silence if either disk's answer to it was asked
-  for more than twice `watchdog` ago. The next check may. Rule 8 needs this.
 - A `standby-watchdog` below `watchdog` is an error, which comes before a refusal of the wait.
 - A reset is listed when it's complete, which is always the full reset delay after the watchdog
   fires. A server that loses power isn't listed as reset.

@@ -122,17 +122,17 @@ They are in src/server.stet.
    wait, and then takes control.
 4. On reading an order higher than its own, a server abandons its takeover. An owner lets go of the
    room and stops renewing its watchdog.
-5. A standby that is asked to take the room bids when it next finishes a check, whatever heartbeats
-   it has read. Its handover order is a stop order, except that an owner that reads it becomes a
-   standby, and goes on renewing its watchdog.
+5. A standby that is asked to take the room bids on its next check that rule 8 allows, whatever
+   heartbeats it has read. Its handover order is a stop order, except that an owner that reads it
+   becomes a standby, and goes on renewing its watchdog.
 6. A standby whose highest order is a handover order answers it, once it has read it on two disks,
    so that not even a boot can make it forget. It writes the answer to the disks at once, and again
    with each check. An answer isn't a heartbeat.
 7. The sender of a handover order ends its wait as soon as it has read every other server's answer
    to that order, on any disks. An ordinary takeover always waits in full.
-8. A standby with the longer watchdog can sleep through a whole takeover. So if it bids more than
-   `watchdog` after its last renewal, it finishes another check before it cuts its wait short. And
-   it finds no silence in answers that it asked for more than twice `watchdog` ago.
+8. It bids, for a takeover or a handover, only on a check that it finishes less than `watchdog`
+   after its previous check or its boot, on its own clock. It never bids once its watchdog has
+   fired. Otherwise it stays a standby, renews as one, and keeps any request for a later check.
 
 A heartbeat breaks a standby's silence unless the standby has already read a later one from the same
 server, on any disk, or this same one on this same disk. Later means from a later boot, or from a
@@ -207,6 +207,9 @@ and reboots, any late, lost or repeated packets, and clocks whose rates wander w
 - A boot arms the watchdog for exactly `standby-watchdog`. So does a check that leaves the server a
   standby, while a bidder's or an owner's arms it for `watchdog`. Nothing else arms it, and once it
   has fired, no check calls the reset off (`Machine.new`, `Machine.receive`).
+- A server bids only as it finishes a check, less than `watchdog` after its previous one or its boot
+  on its own clock, and never once its watchdog has fired. One that holds a request keeps it until
+  the first such check, and then bids (`Machine.receive`).
 - A server's place on a disk keeps the latest heartbeat that it has written there (`Disk.serve`).
 - A heartbeat counts as new unless the server has already recorded a later one from that sender, or
   this one on this disk (`Heartbeats`). That a standby records all that it reads, and times its

@@ -61,7 +61,7 @@ pub fn CheckId.is_later_than(self, other: CheckId) -> Bool {
 pub data Heartbeat { sender: ServerId, check: CheckId }
 
 pub type Request =
-  | check(id: CheckId, sent_at: Int)     // Read the sender's own mailbox, and every place.
+  | check(CheckId)                       // Read the sender's own mailbox, and every place.
   | beat(CheckId)                        // Write a heartbeat.
   | stop(rival: ServerId, order: Order)  // Write an order into a rival's mailbox.
   | answer(Order)                        // Write the sender's answer to a handover order.
@@ -82,8 +82,7 @@ fn Place.write_heartbeat(edit self, check: CheckId) {
 // One for each server. Readings share them with the disk, until it's next written to.
 pub type Places = Frozen<List<Place>>
 
-// `sent_at` is from the request, and is by the sender's clock. What was read is no older than that.
-pub data Reading { check: CheckId, sent_at: Int, mailbox: Order?, places: Places }
+pub data Reading { check: CheckId, mailbox: Order?, places: Places }
 
 pub type Reply = checked(Reading) | stored(rival: ServerId, order: Order)
 
@@ -117,8 +116,7 @@ pub fn Disk.serve(edit self, sender: ServerId, request: Request) -> Reply? {
   }
 
   match request {
-    :check(check, sent_at) =>
-      :checked(Reading { check, sent_at, mailbox: @mailboxes[sender], places: @places })
+    :check(check) => :checked(Reading { check, mailbox: @mailboxes[sender], places: @places })
     :beat(check) => {
       @places.edit_value(places => places[sender].write_heartbeat(check))
       none

@@ -5,8 +5,8 @@
 // The taker only takes control after the slowest stop, and a rival that is still up by then has
 // finished such a check. So if both were in control, each would have read an order at least as high
 // as the other's. But their orders differ, and no owner has read one that is higher than its own.
-// A standby's longer watchdog lets it stay up without such a check, but it can't take control until
-// it has finished one that wasn't overdue.
+// A standby's longer watchdog lets it stay up without such a check, but it only bids on a check
+// that it finished within an owner's timeout.
 // A taker that has every rival's answer needn't wait to know this, as answers.stet shows.
 part of cluster
 
@@ -23,7 +23,7 @@ spec fn is_well_formed(machines: [Machine], disks: [Disk]) -> Bool {
 // No packet is about a check that has yet to be opened, or reports an order that wasn't stored.
 spec fn is_genuine(packet: Packet, machines: [Machine], disks: [Disk]) -> Bool {
   packet.server < machines.size and match packet.body {
-    :request(:check(check, _)) => has_opened(machines[packet.server], check)
+    :request(:check(check)) => has_opened(machines[packet.server], check)
     :request(_) => true
     :reply(:checked(reading)) => has_opened(machines[packet.server], reading.check)
       and if reading.mailbox is some(order) { holds(disks, packet.disk, packet.server, order) }

@@ -53,23 +53,21 @@ pub type Machine {
   claim (@steady_since - @check_opened) * (ns_per_ms - @limits().drift)
     <= @clock.shows(@steady_since) - @server.renewed_at
 
-  // It can't stay up for long on the strength of what it read in its last check, unless it has the
-  // longer timeout or that check was overdue. Neither is ever so of an owner.
-  claim if @server.check.number > 0
-      and @server.timeout == @limits().watchdog
-      and not @server.was_overdue {
-        @up_until <= @previous_check_opened + @limits().slowest_stop()
-      }
+  // The server can tell from that clock whether its watchdog has fired.
+  claim if @watchdog_fires <= @steady_since { @watchdog_due <= @clock.shows(@steady_since) }
+  claim if @server.missed_watchdog {
+    @watchdog_fires <= @steady_since
+  } else {
+    @watchdog_due == @server.renewed_at + @server.timeout * ns_per_ms
+  }
 
-  claim if @server.check.number > 0
-      and @check_opened < @watchdog_fires
-      and not @server.was_overdue {
+  // It can't stay up for long on the strength of what it read in its last check, unless it has the
+  // longer timeout, which a bidder or an owner never has.
+  claim if @server.check.number > 0 and @server.timeout == @limits().watchdog {
+    @up_until <= @previous_check_opened + @limits().slowest_stop()
+      and if @check_opened < @watchdog_fires {
         @check_opened <= @previous_check_opened + @limits().slowest_watchdog()
       }
-
-  // Only the check on which it bid can be overdue, so it has to finish another to outlast its wait.
-  claim if @server.was_overdue and @server.role.placed_order() is not none {
-    @check_opened <= @order_placed
   }
 
   // The takeover wait has run down at most as on the fastest clock.
@@ -97,13 +95,12 @@ pub type Machine {
 pub fn Machine.limits(self) -> Limits { @server.settings.limits }
 
 // Nothing that the machine has done lies in the future, and an owner has waited for long enough,
-// unless every rival has answered its handover order. Its last check wasn't overdue.
+// unless every rival has answered its handover order.
 pub spec fn Machine.fits_time(self, now: Int) -> Bool {
   @steady_since <= now
     and if @server.role is :in_control(order) {
-      not @server.was_overdue
-        and (@order_placed + @limits().slowest_stop() <= now
-          or (order.is_handover and @server.has_every_answer()))
+      @order_placed + @limits().slowest_stop() <= now
+        or (order.is_handover and @server.has_every_answer())
     }
 }
 
@@ -223,8 +220,8 @@ pub fn Machine.receive(edit self, disk: DiskId, reply: Reply, now: Int) {
   if @server.role is :stopped and now < @watchdog_fires { @reset_cause = :stop_order }
   if not renews { return }
 
-  // A check that wasn't overdue took no longer than an owner's could, or else came too late.
-  prove if not @server.was_overdue {
+  // A bidder's or an owner's check took no longer than `watchdog`, or else came too late.
+  prove if @server.timeout == limits.watchdog {
     now <= @check_opened + limits.slowest_watchdog()
       or @watchdog_fires <= @check_opened + limits.slowest_watchdog()
   }

@@ -9,13 +9,7 @@ fn booted(clock_error: ClockError = 0) -> Machine {
 }
 
 fn Machine.hear_from(edit self, disks: [DiskId], now: Int) {
-  reply = Reply.checked(Reading {
-    check: @server.check,
-    sent_at: 0,
-    mailbox: none,
-    places: Frozen.of([]),
-  })
-
+  reply = Reply.checked(Reading { check: @server.check, mailbox: none, places: Frozen.of([]) })
   for disk in disks { @receive(disk, reply, now) }
 }
 

@@ -894,17 +894,18 @@ test "the standby-watchdog may equal the watchdog" with scenarios {
   expect_report(input, report, wait: "7.003s")
 }
 
-test "a standby that holds a request through a long stall bids when it wakes" with scenarios {
+test "a standby that holds a request through a long stall bids on its second check after it"
+    with scenarios {
   input = "{pair}standby-watchdog 1m\nrun 2m\nat 59s for 20s stall south\nat 1m hand-over south"
   with_tool(() => {
     expect rows_under("Handovers", run_command("", input: input).stdout)
-      == ["60.000s south took control at 81.000s"]
+      == ["60.000s south took control at 82.000s"]
   })
 }
 
-// South boots, and stalls on the replies to its first check while north takes the room back. It
-// wakes to send handover order 2 again, whose old answer is on disk 3 and north's order isn't. With
-// some seeds, the order is confirmed before either of the other disks shows north's.
+// South boots, and stalls on the replies to its first check while north takes the room back. On
+// those it would send handover order 2 again, whose old answer is on disk 3 and north's order
+// isn't.
 test "a standby that slept through a takeover doesn't take the room on old answers" with scenarios {
   input = """
     servers north south
@@ -921,9 +922,14 @@ test "a standby that slept through a takeover doesn't take the room on old answe
   seed = each(4, 9, 17, 18, 19)
   with_tool(() => {
     output = run_command("--seed {seed}", input: input).stdout
-    expect output.contains("south has its order on a majority of the disks, and waits\n  52.9")
-    expect rows_under("Handovers", output)
-      == ["30.000s south went down first", "32.900s south was outbid"]
+    rows = rows_under("Timeline", output).map(row => "{row.cut(' ').1 else ""}")
+    expect rows.last_items(5) == [
+      "north takes control of the room",
+      "south sends handover order 4",
+      "south has its order on a majority of the disks, and waits",
+      "north hands over the room",
+      "south takes control of the room",
+    ]
   })
 }
 
@@ -937,12 +943,12 @@ test "a standby that slept through a takeover doesn't bid against the new owner"
   })
 }
 
-test "a standby bids as soon as a long cut ends, if it had already sat out the silence"
+test "a standby bids on its second check after a long cut, if it had already sat out the silence"
     with scenarios {
   input = "{steady}standby-watchdog 1m\nrun 1m\nat 3s for 30s cut"
   with_tool(() => {
     expect rows_under("Timeline", run_command("", input: input).stdout)[1]
-      == "33.008s north finds no heartbeat, and sends stop order 1"
+      == "34.010s north finds no heartbeat, and sends stop order 1"
   })
 }
 

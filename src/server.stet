@@ -34,7 +34,6 @@ pub type Server {
   // only then is the next one begun, so no check is older than the renewal before it.
   pub readonly check: CheckId,
   pub readonly answered: DiskSet = DiskSet {},
-  answered_as_of: Int,  // When it sent the latest request that a check's first disk has answered.
   check_began: Int,
   next_poll: Int,
 
@@ -42,9 +41,8 @@ pub type Server {
   pub readonly renewed_at: Int,
   pub readonly timeout: Period,
 
-  // It only lived to finish its last check because it had the longer timeout. What it read then may
-  // be older than the takeover wait allows for.
-  pub readonly was_overdue: Bool = false,
+  // One of its renewals since the boot came too late, so it's about to be reset.
+  pub readonly missed_watchdog: Bool = false,
 
   // The highest order that it has read in its own mailbox, and the disks on which it has read that.
   pub readonly highest_seen: Order? = none,
@@ -56,7 +54,7 @@ pub type Server {
   // For each server, whether a check has shown its answer to the order of the latest takeover.
   pub readonly has_answer_from: List<Bool>,
 
-  // It was asked to take the room, and bids when it next finishes a check.
+  // It was asked to take the room, and bids when it next finishes a check that lets it.
   pub readonly holds_request: Bool = false,
 
   // A reply may call for a new answer, or end the wait. Either is due from when the reply came.
@@ -73,7 +71,7 @@ pub type Server {
   claim @timeout == @settings.limits.watchdog
     or (@timeout == @settings.standby_watchdog and @role is :standby)
 
-  claim if @was_overdue { @settings.standby_watchdog > @settings.limits.watchdog }
+  claim if @holds_request { @role is :standby }
 
   // A server only bids after a check, and never goes on once it has read a higher order.
   claim if @role.order() is some(own) {
@@ -101,7 +99,6 @@ pub fn Server.new(
     id,
     settings,
     check: CheckId { boot, number: 0 },
-    answered_as_of: clock,
     check_began: clock,
     next_poll: clock,
     renewed_at: clock,
@@ -144,10 +141,8 @@ pub fn Server.has_every_answer(self) -> Bool {
   every rival, has_answer in @has_answer_from { rival == @id or has_answer }
 }
 
-// A bid on an overdue check may have missed a whole takeover, and have the same order as a bid from
-// before a boot, whose answers are still on the disks. The next check finds the new owner's order.
 fn Server.can_cut_wait_short(self) -> Bool {
-  @role is :waiting(order, _) and order.is_handover and not @was_overdue and @has_every_answer()
+  @role is :waiting(order, _) and order.is_handover and @has_every_answer()
 }
 
 // Returns the requests to send to every disk.
@@ -158,7 +153,7 @@ pub fn Server.tick(edit self, clock: Int) -> List<Request> {
       and (clock >= until or (order.is_handover and @has_every_answer()))
       and @role == :in_control(order))
   claim every request in result {
-    if request is :check(check, _) { check == @check }
+    if request is :check(check) { check == @check }
   }
 
   claim every request in result {
@@ -175,7 +170,7 @@ pub fn Server.tick(edit self, clock: Int) -> List<Request> {
   var requests = List<Request>()
   if is_polling {
     @next_poll = clock + @settings.pace.check_every * ns_per_ms
-    requests = @requests(clock)
+    requests = @requests()
   }
 
   // A new answer is written at once, and then again with each check.
@@ -187,14 +182,14 @@ pub fn Server.tick(edit self, clock: Int) -> List<Request> {
   requests
 }
 
-fn Server.requests(self, clock: Int) -> List<Request> {
+fn Server.requests(self) -> List<Request> {
   claim every request in result {
-    if request is :check(check, _) { check == @check }
+    if request is :check(check) { check == @check }
   }
 
   claim every request in result { request is not :answer(_) }
 
-  var requests: List<Request> = [:check(@check, clock)]
+  var requests: List<Request> = [:check(@check)]
 
   // The heartbeat starts with the takeover, so that other standbys don't outbid it during the wait.
   if @role.order() is not none { requests.push(:beat(@check)) }
@@ -269,7 +264,7 @@ pub fn Server.receive(edit self, disk: DiskId, reply: Reply, clock: Int) -> Bool
       @read_heartbeats(disk, reading.places.value, clock)
       if reading.mailbox is some(order) { @read_order(disk, order, clock) }
       @read_answers(reading.places.value)
-      @count_answer(disk, reading, clock)
+      @count_answer(disk, reading.check, clock)
     }
     :stored(rival, order) => {
       @confirm_order(disk, rival, order, clock)
@@ -317,43 +312,38 @@ fn Server.read_answers(edit self, places: [Place]) {
 }
 
 // Returns true if this answer completes the open check.
-fn Server.count_answer(edit self, disk: DiskId, reading: Reading, clock: Int) -> Bool {
-  if @role is :stopped or reading.check != @check { return false }
+fn Server.count_answer(edit self, disk: DiskId, check: CheckId, clock: Int) -> Bool {
+  if @role is :stopped or check != @check { return false }
   @answered.add(disk)
-  if not @answered.is_majority() {
-    @answered_as_of = max(@answered_as_of, reading.sent_at)
-    return false
-  }
+  if not @answered.is_majority() { return false }
 
   @check.number += 1
   @answered = DiskSet {}
   @next_poll = clock + @settings.pace.check_every * ns_per_ms
-  as_of = min(@answered_as_of, reading.sent_at)
-  bids = @role is :standby and (@holds_request or @found_silence(as_of, clock))
+  bids = @role is :standby and @may_bid(clock) and (@holds_request or @found_silence())
   @check_began = @next_poll
   @renew(clock, bids)
   if bids { @begin_takeover(clock) }
   true
 }
 
+// A server that is about to be reset, or checks too slowly for an owner's watchdog, would only cost
+// the owner the room. And what a late check has read may be from before a whole takeover.
+fn Server.may_bid(self, clock: Int) -> Bool {
+  not @missed_watchdog and clock - @renewed_at < @settings.limits.watchdog * ns_per_ms
+}
+
 fn Server.renew(edit self, clock: Int, bids: Bool) {
   watchdog = @settings.limits.watchdog
-  @was_overdue = @has_outlived(@renewed_at, watchdog, clock)
+  if clock - @renewed_at >= @timeout * ns_per_ms { @missed_watchdog = true }
   @renewed_at = clock
   @timeout = if @role is :standby and not bids { @settings.standby_watchdog } else { watchdog }
 }
 
-// Whether it has the longer timeout, and more than `limit` has passed since this clock reading.
-fn Server.has_outlived(self, since: Int, limit: Int, clock: Int) -> Bool {
-  @timeout > @settings.limits.watchdog and clock - since > limit * ns_per_ms
-}
-
 // Silence counts only up to the start of the check, or a standby would mistake its own stall for
-// the owner's. And the disks' answers have to be too recent for a rival to have sat out its wait
-// since, which always takes two watchdog timeouts, or it could be a healthy owner by now.
-fn Server.found_silence(self, as_of: Int, clock: Int) -> Bool {
+// the owner's.
+fn Server.found_silence(self) -> Bool {
   @check_began - @last_heard >= @settings.pace.silence * ns_per_ms
-    and not @has_outlived(as_of, 2 * @settings.limits.watchdog, clock)
 }
 
 fn Server.begin_takeover(edit self, clock: Int) {

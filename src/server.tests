@@ -7,10 +7,10 @@ fn booted(id: ServerId, standby_watchdog: Period? = none) -> Server {
   Server(id, 3, Settings(Limits { drift: 0 }, Pace {}, none, standby_watchdog), boot: 2, clock: 0)
 }
 
-fn reading(check: CheckId, mailbox: Order?, heartbeats: [Heartbeat], sent_at: Int = 0) -> Reply {
+fn reading(check: CheckId, mailbox: Order?, heartbeats: [Heartbeat]) -> Reply {
   var places = List.filled(3, Place {})
   for heartbeat in heartbeats { places[heartbeat.sender].heartbeat = heartbeat.check }
-  :checked(Reading { check, sent_at, mailbox, places: Frozen.of(places) })
+  :checked(Reading { check, mailbox, places: Frozen.of(places) })
 }
 
 fn empty_reading(check: CheckId) -> Reply { reading(check, none, []) }
@@ -31,10 +31,10 @@ test "answers from before a reset don't renew the watchdog" {
 test "an unanswered check is repeated, and a late answer to it still counts" {
   var server = booted(0)
   check = server.check
-  expect server.tick(0) == [:check(check, 0)]
+  expect server.tick(0) == [:check(check)]
   expect not server.receive(0, empty_reading(check), 1)
   expect server.tick(second - 1).is_empty()
-  expect server.tick(second) == [:check(check, second)]
+  expect server.tick(second) == [:check(check)]
   expect server.receive(1, empty_reading(check), 2 * second)
   expect server.next_tick() == 3 * second
 }
@@ -47,7 +47,7 @@ fn Server.finish_check(
   mailbox: Order? = none,
   heartbeats: [Heartbeat] = [],
 ) -> ignorable Bool {
-  reply = reading(@check, mailbox, heartbeats, sent_at: clock)
+  reply = reading(@check, mailbox, heartbeats)
   _ = @receive(0, reply, clock)
   @receive(1, reply, clock)
 }
@@ -81,12 +81,8 @@ fn in_control() -> Server {
 
 test "after a silence, a standby sends a stop order to every rival" {
   var server = ordering()
-  expect server.tick(3 * second) == [
-    :check(server.check, 3 * second),
-    :beat(server.check),
-    :stop(0, own_order),
-    :stop(2, own_order),
-  ]
+  expect server.tick(3 * second)
+    == [:check(server.check), :beat(server.check), :stop(0, own_order), :stop(2, own_order)]
 }
 
 test "a standby stays one while the heartbeat changes" {
@@ -200,7 +196,7 @@ const rival_handover = Order { round: 2, sender: 2, is_handover: true }
 
 test "a standby that is asked bids when it finishes a check, whatever heartbeats it has read" {
   var server = booted(1)
-  expect server.ask_to_take_room() and server.tick(0) == [:check(server.check, 0)]
+  expect server.ask_to_take_room() and server.tick(0) == [:check(server.check)]
   server.finish_check(0, heartbeats: [Heartbeat { sender: 0, check: server.check }])
   expect server.tick(0).filter(request => request is :stop(_, _))
     == [:stop(0, own_handover), :stop(2, own_handover)]
@@ -254,7 +250,7 @@ test "a standby answers once it has read the order on two disks, and again with 
   server.read_mailbox(0, rival_handover, 2)
   expect server.next_tick() == 2 and server.tick(2) == [:answer(rival_handover)]
   expect server.next_tick() == second and server.tick(3).is_empty()
-  expect server.tick(second) == [:check(server.check, second), :answer(rival_handover)]
+  expect server.tick(second) == [:check(server.check), :answer(rival_handover)]
 }
 
 test "a standby doesn't answer an ordinary order, or one that it has read a higher one than" {
@@ -268,7 +264,7 @@ test "a standby doesn't answer an ordinary order, or one that it has read a high
 
   var server = booted(1)
   for disk, order in orders { server.read_mailbox(disk, order, 0) }
-  expect server.tick(second) == [:check(server.check, second)]
+  expect server.tick(second) == [:check(server.check)]
 }
 
 test "a server stops answering when it bids" {
@@ -281,7 +277,7 @@ test "a server stops answering when it bids" {
 fn Server.read_answer(edit self, disk: DiskId, rival: ServerId, answer: Order, clock: Int) {
   var places = List.filled(3, Place {})
   places[rival].answer = answer
-  found = Reading { check: @check, sent_at: clock, mailbox: none, places: Frozen.of(places) }
+  found = Reading { check: @check, mailbox: none, places: Frozen.of(places) }
   _ = @receive(disk, :checked(found), clock)
 }
 
@@ -346,44 +342,53 @@ test "an ordinary takeover waits in full, whatever answers it reads" {
   expect server.role is :waiting(_, _)
 }
 
-// The standby's watchdog.
+// Late checks.
 
-// Without the longer timeout, a server that is this late has only its reset delay left.
-test "a bid on an overdue check doesn't cut its wait short until the next check is finished" {
-  (standby_watchdog, bids_at, is_held_back) =
-    each((60_000, 5 * second, false), (60_000, 5 * second + 1, true), (5000, 5 * second + 1, false))
+// Server 1, which wants to bid on its next check, and the time of its last one or its boot.
+fn eager(is_asked: Bool, standby_watchdog: Period) -> (Server, Int) {
   var server = booted(1, standby_watchdog)
-  _ = server.ask_to_take_room()
-  server.finish_check(bids_at)
-  server.place_order(bids_at)
-  for rival in [0, 2] { server.read_answer(0, rival, own_handover, bids_at) }
-  _ = server.tick(bids_at)
-  expect (server.role is :waiting(_, _)) == is_held_back
-
-  server.finish_check(bids_at + 1)
-  _ = server.tick(bids_at + 1)
-  expect server.role == :in_control(own_handover)
-}
-
-// Each reply is a disk and the second in which its request was sent. They're all read at 20s.
-test "a standby with the longer timeout finds no silence in an answer over two watchdogs old" {
-  (standby_watchdog, replies, bids) = each(
-    (60_000, [(0, 10), (0, 10), (1, 10)], true),
-    (60_000, [(0, 9), (0, 9), (1, 20)], false),
-    (60_000, [(0, 20), (0, 20), (1, 9)], false),
-    (60_000, [(0, 3), (0, 20), (1, 20)], true),
-    (60_000, [(0, 20), (0, 3), (1, 20)], true),
-    (5000, [(0, 3), (0, 3), (1, 3)], true),
-  )
-
-  var server = booted(1, standby_watchdog)
-  for at in 0..3 { server.finish_check(at * second) }
-  check = server.check
-  for (disk, sent) in replies {
-    _ = server.receive(disk, reading(check, none, [], sent_at: sent * second), 20 * second)
+  if is_asked {
+    _ = server.ask_to_take_room()
+    return (server, 0)
   }
 
-  expect server.check != check and (server.role is :ordering(_)) == bids
-  server.finish_check(21 * second)
-  expect server.role == :ordering(own_order)
+  for at in 0..3 { server.finish_check(at * second) }
+  (server, 2 * second)
+}
+
+test "a standby bids on a check that it finishes just within the watchdog" {
+  is_asked = each(false, true)
+  (standby, since) = eager(is_asked, each(5000, 60_000))
+  var server = copy standby
+  server.finish_check(since + 5 * second - 1)
+  expect server.role == :ordering(Order { ..own_order, is_handover: is_asked })
+  expect server.timeout == 5000
+}
+
+test "after a late check, a standby renews as one, and bids on the next that is on time" {
+  is_asked = each(false, true)
+  (standby, since) = eager(is_asked, 60_000)
+  var server = copy standby
+  for at in [5, 10, 69] {
+    expect server.finish_check(since + at * second)
+    expect server.role == :standby and server.timeout == 60_000
+  }
+
+  server.finish_check(since + 70 * second)
+  expect server.role == :ordering(Order { ..own_order, is_handover: is_asked })
+}
+
+test "a standby never bids once its watchdog has fired" {
+  timeout = each(5, 60)
+  (standby, since) = eager(each(false, true), timeout * 1000)
+  var server = copy standby
+  for at in timeout..timeout + 10 { server.finish_check(since + at * second) }
+  expect server.role == :standby
+}
+
+test "a bidder that gives way too late for its watchdog doesn't bid again" {
+  var server = booted(1, 60_000)
+  for at in 0..=3 { server.finish_check(at * second) }
+  for at in 8..20 { server.finish_check(at * second, rival_handover) }
+  expect server.role == :standby
 }
