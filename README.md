@@ -90,12 +90,28 @@ while they boot and one takes over. A standby controls nothing, so it can have a
 
     at 1m for 6s cut
 
-The owner is still reset, but the standby stays up and takes over, so the gap is 13s to 15s.
+The owner is still reset, but the standby stays up and takes over, so the gap is about 13s to 15s.
 
-It helps when the standbys lose the disks, or stall, for longer than `watchdog` but not as long as
-`standby-watchdog`. It doesn't save an owner or a bidder, or speed up an ordinary takeover. The cost
-is that a standby that has hung for good is reset later, and can't take over or answer until it has
-booted. The worst-case reset time, the takeover wait and the warnings don't depend on it.
+**A server rides out less than its timeout.** Its last check may be a round old when the loss
+begins, and its next may take a round after the loss ends. A round is `check-every` on the slowest
+clock plus twice the most latency, which is 1.011s with the defaults. So a lone cut or stall never
+gets a server reset for not checking if it's shorter than that server's timeout, on the fastest
+clock, less two rounds. With the defaults, that's 2.978s, and a cut of 3.1s can reset every server.
+
+To size a timeout, add two rounds to the longest loss that it has to ride out, multiply by
+1 + `drift`, and go above that. For a loss of 6s, that's 8.023s or more, and 7s is too little.
+
+| Timeout | Who has it | What a longer one costs |
+|-|-|-|
+| `standby-watchdog` | A server that has booted, or last renewed as a standby | A standby that has hung for good is reset later, and can't take over or answer until it has booted |
+| `watchdog` | An owner, and a standby from the check on which it bids | The takeover wait grows by twice as much, and so does the gap after a crash |
+
+Neither protects an owner from a stop order. If a standby finds no heartbeat for `silence`, it still
+deposes the owner, which is then reset. With the defaults, a stall of 2.9s can do that.
+
+`standby-watchdog` doesn't speed up an ordinary takeover, and a standby that has gone `watchdog`
+without a check makes one more before it bids. The worst-case reset time, the takeover wait and the
+warnings don't depend on it.
 
 ## Warnings
 If `watchdog` or `silence` is below the least for which monitoring is promised to resume, a line for
@@ -253,6 +269,8 @@ drift and latency of zero, takeover waits above the least, and a longer `standby
 - With the default timings and no fault but one bad disk, a handover resets nobody and its gap is
   under 2.1s (src/handovers.tests). This leaves out runs in which an earlier bid failed on bad
   links. After one, a handover can cost the full wait (bug 1 in REVIEWS.md).
+- A lone cut or stall that is shorter than a server's timeout, on the fastest clock, less two rounds
+  never gets it reset for not checking (src/recovery.tests).
 - Each request has one outcome, which is the one that the timeline shows.
 - Stalls and power cuts last as long as the scenario says. Each reset, boot and takeover comes at
   the millisecond that a plain model of the hardware gives, and each reset has the right cause.

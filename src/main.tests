@@ -969,6 +969,27 @@ test "a standby-watchdog below the watchdog exits with 2, even if the wait is to
   })
 }
 
+// The servers that a run resets.
+fn reset_servers(input: Str) -> Text {
+  rows = rows_under("Resets", run_command("", input: input).stdout)
+  rows.map(row => "{row.words().list()[1]}").sorted().join(" ")
+}
+
+test "a cut that is shorter than a timeout may reset its server, unless that is sized as in README"
+    with scenarios {
+  (lines, reset) = each(
+    ("at 60.265s for 3.1s cut", "north south"),
+    ("at 60.265s for 2977ms cut", ""),
+    ("at 1m for 6s cut\nstandby-watchdog 7s", "north south"),
+    ("at 1m for 6s cut\nstandby-watchdog 8023ms", "north"),
+    ("at 1m for 6s cut\nwatchdog 8023ms", ""),
+  )
+
+  with_tool(() => {
+    expect reset_servers("servers north south\nrun 2m\n{lines}") == reset
+  })
+}
+
 // Late checks.
 
 // B's watchdog fires at 34.062s, and it finishes a check just after.
