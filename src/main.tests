@@ -683,6 +683,101 @@ test "a request for a server that isn't listed exits with 2" with scenarios {
   })
 }
 
+// B's order reaches only disk 3, where c alone reads it. It outranks d's, which has the same
+// number.
+test "a handover that failed long ago doesn't slow a later one" with scenarios {
+  input = """
+    servers a b c d
+    latency 1ms 1ms
+    run 4m
+    at 0s for 4m cut a disk 3
+    at 0s for 4m cut d disk 3
+    at 1m hand-over b
+    at 60.124s for 10s cut b disk 1
+    at 60.124s for 10s cut b disk 2
+    at 3m hand-over d
+    """
+  report = """
+    Timeline
+        0.000s  fault: a's link to disk 3 is cut for 240.000s
+        0.000s  fault: d's link to disk 3 is cut for 240.000s
+        3.008s  a finds no heartbeat, and sends stop order 1
+        3.008s  b finds no heartbeat, and sends stop order 1
+        3.008s  c finds no heartbeat, and sends stop order 1
+        3.008s  d finds no heartbeat, and sends stop order 1
+        3.010s  a has its order on a majority of the disks, and waits
+        3.010s  b gives way to a higher order
+        3.010s  c gives way to a higher order
+        3.010s  d gives way to a higher order
+       14.014s  a takes control of the room
+       60.000s  b is asked to take the room
+       60.124s  fault: b's link to disk 1 is cut for 10.000s
+       60.124s  fault: b's link to disk 2 is cut for 10.000s
+       60.124s  b sends handover order 2
+       66.124s  b is reset by its watchdog for not checking a majority of the disks
+       96.124s  b boots
+      180.000s  d is asked to take the room
+      180.364s  d sends handover order 2
+      180.366s  d has its order on a majority of the disks, and waits
+      181.366s  a hands over the room
+      181.368s  d takes control of the room
+
+    Ownership
+       14.014s  to  181.366s  (167.352s)  a
+      181.368s  to  240.000s   (58.632s)  d
+
+    Handovers
+       60.000s  b went down first
+      180.000s  d took control at 181.368s
+
+    Resets
+      66.124s  b is reset by its watchdog for not checking a majority of the disks
+
+    Gaps in monitoring
+        0.000s  to   14.014s  (14.014s)
+      181.366s  to  181.368s   (0.002s)
+
+    The room was unmonitored for 14.016s of 240.000s.
+    """
+  expect_report(input, report)
+}
+
+test "a handover that failed on lossy links doesn't slow one an hour later" with scenarios {
+  input = """
+    servers a b c d
+    run 70m
+    at 73s hand-over b
+    at 73s for 10s lose 75% b
+    at 1h hand-over d
+    """
+  with_tool(() => {
+    expect later_gaps(input) == ["3601.406s to 3601.444s (0.038s)"]
+  })
+}
+
+// With these seeds, b's order reaches c's mailbox but not a's or d's.
+test "a takeover that failed long ago doesn't slow a handover" with scenarios {
+  input = """
+    servers a b c d
+    latency 0s 0s
+    run 4m
+    at 0s for 300ms stall b
+    at 0s for 600ms stall c
+    at 0s for 900ms stall d
+    at 59.5s for 3s stall a
+    at 62.3s for 1ms lose 60% b
+    at 62.301s for 1s power-off b
+    at 3m hand-over d
+    """
+  seed = each(736, 789, 1270, 2006, 2067, 2313, 2666, 2875)
+  with_tool(() => {
+    output = run_command("--seed {seed}", input: input).stdout
+    expect output.contains("b finds no heartbeat, and sends stop order 2")
+    expect output.contains("d sends handover order 2")
+    expect rows_under("Handovers", output) == ["180.000s d took control at 181.900s"]
+  })
+}
+
 // The standby's watchdog.
 
 test "a standby rides out a short loss of the disks, and takes over from the owner that didn't"
