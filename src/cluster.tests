@@ -1,3 +1,4 @@
+import ./network { Links }
 import ./timing { Limits, Pace }
 
 fn cluster_of(clocks: [ClockError], limits: Limits = Limits {}, pace: Pace = Pace {}) -> Cluster {
@@ -73,4 +74,48 @@ test "the worst case really happens, and the shortest wait only just outlasts it
   expect cluster.owners().is_empty()
   cluster.run([1], until: ordered_at + 21_000)
   expect cluster.owners() == [1]
+}
+
+type Round = Int where 1 <= it <= 3
+type Seat = Int where 0 <= it < 4
+type Onset = Int where 0 <= it <= 5000
+type Phase = Int where 0 <= it <= 1000
+
+// The order of a bid that failed, as it lands in one mailbox on one disk.
+data Leftover { at: Onset, seat: Seat, disk: DiskId, round: Round, sender: Seat, is_handover: Bool }
+
+// Server 0 owns the room, and server 3 is asked for it at 19s. Neither first reads any of these
+// orders during the handover, but the other two may.
+test "whatever orders failed bids leave with the standbys, a handover's gap is under 2.1s" (
+  leftovers: List<Leftover>,
+  phases: [Phase; 3],
+  dead: DiskId?,
+  seed: Int,
+) {
+  var cluster = Cluster(Settings(Limits {}, Pace {}), [0, 0, 0, 0], Latency {}, seed)
+  if dead is some(disk) {
+    cluster.add_trouble(Trouble { links: Links { disk }, effect: :lose(100), until: 30_000 })
+  }
+
+  cluster.run([0], until: 15_000)
+  var gap = 0
+  for time in 15_000..25_000 {
+    for id in 1..4 {
+      if time == 15_000 + phases[id - 1] { cluster.boot(id) }
+    }
+
+    for left in leftovers {
+      rival = 1 + left.seat % 3
+      if time != if rival == 3 { 15_000 } else { 17_000 + left.at } { continue }
+      order = Order { round: left.round, sender: left.sender, is_handover: left.is_handover }
+      _ = cluster.disks[left.disk].serve(left.sender, :stop(rival, order))
+    }
+
+    if time == 19_000 { expect cluster.ask_to_take_room(3) }
+    cluster.run([0, 1, 2, 3], until: time + 1)
+    if cluster.owners().is_empty() { gap += 1 }
+  }
+
+  expect cluster.owners() == [3] and gap < 2100
+  expect cluster.machines.all(machine => machine.watchdog_fires > cluster.now)
 }

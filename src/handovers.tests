@@ -2,7 +2,7 @@
 import ./disks { DiskId }
 import ./history { Event, History }
 import ./network { Effect, Latency, Links }
-import ./scenario { Fault, Scenario }
+import ./scenario { Fault, FaultKind, Scenario }
 import ./simulation { run }
 import ./storms { Storm }
 import ./timeline { takes_down }
@@ -132,4 +132,63 @@ test "with one bad disk at most, each handover resets nobody and its gap is unde
   expect history.handovers.all.all(handover => handover.outcome is :took_control(_, false))
   expect not history.events.any(((_, event)) => event is :reset(_, _))
   expect history.gaps[1..].all(gap => gap.length() < 2100)
+}
+
+// An earlier bid among four servers, whose sender loses power as soon as it has sent its orders.
+// Most or all of them are lost, except on the bad disk. From then on, only the sender and one
+// witness reach that disk, so nobody first reads an old order during a later handover.
+data Misfire { server: Seat, witness: Seat, is_handover: Bool, is_lost: Bool }
+
+fn Misfire.spoil(self, take scenario: Scenario, bad: DiskId, seed: Int) -> Scenario {
+  [held] = run(scenario, seed).ownerships else panic("nothing interrupts the owner")
+  scenario.faults.push(
+    if @is_handover {
+      Fault { at: 20_000, kind: :hand_over((held.owner + 1 + @server % 3) % 4), lasts: 0 }
+    } else {
+      Fault { at: 20_000, kind: :stall(held.owner), lasts: 3500 }
+    }
+  )
+
+  for (at, event) in run(scenario, seed).events {
+    :became(sender, :ordering(_)) = event else continue
+    if at < 20_000 { continue }
+    for disk in 0..3 {
+      loss = Effect.lose(if @is_lost { 100 } else { 70 })
+      kind = FaultKind.trouble(Links { server: sender, disk }, loss)
+      if disk != bad { scenario.faults.push(Fault { at, kind, lasts: 1 }) }
+    }
+
+    for server in 0..4 {
+      if server == sender or server == @witness { continue }
+      kind = FaultKind.trouble(Links { server, disk: bad }, :lose(100))
+      scenario.faults.push(Fault { at, kind, lasts: scenario.length })
+    }
+
+    scenario.faults.push(Fault { at: at + 1, kind: :power_cut(sender), lasts: 1 })
+    break
+  }
+
+  scenario
+}
+
+test "long after a bid has failed, a handover resets nobody and its gap is under 2.1s" (
+  site: Site,
+  misfire: Misfire,
+  seed: Int,
+) {
+  asked_at = 200_000
+  calm = Scenario { ..Site { ..site, spares: 2, flaws: [] }.scenario(), length: 220_000 }
+  var scenario = misfire.spoil(calm, site.disk, seed)
+  before = run(scenario, seed)
+  expect before.gaps.all(gap => gap.to < asked_at)
+  owner = before.ownerships.last()?.owner else panic("monitoring resumes")
+  next = (owner + each(1..4)) % 4
+  scenario.faults.push(Fault { at: asked_at, kind: :hand_over(next), lasts: 0 })
+
+  history = run(scenario, seed)
+  expect history.handovers.all.last()?.outcome is some(:took_control(_, false))
+  expect history.ownerships.map(held => held.owner)
+    == before.ownerships.map(held => held.owner) + [next]
+  expect history.events.all(((time, event)) => time < asked_at or event is not :reset(_, _))
+  expect history.unmonitored() - before.unmonitored() < 2100
 }
