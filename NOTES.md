@@ -20,10 +20,11 @@ None.
 8. Unless a handover is asked for, one bad disk or any trouble with the standbys never interrupts a
    healthy owner, whatever heartbeats arrive late. The late order of an earlier bid still may, since
    orders never lapse.
-9. A wait is cut short only once every other server has answered that order. An ordinary takeover
-   always waits in full.
+9. A wait is cut short only once every other server has answered that order or a higher one. An
+   ordinary takeover always waits in full.
 10. With the default timings, every server running, no other bid under way, and no fault but one bad
-    disk, a handover resets nobody and its gap is under 2.1s.
+    disk from 10s before the request, a handover resets nobody and its gap is under 2.1s. Only an
+    earlier order that the owner or the bidder first reads during the handover may spoil it.
 11. A server that stays a standby is reset only once it has gone a whole `standby-watchdog` without
     finishing a check, and then it always is.
 12. `standby-watchdog` doesn't affect the worst-case reset time, the takeover wait or the warnings.
@@ -52,6 +53,7 @@ of the last fault, and a `delay 2s` ends 2s later than its `for` says.
 
 ## Other rules that a user would notice
 - A mailbox keeps the highest order that was written to it, and is never emptied. Rule 1 needs this.
+  It keeps the highest handover order as well, which rule 10 needs.
 - Heartbeats go through the disks. The network joins servers to disks only.
 - Each server has its own place for a heartbeat on each disk. A check reads them all, its own too.
 - The heartbeat of a bid that lost breaks the silence like any other.
@@ -86,7 +88,8 @@ of the last fault, and a `delay 2s` ends 2s later than its `for` says.
 - A server ignores a request if it's down, isn't a standby, or already holds one. A stalled standby
   holds it, and a reset or a power cut drops it. A request that is outbid isn't tried again.
 - An owner that reads a higher handover order becomes a standby, and isn't reset.
-- A standby answers its highest order if that is a handover order and it has read it on two disks.
-  An answer isn't a heartbeat. Each server has its own place for one, which keeps the highest.
-- An answer never lapses. If a server boots and sends the same handover order again, the answers
-  that are still on the disks count.
+- A standby answers a handover order once it has read it, or a higher one of that kind, on two
+  disks. It answers the highest such order, whatever ordinary orders it has read.
+- An answer isn't a heartbeat. Each server has its own place for one, which keeps the highest.
+- An answer never lapses. One that is still on the disks from a failed handover counts for a later
+  order that is no higher, even if the server that gave it has since gone down.

@@ -61,7 +61,9 @@ Its report ends:
     The room was unmonitored for 14.647s of 600.000s.
 
 With the default timings, every server running, no other bid under way, and no fault but one bad
-disk, a handover resets nobody and its gap is under 2.1s.
+disk from 10s before the request, a handover resets nobody and its gap is under 2.1s. Bids that
+failed earlier make no difference, unless the owner or the bidder first reads the order of one
+during the handover.
 
 **An absent server costs the full wait.** A handover is quick because every other server answers
 that it has read the order. One that is switched off can't answer, and through the disks it looks
@@ -141,11 +143,12 @@ They are in src/server.stet.
 5. A standby that is asked to take the room bids on its next check that rule 8 allows, whatever
    heartbeats it has read. Its handover order is a stop order, except that an owner that reads it
    becomes a standby, and goes on renewing its watchdog.
-6. A standby whose highest order is a handover order answers it, once it has read it on two disks,
-   so that not even a boot can make it forget. It writes the answer to the disks at once, and again
-   with each check. An answer isn't a heartbeat.
+6. A standby answers a handover order once it has read it, or a higher handover order, on two disks,
+   so that not even a boot can make it forget. A mailbox keeps its highest handover order beside its
+   highest order, so a failed takeover hides none. The standby writes its highest answer to the
+   disks at once, and again with each check. An answer isn't a heartbeat.
 7. The sender of a handover order ends its wait as soon as it has read every other server's answer
-   to that order, on any disks. An ordinary takeover always waits in full.
+   to that order or a higher one, on any disks. An ordinary takeover always waits in full.
 8. It bids, for a takeover or a handover, only on a check that it finishes less than `watchdog`
    after its previous check or its boot, on its own clock. It never bids once its watchdog has
    fired. Otherwise it stays a standby, renews as one, and keeps any request for a later check.
@@ -213,7 +216,7 @@ and reboots, any late, lost or repeated packets, and clocks whose rates wander w
 - Two servers never control the room at once (`Cluster.owner`, argued in src/exclusion.stet and
   src/answers.stet).
 - A wait is cut short only under a handover order, and only once every other server has answered
-  that order (`Cluster.tick`).
+  that order or a higher one (`Cluster.tick`).
 - A takeover wait is refused exactly when it's shorter than the worst-case reset time, and no server
   can be given a shorter one (`Settings`).
 - A server renews its watchdog only when two different disks have answered its current check. No
@@ -267,8 +270,8 @@ drift and latency of zero, takeover waits above the least, and a longer `standby
   heartbeats of earlier bids arrive late, whoever sent them, or after a stall or slow links have
   held the standby up through the whole takeover.
 - With the default timings and no fault but one bad disk, a handover resets nobody and its gap is
-  under 2.1s (src/handovers.tests). This leaves out runs in which an earlier bid failed on bad
-  links. After one, a handover can cost the full wait (bug 1 in REVIEWS.md).
+  under 2.1s (src/handovers.tests). That includes handovers long after a takeover or a handover
+  has failed, and with any orders left in the other standbys' mailboxes (src/cluster.tests).
 - A lone cut or stall that is shorter than a server's timeout, on the fastest clock, less two rounds
   never gets it reset for not checking (src/recovery.tests).
 - Each request has one outcome, which is the one that the timeline shows.

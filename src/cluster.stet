@@ -31,7 +31,7 @@ pub type Cluster {
     every taker in @machines { shows_order(packet, @machines[packet.server], taker) }
   }
 
-  // An answer that a taker has was really sent, to that order. answers.stet has the argument.
+  // An answer that a taker has was really sent. answers.stet has the argument.
   claim every machine in @machines { has_true_answers(machine.server, @answers_sent) }
   claim every disk in @disks { places_are_true(disk.places.value, @answers_sent) }
   claim every packet in @network.packets() { carries_true_answers(packet, @answers_sent) }
@@ -120,12 +120,13 @@ pub fn Cluster.tick(edit self, id: ServerId) {
     if other != id or not machine.is_up(@now) { @machines[other] == machine }
   }
 
-  // A wait is cut short only once every other server has answered that order, in a handover.
+  // A wait is cut short only in a handover, once every other server has answered that order or a
+  // higher one.
   claim if (old @machines)[id].server.role is :waiting(order, until)
       and @machines[id].server.role is :in_control(_)
       and @machines[id].clock.shows(@now) < until {
     order.is_handover and every rival in 0..@machines.size {
-      rival == id or was_sent(old @answers_sent, rival, order)
+      rival == id or has_answered(old @answers_sent, rival, order)
     }
   }
 

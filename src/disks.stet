@@ -48,6 +48,21 @@ pub fn keep_highest(edit held: Order?, order: Order) {
   held = order
 }
 
+// The highest handover order is kept as well, so that the higher order of a takeover that failed
+// can't hide from a standby that it's asked for an answer.
+pub type Mailbox { pub readonly highest: Order? = none, pub readonly handover: Order? = none }
+  claim if @handover is some(order) { order.is_handover and covers(@highest, order) }
+
+pub fn Mailbox.new() -> Mailbox { Mailbox {} }
+
+pub fn Mailbox.store(edit self, order: Order) {
+  claim covers(@highest, order) and if order.is_handover { covers(@handover, order) }
+  claim if old @highest is some(earlier) { covers(@highest, earlier) }
+
+  keep_highest(edit @highest, order)
+  if order.is_handover { keep_highest(edit @handover, order) }
+}
+
 // Names one of a server's checks. The boot keeps an answer from before a reset from counting after.
 pub data CheckId { boot: Int, number: Int }
 
@@ -82,15 +97,15 @@ fn Place.write_heartbeat(edit self, check: CheckId) {
 // One for each server. Readings share them with the disk, until it's next written to.
 pub type Places = Frozen<List<Place>>
 
-pub data Reading { check: CheckId, mailbox: Order?, places: Places }
+pub data Reading { check: CheckId, mailbox: Mailbox, places: Places }
 
 pub type Reply = checked(Reading) | stored(rival: ServerId, order: Order)
 
-pub type Disk { pub readonly mailboxes: List<Order?>, pub readonly places: Places }
+pub type Disk { pub readonly mailboxes: List<Mailbox>, pub readonly places: Places }
 
 pub fn Disk.new(server_count: Size) -> Disk {
   Disk {
-    mailboxes: List.filled(server_count, none),
+    mailboxes: List.filled(server_count, Mailbox()),
     places: Frozen.of(List.filled(server_count, Place {})),
   }
 }
@@ -99,7 +114,7 @@ pub fn Disk.serve(edit self, sender: ServerId, request: Request) -> Reply? {
   // No order is ever lost, except to a higher one.
   claim @mailboxes.size == old @mailboxes.size
   claim every server, held in old @mailboxes {
-    if held is some(order) { covers(@mailboxes[server], order) }
+    if held.highest is some(order) { covers(@mailboxes[server].highest, order) }
   }
 
   // A place keeps the latest heartbeat that its own server has written.
@@ -122,7 +137,7 @@ pub fn Disk.serve(edit self, sender: ServerId, request: Request) -> Reply? {
       none
     }
     :stop(rival, order) => {
-      keep_highest(edit @mailboxes[rival], order)
+      @mailboxes[rival].store(order)
       :stored(rival, order)
     }
     :answer(order) => {

@@ -18,7 +18,7 @@ test "an order goes into the rival's mailbox and no other" {
   var disk = Disk(3)
   order = Order { round: 1, sender: 0 }
   expect disk.serve(0, :stop(2, order)) == :stored(2, order)
-  expect [0, 1, 2].map(server => disk.read(server).mailbox) == [none, none, order]
+  expect [0, 1, 2].map(server => disk.read(server).mailbox.highest) == [none, none, order]
 }
 
 test "a late write doesn't erase a higher order" {
@@ -27,7 +27,20 @@ test "a late write doesn't erase a higher order" {
   late = each(Order { round: 1, sender: 0 }, Order { round: 2, sender: 2 })
   _ = disk.serve(highest.sender, :stop(0, highest))
   _ = disk.serve(late.sender, :stop(0, late))
-  expect disk.read(0).mailbox == highest
+  expect disk.read(0).mailbox.highest == highest
+}
+
+test "a mailbox keeps its highest handover order, even below an ordinary one" {
+  handover = Order { round: 2, sender: 2, is_handover: true }
+  ordinary = Order { round: 3, sender: 1 }
+  lower = Order { ..handover, round: 1 }
+  var disk = Disk(3)
+  for order in each([ordinary, handover, lower], [lower, handover, ordinary]) {
+    _ = disk.serve(order.sender, :stop(0, order))
+  }
+
+  mailbox = disk.read(0).mailbox
+  expect mailbox.highest == ordinary and mailbox.handover == handover
 }
 
 fn Reading.heartbeats(self) -> List<CheckId?> { @places.map(place => place.heartbeat) }

@@ -26,7 +26,9 @@ spec fn is_genuine(packet: Packet, machines: [Machine], disks: [Disk]) -> Bool {
     :request(:check(check)) => has_opened(machines[packet.server], check)
     :request(_) => true
     :reply(:checked(reading)) => has_opened(machines[packet.server], reading.check)
-      and if reading.mailbox is some(order) { holds(disks, packet.disk, packet.server, order) }
+      and if reading.mailbox.highest is some(order) {
+        holds(disks, packet.disk, packet.server, order)
+      }
     :reply(:stored(rival, order)) => holds(disks, packet.disk, rival, order)
   }
 }
@@ -39,7 +41,7 @@ spec fn has_opened(machine: Machine, check: CheckId) -> Bool {
 spec fn holds(disks: [Disk], disk: Int, rival: Int, order: Order) -> Bool {
   0 <= disk < disks.size
     and 0 <= rival < disks[disk].mailboxes.size
-    and covers(disks[disk].mailboxes[rival], order)
+    and covers(disks[disk].mailboxes[rival].highest, order)
 }
 
 spec fn has_confirmed(taker: Machine, rival: Int, disk: DiskId) -> Bool {
@@ -77,7 +79,7 @@ spec fn shows_order(packet: Packet, rival: Machine, taker: Machine) -> Bool {
   if reading.check == rival.server.check
       and taker.order_placed < rival.check_opened
       and has_confirmed(taker, packet.server, packet.disk) {
-    covers(reading.mailbox, order)
+    covers(reading.mailbox.highest, order)
   }
 }
 

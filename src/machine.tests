@@ -1,4 +1,4 @@
-import ./disks { Reading }
+import ./disks { Mailbox, Reading }
 import ./timing { Limits, Pace }
 
 fn booted(clock_error: ClockError = 0) -> Machine {
@@ -9,7 +9,7 @@ fn booted(clock_error: ClockError = 0) -> Machine {
 }
 
 fn Machine.hear_from(edit self, disks: [DiskId], now: Int) {
-  reply = Reply.checked(Reading { check: @server.check, mailbox: none, places: Frozen.of([]) })
+  reply = Reply.checked(Reading { check: @server.check, mailbox: Mailbox(), places: Frozen.of([]) })
   for disk in disks { @receive(disk, reply, now) }
 }
 

@@ -3,6 +3,7 @@
 import ./disks { CheckId, DiskId, DiskSet, Heartbeat, Order, Reading, Reply, Request, ServerId }
 import ./disks { Place, covers, keep_highest }
 import ./heartbeats { Heartbeats }
+import ./sightings { Sightings }
 import ./timing { Period, Settings, ns_per_ms }
 
 pub type Role =
@@ -44,14 +45,15 @@ pub type Server {
   // One of its renewals since the boot came too late, so it's about to be reset.
   pub readonly missed_watchdog: Bool = false,
 
-  // The highest order that it has read in its own mailbox, and the disks on which it has read that.
+  // The highest order that it has read in its own mailbox, and the handover orders there.
   pub readonly highest_seen: Order? = none,
-  pub readonly seen_on: DiskSet = DiskSet {},
+  pub readonly handovers_seen: Sightings = Sightings(),
 
   // For each server, the disks that have stored the order of the latest takeover in its mailbox.
   pub readonly confirmed: List<DiskSet>,
 
-  // For each server, whether a check has shown its answer to the order of the latest takeover.
+  // For each server, whether a check has shown its answer to the latest takeover's order or a
+  // higher one.
   pub readonly has_answer_from: List<Bool>,
 
   // It was asked to take the room, and bids when it next finishes a check that lets it.
@@ -72,6 +74,10 @@ pub type Server {
     or (@timeout == @settings.standby_watchdog and @role is :standby)
 
   claim if @holds_request { @role is :standby }
+
+  claim every seen in @handovers_seen.by_disk {
+    if seen is some(order) { covers(@highest_seen, order) }
+  }
 
   // A server only bids after a check, and never goes on once it has read a higher order.
   claim if @role.order() is some(own) {
@@ -128,11 +134,10 @@ pub fn Server.next_tick(self) -> Int? {
   }
 }
 
-// The order that it answers. An answer promises never to bid below that order, so it has to be on
-// two disks: then the server's first check finds it again, even after a boot.
+// The order that it answers. An answer promises never to bid below that order, so two disks have to
+// hold it or a higher one: then the server's first check finds that again, even after a boot.
 pub fn Server.answer(self) -> Order? {
-  order = try @highest_seen
-  if @role is :standby and order.is_handover and @seen_on.is_majority() { order } else { none }
+  if @role is :standby { @handovers_seen.on_majority } else { none }
 }
 
 fn Server.owes_answer(self) -> Bool { @answer() is some(order) and @last_answer != order }
@@ -232,7 +237,7 @@ pub fn Server.receive(edit self, disk: DiskId, reply: Reply, clock: Int) -> Bool
   }
 
   // An order that it reads is never forgotten.
-  claim if reply is :checked(reading) and reading.mailbox is some(order) {
+  claim if reply is :checked(reading) and reading.mailbox.highest is some(order) {
     covers(@highest_seen, order)
   }
 
@@ -262,7 +267,8 @@ pub fn Server.receive(edit self, disk: DiskId, reply: Reply, clock: Int) -> Bool
   match reply {
     :checked(reading) => {
       @read_heartbeats(disk, reading.places.value, clock)
-      if reading.mailbox is some(order) { @read_order(disk, order, clock) }
+      if reading.mailbox.highest is some(order) { @read_order(order, clock) }
+      if reading.mailbox.handover is some(order) { @handovers_seen.record(disk, order) }
       @read_answers(reading.places.value)
       @count_answer(disk, reading.check, clock)
     }
@@ -281,33 +287,31 @@ fn Server.read_heartbeats(edit self, disk: DiskId, places: [Place], clock: Int) 
 }
 
 // An order on even one disk is obeyed, since it may be the only one that two majorities share.
-fn Server.read_order(edit self, disk: DiskId, order: Order, clock: Int) {
+fn Server.read_order(edit self, order: Order, clock: Int) {
   was_highest = @highest_seen
   keep_highest(edit @highest_seen, order)
 
   // A new order may arrive before its sender's first heartbeat, so it breaks the silence too.
-  if @highest_seen != was_highest {
-    @last_heard = clock
-    @seen_on = DiskSet {}
-  }
-
-  if @highest_seen == order { @seen_on.add(disk) }
+  if @highest_seen != was_highest { @last_heard = clock }
   if @role.order() is some(own) and order.outranks(own) {
     @role = if @role is :in_control(_) and not order.is_handover { :stopped } else { :standby }
   }
 }
 
+// A promise never to bid below a higher order is as good as one about its own.
 fn Server.read_answers(edit self, places: [Place]) {
   claim @has_answer_from.size == old @has_answer_from.size
   claim every rival, has_answer in @has_answer_from {
     has_answer
       == ((old @has_answer_from)[rival]
-        or (@role.order() is some(own) and rival < places.size and places[rival].answer == own))
+        or (@role.order() is some(own)
+          and rival < places.size
+          and covers(places[rival].answer, own)))
   }
 
   own = @role.order() else return
   for rival, place in places {
-    if place.answer == own { @has_answer_from[rival] = true }
+    if place.answer is some(answer) and not own.outranks(answer) { @has_answer_from[rival] = true }
   }
 }
 

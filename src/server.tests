@@ -1,3 +1,4 @@
+import ./disks { Mailbox }
 import ./timing { Limits, Pace }
 
 const second = 1000 * ns_per_ms
@@ -7,7 +8,9 @@ fn booted(id: ServerId, standby_watchdog: Period? = none) -> Server {
   Server(id, 3, Settings(Limits { drift: 0 }, Pace {}, none, standby_watchdog), boot: 2, clock: 0)
 }
 
-fn reading(check: CheckId, mailbox: Order?, heartbeats: [Heartbeat]) -> Reply {
+fn reading(check: CheckId, order: Order?, heartbeats: [Heartbeat]) -> Reply {
+  var mailbox = Mailbox()
+  if order is some(stored) { mailbox.store(stored) }
   var places = List.filled(3, Place {})
   for heartbeat in heartbeats { places[heartbeat.sender].heartbeat = heartbeat.check }
   :checked(Reading { check, mailbox, places: Frozen.of(places) })
@@ -253,18 +256,23 @@ test "a standby answers once it has read the order on two disks, and again with 
   expect server.tick(second) == [:check(server.check), :answer(rival_handover)]
 }
 
-test "a standby doesn't answer an ordinary order, or one that it has read a higher one than" {
+test "a standby answers the highest handover order that two disks have equaled or outranked" {
   ordinary = Order { round: 3, sender: 0 }
   higher = Order { ..ordinary, is_handover: true }
-  orders = each(
-    [ordinary, ordinary, ordinary],
-    [rival_handover, rival_handover, higher],
-    [higher, rival_handover, rival_handover],
+  (orders, answer) = each<([Order; 3], Order?)>(
+    ([ordinary, ordinary, ordinary], none),
+    ([ordinary, ordinary, higher], none),
+    ([rival_handover, rival_handover, ordinary], rival_handover),
+    ([rival_handover, rival_handover, higher], rival_handover),
+    ([higher, rival_handover, ordinary], rival_handover),
+    ([higher, rival_handover, higher], higher),
   )
 
   var server = booted(1)
   for disk, order in orders { server.read_mailbox(disk, order, 0) }
-  expect server.tick(second) == [:check(server.check)]
+  requests = server.tick(second)
+  expect requests[0] == :check(server.check)
+  expect requests[1..] == if answer is some(order) { [Request.answer(order)] } else { [] }
 }
 
 test "a server stops answering when it bids" {
@@ -277,7 +285,7 @@ test "a server stops answering when it bids" {
 fn Server.read_answer(edit self, disk: DiskId, rival: ServerId, answer: Order, clock: Int) {
   var places = List.filled(3, Place {})
   places[rival].answer = answer
-  found = Reading { check: @check, mailbox: none, places: Frozen.of(places) }
+  found = Reading { check: @check, mailbox: Mailbox(), places: Frozen.of(places) }
   _ = @receive(disk, :checked(found), clock)
 }
 
@@ -297,15 +305,20 @@ fn Server.place_order(edit self, clock: Int) {
   }
 }
 
-test "the wait ends as soon as every rival's answer to this order has been read, on any disks" {
+test "the wait ends as soon as every rival's answer to this order or a higher one has been read" {
   var server = asked()
   server.place_order(0)
   server.read_answer(0, 0, own_handover, 1)
-  server.read_answer(0, 2, each(rival_handover, Order { ..own_handover, round: 0 }), 1)
+  server.read_answer(
+    0,
+    2,
+    each(Order { ..own_handover, sender: 2 }, Order { ..own_handover, round: 0 }),
+    1,
+  )
   _ = server.tick(1)
   expect server.role == :waiting(own_handover, 11 * second)
 
-  server.read_answer(2, 2, own_handover, 2)
+  server.read_answer(2, 2, each(own_handover, rival_handover), 2)
   expect server.next_tick() == 2
   _ = server.tick(2)
   expect server.role == :in_control(own_handover)

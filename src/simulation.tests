@@ -1,6 +1,6 @@
 import random
 import ./crystal { ClockError }
-import ./disks { Order }
+import ./disks { Disk, Order }
 import ./history { Event, Interval }
 import ./machine { ResetCause }
 import ./network { Latency, Links }
@@ -275,8 +275,8 @@ fn Board.is_fit_to_bid(self) -> Bool {
   @fired is none and @since_renewal < @server.settings.limits.watchdog * 1_000_000
 }
 
-// Takes note of what the server did in the last millisecond. `answers` has each order that a server
-// has ever been in a position to answer, and `timeout` is that of its last renewal.
+// Takes note of what the server did in the last millisecond. `answers` has the highest orders that
+// each server has been able to answer, and `timeout` is that of its last renewal.
 fn Board.observe(edit self, server: Server, timeout: Int, answers: Set<(ServerId, Order)>) {
   if server.check != @server.check {
     @since_renewal = 0
@@ -284,7 +284,7 @@ fn Board.observe(edit self, server: Server, timeout: Int, answers: Set<(ServerId
   }
 
   // A running server takes control as soon as it has sat out the whole wait. It only does so
-  // sooner under a handover order that every other server has answered.
+  // sooner under a handover order that every other server has answered, or answered one above.
   has_waited =
     @server.role is :waiting(_, _) and @in_role >= server.settings.takeover_wait * 1_000_000
   if server.role == @server.role {
@@ -293,7 +293,8 @@ fn Board.observe(edit self, server: Server, timeout: Int, answers: Set<(ServerId
     if server.role is :in_control(order) and not has_waited {
       expect order.is_handover
       for rival in 0..server.confirmed.size {
-        expect rival == server.id or answers.has((rival, order))
+        expect rival == server.id
+          or answers.any(((by, answer)) => by == rival and not order.outranks(answer))
       }
     }
 
@@ -320,6 +321,16 @@ fn timeout_after(server: Server, events: [(Int, Event)]) -> Int {
   if server.role is :standby { settings.standby_watchdog } else { settings.limits.watchdog }
 }
 
+// A standby's answer is no higher than what it has read, or than the handover orders on two disks.
+fn highest_answer(server: Server, disks: [Disk]) -> Order? {
+  if server.role is not :standby { return none }
+  seen = try server.highest_seen
+  var held = disks.filter_map(disk => disk.mailboxes[server.id].handover)
+  held.sort_with((a, b) => a.outranks(b))
+  second = try held.get(1)
+  if second.outranks(seen) { seen } else { second }
+}
+
 test "resets, boots, bids and takeovers come on time and for cause, and a stall stops a server" (
   storm: Storm,
 ) {
@@ -344,12 +355,8 @@ test "resets, boots, bids and takeovers come on time and for cause, and a stall 
           timeouts[id] = timeout_after(server, simulation.history.events[first_event..])
         }
 
-        if server.role is :standby and server.highest_seen is some(order) {
-          holders = simulation.cluster.disks.count(disk => {
-            disk.mailboxes[id] is some(held) and not order.outranks(held)
-          })
-
-          if holders >= 2 { answers.add((id, order)) }
+        if highest_answer(server, simulation.cluster.disks) is some(order) {
+          answers.add((id, order))
         }
       }
 
