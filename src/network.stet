@@ -49,7 +49,16 @@ fn Conditions.arrivals(edit self, packet: Packet, now: Int) -> List<Int> {
   List.filled_by(copies, _ => now + delay + @rng.between(@latency.least, @latency.most))
 }
 
-pub type Network { conditions: Conditions, flights: Heap<Flight> = Heap(), sent: Int = 0 }
+pub type Network {
+  conditions: Conditions,
+  flights: Heap<Flight> = Heap(),
+  sent: Int = 0,
+
+  // A server's held packets are dropped if their serial is below this. A long delay can leave days
+  // of packets in `flights`, so they aren't searched for, but thrown away as they come to the
+  // front.
+  dropped_below: Map<ServerId, Int> = Map(),
+}
 
 pub fn Network.new(latency: Latency, seed: Int) -> Network {
   claim result.packets().size == 0
@@ -87,7 +96,9 @@ pub fn Network.take_next(edit self) -> Packet? {
   claim if result is some(packet) { (old @packets()).has(packet) }
   claim every carried in @packets() { (old @packets()).has(carried) }
 
-  @flights.pop(arrives_first)?.packet
+  next = @flights.pop(arrives_first)?.packet
+  @skip_dropped()
+  next
 }
 
 // Has the packet that arrives next wait, unread, until `due`.
@@ -100,5 +111,18 @@ pub fn Network.hold_next(edit self, due: Int) {
 pub fn Network.drop_held(edit self, server: ServerId) {
   claim every carried in @packets() { (old @packets()).has(carried) }
 
-  @flights.retain(flight => not (flight.is_held and flight.packet.server == server), arrives_first)
+  @dropped_below[server] = @sent
+  @skip_dropped()
+}
+
+fn Network.skip_dropped(edit self) {
+  claim every carried in @packets() { (old @packets()).has(carried) }
+
+  while @flights.peek() is some(flight) and @is_dropped(flight) { @flights.pop(arrives_first) }
+}
+
+fn Network.is_dropped(self, flight: Flight) -> Bool {
+  flight.is_held
+    and @dropped_below.get(flight.packet.server) is some(limit)
+    and flight.serial < limit
 }

@@ -66,3 +66,36 @@ test "a lossy link loses about its share, and the rest arrive within the latency
   expect 650 < times.size < 750
   expect times.is_sorted() and times.first() == 3 and times.last() == 6
 }
+
+type Seat = Int where 0 <= it < 2
+type Soon = Int where 0 <= it < 6
+type Step = send(Seat, Soon) | hold(Soon) | drop(Seat) | deliver
+
+// The model keeps each packet's time of arrival, its server and whether it's held, in order.
+test "a dropped packet never comes next, and no other is lost or out of order" (steps: List<Step>) {
+  var network = steady_network(), model = List<(Int, ServerId, Bool)>()
+  for step in steps + List.filled(steps.size, Step.deliver) {
+    match step {
+      :send(server, now) => {
+        network.send(between(server, 0), now)
+        model.push((now + 2, server, false))
+      }
+      :hold(due) => {
+        network.hold_next(due)
+        if not model.is_empty() { model.push((due, model.remove(0).1, true)) }
+      }
+      :drop(server) => {
+        network.drop_held(server)
+        model.retain(((_, to, is_held)) => not (is_held and to == server))
+      }
+      :deliver => {
+        _ = network.take_next()
+        if not model.is_empty() { _ = model.remove(0) }
+      }
+    }
+
+    model.sort_by(flight => flight.0)
+    expect network.next_flight().map(next => (next.due, next.packet.server, next.is_held))
+      == model.first()
+  }
+}
