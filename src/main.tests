@@ -100,6 +100,20 @@ test "a scenario that can't be read exits with 2" with scenarios {
   })
 }
 
+test "a line with a word missing is told its form, and standby-watchdog is named" with scenarios {
+  (line, message) = each(
+    ("watchdog", "expected `watchdog TIME`"),
+    ("watchdog 1s 2s", "expected `watchdog TIME`"),
+    ("at 1m for 2s stall", "expected `at TIME for TIME stall SERVER`"),
+    ("standby-watchdog 0s", "in `standby-watchdog`, expected at least 1ms, but found `0s`"),
+  )
+
+  with_tool(() => {
+    expect run_command("", input: "servers a b\nrun 1m\n{line}\n")
+      == CommandResult { exit_code: 2, stderr: "fence: line 3: {message}\n" }
+  })
+}
+
 const night: [u8] = embed "../examples/night.txt"
 
 test "the example gives the owners that README.md shows" with scenarios {
