@@ -114,6 +114,70 @@ test "a mistake in a line is reported with its number" {
   expect complaint("{start}{line}") == "line 3: {message}"
 }
 
+const about_links = ", where LINKS is nothing, `SERVER`, `disk N` or `SERVER disk N`"
+
+// Each kind of line but `servers`, with the word that names it, and its form.
+const samples: List<(Text, Text, Text)> = [
+  ("run 1m", "run", "`run TIME`"),
+  ("watchdog 5s", "watchdog", "`watchdog TIME`"),
+  ("standby-watchdog 5s", "standby-watchdog", "`standby-watchdog TIME`"),
+  ("reset-delay 1s", "reset-delay", "`reset-delay TIME`"),
+  ("drift 5ppm", "drift", "`drift Nppm`"),
+  ("takeover-wait 1m", "takeover-wait", "`takeover-wait TIME`"),
+  ("check-every 1s", "check-every", "`check-every TIME`"),
+  ("silence 3s", "silence", "`silence TIME`"),
+  ("boot-time 1s", "boot-time", "`boot-time TIME`"),
+  ("latency 1ms 2ms", "latency", "`latency TIME TIME`"),
+  ("clock north 5ppm", "clock", "`clock SERVER Nppm`"),
+  ("at 1s hand-over north", "hand-over", "`at TIME hand-over SERVER`"),
+  ("at 1s for 2s stall north", "stall", "`at TIME for TIME stall SERVER`"),
+  ("at 1s for 2s power-off north", "power-off", "`at TIME for TIME power-off SERVER`"),
+  ("at 1s for 2s cut north disk 2", "cut", "`at TIME for TIME cut LINKS`"),
+  ("at 1s for 2s lose 5% north disk 2", "lose", "`at TIME for TIME lose N% LINKS`"),
+  ("at 1s for 2s repeat 5% north disk 2", "repeat", "`at TIME for TIME repeat N% LINKS`"),
+  ("at 1s for 2s delay 1s north disk 2", "delay", "`at TIME for TIME delay TIME LINKS`"),
+]
+
+// The line with any one run of its words left out, or with a word added anywhere after its first.
+fn slips_in(line: Str) -> List<Text> {
+  words = line.words().map(word => "{word}")
+  var slips = List<Text>()
+  for from in 0..words.size {
+    for to in from + 1..=words.size {
+      slips.push([words[..from].join(" "), words[to..].join(" ")].join(" "))
+    }
+
+    for extra in ["x", "1s", "south"] {
+      slips.push("{words[..=from].join(" ")} {extra} {words[from + 1..].join(" ")}")
+    }
+  }
+
+  slips
+}
+
+test "any setting or fault with words missing or left over gets its line number and its form" {
+  (line, keyword, form) = each(samples)
+  rest = if keyword == "run" { "" } else { "run 1m" }
+  expect complaint("servers north south\n{line}\n{rest}") == "none"
+  wanted = "line 2: expected {form}{if form.contains("LINKS") { about_links } else { "" }}"
+  for slip in slips_in(line) {
+    if not slip.words().has(keyword) { continue }
+    message = complaint("servers north south\n{slip}\n{rest}")
+
+    // What is left may still be a fault, or have the disk's number as its server or its amount.
+    if form.contains("LINKS") and slip.starts_with("at 1s for 2s {keyword}") {
+      if message == "none" or message.contains("`2`") { continue }
+    }
+
+    expect message == wanted
+  }
+}
+
+test "any time that standby-watchdog can't have gets an error that names it" (below: Span) {
+  word = each("{below % 5000}ms", "0s", "-{below + 1}ms", "{below}.5ms", "{below}", "11y")
+  expect complaint("{start}standby-watchdog {word}").contains("`standby-watchdog`")
+}
+
 type PartOfMillisecond = Int where 0 <= it < 1_000_000
 
 test "a time is read exactly, or refused if it isn't whole milliseconds" (
