@@ -82,6 +82,8 @@ of the last fault, and a `delay 2s` ends 2s later than its `for` says.
 - A fault on a link affects the packets that are sent while it lasts. If delays overlap, the longest
   applies. If repeats overlap, each adds a copy. A disk keeps its contents through any fault.
 - A time that isn't whole milliseconds is an error. Digits finer than a nanosecond are ignored.
+- A known setting or fault with words missing or left over is an error that gives its line number
+  and its form. Any error in the time of `standby-watchdog` names that setting.
 - A setting that is given twice is an error. A fault at or after the end of the run never happens.
 - A request for a handover starts when a fault at that time would: after that millisecond's resets
   and boots, in the order of the scenario's lines, and before any server acts.

@@ -2,7 +2,7 @@
 import time
 import ./crystal { ClockError }
 import ./disks { DiskId, ServerId }
-import ./network { Latency, Links, Percent }
+import ./network { Effect, Latency, Links, Percent }
 import ./scenario { Fault, FaultKind, Scenario }
 import ./timing { Drift, Limits, Pace, Period, Settings, Span, largest_drift }
 
@@ -66,20 +66,21 @@ fn Draft.finish(self) -> Scenario {
 fn Draft.read_line(edit self, words: [Str]) {
   match words {
     ["at", at, "for", lasts, ..] => {
-      @faults.push(Fault { at: span(at), lasts: period(lasts), kind: @fault_kind(words[4..]) })
+      kind = @fault_kind(words[4..]) else fail misshapen(words)
+      @faults.push(Fault { at: span(at), lasts: period(lasts), kind })
       return
     }
     ["at", at, "hand-over", name] => {
       @faults.push(Fault { at: span(at), lasts: 0, kind: :hand_over(@server(name)) })
       return
     }
-    ["at", _, "hand-over", ..] => fail Mistake { message: "expected `at TIME hand-over SERVER`" }
-    ["at", ..] => fail Mistake { message: "expected `at TIME for TIME FAULT`" }
-    ["servers", ..] => @name_servers(words[1..])
+    ["servers", _, _, ..] => @name_servers(words[1..])
     ["clock", name, error] => @clocks[@server(name)] = clock_error(error)
     ["run", word] => @length = period(word)
     ["watchdog", word] => @limits.watchdog = period(word)
-    ["standby-watchdog", word] => @standby_watchdog = period(word)
+    ["standby-watchdog", word] => @standby_watchdog = period(word) catch mistake {
+      fail Mistake { message: "in `standby-watchdog`, {mistake.message}" }
+    }
     ["reset-delay", word] => @limits.reset_delay = span(word)
     ["drift", word] => @limits.drift = drift(word)
     ["takeover-wait", word] => @takeover_wait = span(word)
@@ -87,7 +88,7 @@ fn Draft.read_line(edit self, words: [Str]) {
     ["silence", word] => @pace.silence = period(word)
     ["boot-time", word] => @boot_time = span(word)
     ["latency", least, most] => @latency = latency(span(least), span(most))
-    else => fail Mistake { message: "`{words.join(" ")}` isn't a setting or a fault" }
+    else => fail misshapen(words)
   }
 
   setting = if words is ["clock", name, _] { "clock {name}" } else { "{words[0]}" }
@@ -95,11 +96,52 @@ fn Draft.read_line(edit self, words: [Str]) {
   @given.add(setting)
 }
 
-fn Draft.name_servers(edit self, names: [Str]) {
-  if names.size < 2 {
-    fail Mistake { message: "there have to be at least two servers" }
+// What to say of a line that has no known form. If it names a setting or a fault, it's told how
+// that is written.
+fn misshapen(words: [Str]) -> Mistake {
+  first = words[0]
+  is_timed = first is "at" | "for" or time.parse_duration(first) is not none
+  form = if is_timed {
+    words.filter_map(fault_form).first()
+  } else {
+    setting_form(first) else fault_form(first)
   }
 
+  message = match words {
+    _ if form is some(known) => "expected {known}"
+    ["at", _, "for", _, _, ..] => "`{words[4..].join(" ")}` isn't a fault"
+    ["at", ..] => "expected `at TIME for TIME FAULT`"
+    else => "`{words.join(" ")}` isn't a setting or a fault"
+  }
+
+  Mistake { message }
+}
+
+fn setting_form(word: Str) -> Text? {
+  match word {
+    "servers" => "`servers NAME NAME...`, since there have to be at least two servers"
+    "run" | "watchdog" | "standby-watchdog" | "reset-delay" | "takeover-wait" | "check-every"
+      | "silence" | "boot-time" => "`{word} TIME`"
+    "drift" => "`drift Nppm`"
+    "latency" => "`latency TIME TIME`"
+    "clock" => "`clock SERVER Nppm`"
+    else => none
+  }
+}
+
+fn fault_form(word: Str) -> Text? {
+  links = "LINKS`, where LINKS is nothing, `SERVER`, `disk N` or `SERVER disk N`"
+  match word {
+    "hand-over" => "`at TIME hand-over SERVER`"
+    "stall" | "power-off" => "`at TIME for TIME {word} SERVER`"
+    "cut" => "`at TIME for TIME cut {links}"
+    "lose" | "repeat" => "`at TIME for TIME {word} N% {links}"
+    "delay" => "`at TIME for TIME delay TIME {links}"
+    else => none
+  }
+}
+
+fn Draft.name_servers(edit self, names: [Str]) {
   if Set.of(names.map(name => "{name}")).size < names.size {
     fail Mistake { message: "two servers have the same name" }
   }
@@ -113,25 +155,40 @@ fn Draft.server(self, name: Str) -> ServerId {
     else fail Mistake { message: "`{name}` isn't in a `servers` line above" }
 }
 
-fn Draft.fault_kind(self, words: [Str]) -> FaultKind {
+// Returns none if the words don't have the form of any fault.
+fn Draft.fault_kind(self, words: [Str]) -> FaultKind? {
   match words {
     ["stall", name] => :stall(@server(name))
     ["power-off", name] => :power_cut(@server(name))
-    ["cut", ..] => :trouble(@links(words[1..]), :lose(100))
-    ["lose", share, ..] => :trouble(@links(words[2..]), :lose(percent(share)))
-    ["repeat", share, ..] => :trouble(@links(words[2..]), :repeat(percent(share)))
-    ["delay", extra, ..] => :trouble(@links(words[2..]), :delay(span(extra)))
-    else => fail Mistake { message: "`{words.join(" ")}` isn't a fault" }
+    ["cut", ..] => :trouble(try @links(words[1..]), :lose(100))
+    ["lose" | "repeat" | "delay", amount, ..] => {
+      effect = effect_of(words[0], amount) catch mistake {
+        // The amount isn't to blame if it was left out, or other words are out of place.
+        if amount == "disk" or @names.has(amount) or @links(words[2..]) is none { return none }
+        fail mistake
+      }
+
+      :trouble(try @links(words[2..]), effect)
+    }
+    else => none
   }
 }
 
-fn Draft.links(self, words: [Str]) -> Links {
+fn effect_of(fault: Str, amount: Str) -> Effect {
+  match fault {
+    "lose" => :lose(percent(amount))
+    "repeat" => :repeat(percent(amount))
+    else => :delay(span(amount))
+  }
+}
+
+fn Draft.links(self, words: [Str]) -> Links? {
   match words {
     [] => Links {}
-    [name] => Links { server: @server(name) }
+    [name] if name != "disk" or @names.has(name) => Links { server: @server(name) }
     ["disk", number] => Links { disk: disk(number) }
     [name, "disk", number] => Links { server: @server(name), disk: disk(number) }
-    else => fail expected("`SERVER`, `disk N` or `SERVER disk N`", words.join(" "))
+    else => none
   }
 }
 

@@ -52,6 +52,12 @@ test "every fault is read" {
   expect kind_of("delay 2s north disk 1") == :trouble(Links { server: 0, disk: 0 }, :delay(2000))
 }
 
+test "a server may be named like a disk or an amount" {
+  faults = parse("servers disk 2s\nrun 1m\nat 0s for 1s cut disk\nat 0s for 1s delay 2s 2s").faults
+  expect faults.map(fault => fault.kind)
+    == [:trouble(Links { server: 0 }, :lose(100)), :trouble(Links { server: 1 }, :delay(2000))]
+}
+
 test "a request for a handover is read, and keeps its place among the faults" {
   expect parse("{start}at 2s hand-over south\nat 2s for 3s stall south").faults == [
     Fault { at: 2000, kind: :hand_over(1), lasts: 0 },
@@ -89,11 +95,12 @@ fn complaint(text: Str) -> Text {
 
 test "a mistake in a line is reported with its number" {
   (line, message) = each(
-    ("watchdog", "`watchdog` isn't a setting or a fault"),
+    ("watchdog", "expected `watchdog TIME`"),
+    ("reset delay 1s", "`reset delay 1s` isn't a setting or a fault"),
     ("watchdog 5", "expected a time such as 1.5s, but found `5`"),
     ("watchdog 0s", "expected at least 1ms, but found `0s`"),
     ("watchdog 1.5ms", "expected whole milliseconds, but found `1.5ms`"),
-    ("standby-watchdog 0s", "expected at least 1ms, but found `0s`"),
+    ("standby-watchdog 0s", "in `standby-watchdog`, expected at least 1ms, but found `0s`"),
     ("reset-delay -1s", "expected a time from 0s to 10y, but found `-1s`"),
     ("reset-delay 11y", "expected a time from 0s to 10y, but found `11y`"),
     ("drift -1ppm", "expected 0ppm to 500000ppm, but found `-1ppm`"),
@@ -101,14 +108,15 @@ test "a mistake in a line is reported with its number" {
     ("run 2m", "`run` is given twice"),
     ("servers a b", "`servers` is given twice"),
     ("clock west 1ppm", "`west` isn't in a `servers` line above"),
-    ("at 1s stall north", "expected `at TIME for TIME FAULT`"),
+    ("at 1s stall north", "expected `at TIME for TIME stall SERVER`"),
+    ("at 1s for 1s", "expected `at TIME for TIME FAULT`"),
     ("at 1s hand-over", "expected `at TIME hand-over SERVER`"),
     ("at 1s hand-over south for 1s", "expected `at TIME hand-over SERVER`"),
-    ("at 1s for 1s hand-over south", "`hand-over south` isn't a fault"),
+    ("at 1s for 1s hand-over south", "expected `at TIME hand-over SERVER`"),
     ("at 1s for 1s melt north", "`melt north` isn't a fault"),
     ("at 1s for 1s lose 101%", "expected 0% to 100%, but found `101%`"),
     ("at 1s for 1s cut disk 4", "expected 1 to 3, but found `4`"),
-    ("at 1s for 1s cut a b", "expected `SERVER`, `disk N` or `SERVER disk N`, but found `a b`"),
+    ("at 1s for 1s cut a b", "expected `at TIME for TIME cut LINKS`{about_links}"),
   )
 
   expect complaint("{start}{line}") == "line 3: {message}"
@@ -205,7 +213,8 @@ test "a time is read exactly, or refused if it isn't whole milliseconds" (
 
 test "a scenario needs two servers, a length, and clocks within its drift" {
   expect complaint("") == "there is no `servers` line"
-  expect complaint("servers a") == "line 1: there have to be at least two servers"
+  expect complaint(each("servers", "servers a"))
+    == "line 1: expected `servers NAME NAME...`, since there have to be at least two servers"
   expect complaint("servers a b a") == "line 1: two servers have the same name"
   expect complaint("servers a b") == "there is no `run` line"
   expect complaint("{start}clock south -101ppm") == "south's clock is outside the drift of 100ppm"
