@@ -175,5 +175,21 @@ fn Cluster.receive(edit self, id: ServerId, disk: DiskId, reply: Reply) {
   proved require carries_true_answers(packet, @answers_sent)
   proved require every answer in @answers_sent { recalls_order(packet, answer) }
 
+  spec before = @machines
   @machines[id].receive(disk, reply, @now)
+  prove every other, taker in before {
+    if other != id { has_heeded(@machines[id], taker) }
+  }
+
+  // Either its order has only just been placed, or nothing about that has changed.
+  spec was = before[id]
+  spec machine = @machines[id]
+  prove if machine.server.role.placed_order() is some(order) {
+    machine.order_placed == @now
+      or (was.server.role.placed_order() == order
+        and machine.order_placed == was.order_placed
+        and machine.server.confirmed == was.server.confirmed)
+  }
+
+  prove every rival in before { has_heeded(rival, @machines[id]) }
 }

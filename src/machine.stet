@@ -213,6 +213,9 @@ pub fn Machine.receive(edit self, disk: DiskId, reply: Reply, now: Int) {
 
   if not @is_up(now) { return }
   limits = @limits()
+  proof keeps_pace(@clock, limits.drift, @steady_since, now)
+  prove (now < @watchdog_fires) == (@clock.shows(now) < @watchdog_due)
+  prove if @is_fit_to_bid(now) { now <= @check_opened + limits.slowest_watchdog() }
   spec was = @server.role
   renews = @server.receive(disk, reply, @clock.read(now))
   @order_placed = proof_only(if was is :ordering(_) { now } else { @order_placed })
@@ -233,6 +236,7 @@ pub fn Machine.receive(edit self, disk: DiskId, reply: Reply, now: Int) {
   if now < @watchdog_fires {
     @watchdog_due = @clock.read(now) + @server.timeout * ns_per_ms
     @watchdog_fires = @clock.time_of(@watchdog_due)
+    proof fires_in_time(limits, @server.timeout, @clock, @watchdog_due, now, now, @watchdog_fires)
     @up_until = @watchdog_fires + limits.reset_delay
   }
 }

@@ -229,6 +229,9 @@ pub fn Server.receive(edit self, disk: DiskId, reply: Reply, clock: Int) -> Bool
     @check == old @check
   }
 
+  // It only bids as it finishes a check.
+  claim if @role is :ordering(_) and @role != old @role { result }
+
   // A disk only counts once it has answered the open check.
   claim every counted in 0..3 {
     if @answered.has(counted) and not (old @answered).has(counted) {
