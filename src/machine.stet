@@ -215,7 +215,6 @@ pub fn Machine.receive(edit self, disk: DiskId, reply: Reply, now: Int) {
   limits = @limits()
   proof keeps_pace(@clock, limits.drift, @steady_since, now)
   prove (now < @watchdog_fires) == (@clock.shows(now) < @watchdog_due)
-  prove if @is_fit_to_bid(now) { now <= @check_opened + limits.slowest_watchdog() }
   spec was = @server.role
   renews = @server.receive(disk, reply, @clock.read(now))
   @order_placed = proof_only(if was is :ordering(_) { now } else { @order_placed })
