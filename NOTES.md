@@ -32,9 +32,9 @@ None.
 14. A server bids only on a check that it finishes less than `watchdog` after its previous check or
     its boot, on its own clock, and never once its watchdog has fired. Otherwise it stays a standby,
     renews as one, and keeps any request for a later check. Rules 1 and 8 need this.
-15. A lone cut or stall never gets a server reset for not checking if it's shorter than that server's
-    timeout, on the fastest clock, less two rounds. With the defaults, that's 2.978s. The timeout is
-    that of its last renewal, so a standby that bids has `watchdog` from then on.
+15. A lone cut or stall never gets a server reset for not checking if it's shorter than that
+    server's timeout, on the fastest clock, less two rounds. With the defaults, that's 2.978s. The
+    timeout is that of its last renewal, so a standby that bids has `watchdog` from then on.
 
 For rules 5 and 15, time `check-every` on the slowest clock that the drift allows, and the timeouts
 and `silence` on the fastest, each rounded up to a millisecond. Then, for rule 5:

@@ -71,6 +71,9 @@ just like one that is stalled or cut off, which may still believe that it owns t
 takeover wait proves that such a server has stopped. The owner lets go at once all the same, so the
 gap is about 10s to 11s. With three or more servers, bring one back before you hand over again.
 
+**A standby that is unfit doesn't bid.** While its checks are `watchdog` or more apart, it holds the
+request and the owner keeps the room. If its watchdog has already fired, it goes down first.
+
 `Handovers` only appears if a request is made during the run. Each request has one outcome:
 
 | Outcome | Meaning |
@@ -283,4 +286,5 @@ drift and latency of zero, takeover waits above the least, and a longer `standby
 
 **Only tested,** on examples:
 - The worst-case reset time is no longer than it has to be: one test gets within 3ms of it.
+- A run's cost grows in step with its length, even if a long delay piles up packets (test/speed.sh).
 - What each fault does to a link, the messages for a bad scenario, and the report's layout.

@@ -1,4 +1,6 @@
 # Reviews
+Each review describes the commit that it names. Bugs 1 to 4 have since been fixed, and rules 14 and
+15 in NOTES.md settle items 1, 2 and 5.
 
 ## 2027-01-09, at 9e96b1d
 One bug was found. It lengthens a gap. No run had two owners, a panic or a hang.
