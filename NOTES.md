@@ -9,7 +9,8 @@ None.
    within the drift.
 2. Settings whose takeover wait is shorter than the worst-case reset time are refused.
 3. A server never renews its watchdog without checking a majority of the disks.
-4. A server that stops checking the disks is reset.
+4. A server that stops checking the disks is reset. For one that stays a standby, that happens
+   exactly when it has gone a whole `standby-watchdog` without finishing a check.
 5. Once the faults are over, somebody monitors the room again, and goes on doing so. This is
    promised for every setting in which `watchdog` and `silence` are above the limits below. A run
    gets a warning exactly when they aren't. A request for a handover counts as a fault.
@@ -25,18 +26,15 @@ None.
 10. With the default timings, every server running, no other bid under way, and no fault but one bad
     disk from 10s before the request, a handover resets nobody and its gap is under 2.1s. Only an
     earlier order that the owner or the bidder first reads during the handover may spoil it.
-11. A server that stays a standby is reset only once it has gone a whole `standby-watchdog` without
-    finishing a check, and then it always is.
-12. `standby-watchdog` doesn't affect the worst-case reset time, the takeover wait or the warnings.
-13. A server's place always keeps its latest heartbeat, so a late one never overwrites a newer one.
-14. A server bids only on a check that it finishes less than `watchdog` after its previous check or
+11. A server's place always keeps its latest heartbeat, so a late one never overwrites a newer one.
+12. A server bids only on a check that it finishes less than `watchdog` after its previous check or
     its boot, on its own clock, and never once its watchdog has fired. Otherwise it stays a standby,
     renews as one, and keeps any request for a later check. Rules 1 and 8 need this.
-15. A lone cut or stall never gets a server reset for not checking if it's shorter than that
+13. A lone cut or stall never gets a server reset for not checking if it's shorter than that
     server's timeout, on the fastest clock, less two rounds. With the defaults, that's 2.978s. The
     timeout is that of its last renewal, so a standby that bids has `watchdog` from then on.
 
-For rules 5 and 15, time `check-every` on the slowest clock that the drift allows, and the timeouts
+For rules 5 and 13, time `check-every` on the slowest clock that the drift allows, and the timeouts
 and `silence` on the fastest, each rounded up to a millisecond. Then, for rule 5:
 
 | Setting | Has to last longer than | Least, with the other defaults |

@@ -133,28 +133,32 @@ The run goes ahead, with the same output and exit code. A scenario that is refus
 gets no warning.
 
 ## The rules that a server follows
-They are in src/server.stet.
-1. It reads its mailbox on every disk, and renews its watchdog when two have answered: for
-   `standby-watchdog` if that check leaves it a standby, and otherwise for `watchdog`.
-2. While it owns the room or is taking it over, it also writes a heartbeat to the disks. Each server
-   has its own place for one on each disk, and a check reads them all, its own included.
-3. A standby that finds no heartbeat writes a stop order into every other server's mailbox, numbered
-   above any that it has read. Once that is on two disks for each of them, it waits out the takeover
-   wait, and then takes control.
-4. On reading an order higher than its own, a server abandons its takeover. An owner lets go of the
-   room and stops renewing its watchdog.
-5. A standby that is asked to take the room bids on its next check that rule 8 allows, whatever
-   heartbeats it has read. Its handover order is a stop order, except that an owner that reads it
-   becomes a standby, and goes on renewing its watchdog.
-6. A standby answers a handover order once it has read it, or a higher handover order, on two disks,
-   so that not even a boot can make it forget. A mailbox keeps its highest handover order beside its
-   highest order, so a failed takeover hides none. The standby writes its highest answer to the
-   disks at once, and again with each check. An answer isn't a heartbeat.
-7. The sender of a handover order ends its wait as soon as it has read every other server's answer
-   to that order or a higher one, on any disks. An ordinary takeover always waits in full.
-8. It bids, for a takeover or a handover, only on a check that it finishes less than `watchdog`
-   after its previous check or its boot, on its own clock. It never bids once its watchdog has
-   fired. Otherwise it stays a standby, renews as one, and keeps any request for a later check.
+They are in src/server.stet. Only the rules in NOTES.md have numbers.
+
+- **Checking.** A server reads its mailbox on every disk, and renews its watchdog when two have
+  replied: for `standby-watchdog` if that check leaves it a standby, and otherwise for `watchdog`.
+- **Heartbeats.** While it owns the room or is taking it over, it also writes a heartbeat to the
+  disks. Each server has its own place for one on each disk, and a check reads them all, its own
+  included.
+- **Taking over.** A standby that finds no heartbeat writes a stop order into every other server's
+  mailbox, numbered above any that it has read. Once that is on two disks for each of them, it waits
+  out the takeover wait, and then takes control.
+- **Giving way.** On reading an order higher than its own, a server abandons its takeover. An owner
+  lets go of the room and stops renewing its watchdog.
+- **Handing over.** A standby that is asked to take the room bids on its next check on which it's
+  fit to, whatever heartbeats it has read. Its handover order is a stop order, except that an owner
+  that reads it becomes a standby, and goes on renewing its watchdog.
+- **Answering.** A standby answers a handover order once it has read it, or a higher handover order,
+  on two disks, so that not even a boot can make it forget. A mailbox keeps its highest handover
+  order beside its highest order, so a failed takeover hides none. The standby writes its highest
+  answer to the disks at once, and again with each check. An answer isn't a heartbeat.
+- **Cutting the wait short.** The sender of a handover order ends its wait as soon as it has read
+  every other server's answer to that order or a higher one, on any disks. An ordinary takeover
+  always waits in full.
+- **Being fit to bid.** A server bids, for a takeover or a handover, only on a check that it
+  finishes less than `watchdog` after its previous check or its boot, on its own clock. It never
+  bids once its watchdog has fired. Otherwise it stays a standby, renews as one, and keeps any
+  request for a later check.
 
 A heartbeat breaks a standby's silence unless the standby has already read a later one from the same
 server, on any disk, or this same one on this same disk. Later means from a later boot, or from a

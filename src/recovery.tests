@@ -1,4 +1,4 @@
-// Rule 5: once the faults are over, somebody monitors the room again. Rules 8 and 15, on the faults
+// Rule 5: once the faults are over, somebody monitors the room again. Rules 8 and 13, on the faults
 // that are ridden out, follow it. The limits here are the ones in NOTES.md, and none of them is
 // worked out by the code under test.
 import ./disks { DiskId }
@@ -200,7 +200,7 @@ test "no standby bids against a healthy owner, whatever heartbeats of earlier bi
   expect ends == history.end or history.events.has((ends, :became(0, :stopped)))
 }
 
-// Rule 15: a lone cut or stall that is shorter than this resets no server that has this timeout.
+// Rule 13: a lone cut or stall that is shorter than this resets no server that has this timeout.
 fn Timing.loss_limit(self, timeout: Int) -> Int { @at_fastest(timeout) - 2 * @longest_round() }
 
 // Whether these events leave the server a standby that has renewed as one before this time.
