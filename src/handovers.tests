@@ -4,8 +4,8 @@ import ./history { Event, History }
 import ./network { Effect, Latency, Links }
 import ./scenario { Fault, FaultKind, Scenario }
 import ./simulation { run }
-import ./storms { Storm }
-import ./timeline { takes_down }
+import ./testing/storms { Storm }
+import ./testing/timeline { takes_down }
 import ./timing { Limits, Pace, Settings }
 
 // Whether these events leave the server up, as a standby, and holding no request.

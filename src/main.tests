@@ -4,16 +4,10 @@ import ./disks { Order }
 import ./history { Event }
 import ./recovery { least_promised }
 import ./scenario { Fault, Scenario }
-import ./storms { Storm, Timing, file_of, storm_length }
-import ./timeline { rooms_from }
-
-// With exact clocks and an instant network, the times can be worked out by hand.
-const exact = "servers north south\ndrift 0ppm\nlatency 0s 0s\n"
-
-fn with_tool(scene: fn()) {
-  stall = "{exact}run 1m\nat 20.5s for 4s stall north\n"
-  scenarios.run(main, autostart: false, files: [("stall", stall.bytes)], scene)
-}
+import ./testing/command { exact, expect_report, later_gaps, pair, reset_servers, rows_under }
+import ./testing/command { stamp, steady, trio, warning_line, with_tool }
+import ./testing/storms { Storm, Timing, file_of, storm_length }
+import ./testing/timeline { rooms_from }
 
 const stall_report = """
   The worst-case reset time is 11.000s, and the takeover wait is 11.000s.
@@ -48,7 +42,8 @@ const stall_report = """
   """
 
 test "it prints ownership, resets and gaps" with scenarios {
-  with_tool(() => {
+  stall = "{exact}run 1m\nat 20.5s for 4s stall north\n"
+  scenarios.run(main, autostart: false, files: [("stall", stall.bytes)], () => {
     expect run_command("stall") == CommandResult { stdout: stall_report }
   })
 }
@@ -139,9 +134,6 @@ test "the maintenance run gives what README.md shows" with scenarios {
   })
 }
 
-// Two servers whose packets each take a millisecond.
-const steady = "servers north south\nlatency 1ms 1ms\n"
-
 // South's order reaches only disk 3, which north can't read until 200s.
 test "a stop order never lapses, though its sender died long ago" with scenarios {
   input = steady + """
@@ -162,11 +154,6 @@ test "a stop order never lapses, though its sender died long ago" with scenarios
       "200.334s to 250.348s (50.014s)",
     ]
   })
-}
-
-// The gaps in a run, after the one that it opens with.
-fn later_gaps(input: Str) -> List<Text> {
-  copy rows_under("Gaps in monitoring", run_command("", input: input).stdout)[1..]
 }
 
 test "a very slow disk holds up a takeover no more than a dead one" with scenarios {
@@ -352,19 +339,6 @@ test "an owner hands over the room when a standby is asked to take it, and isn't
       "22.000s north hands over the room",
       "23.000s south takes control of the room",
     ]
-  })
-}
-
-// South checks the disks 300ms after north, and east 600ms after.
-const pair = "servers north south\nlatency 0s 0s\nat 0s for 300ms stall south\n"
-
-const trio = "servers north south east\nlatency 0s 0s\nat 0s for 300ms stall south\n"
-  + "at 0s for 600ms stall east\n"
-
-fn expect_report(input: Str, report: Str, wait: Str = "11.004s") {
-  opening = "The worst-case reset time is {wait}, and the takeover wait is {wait}.\n\n"
-  with_tool(() => {
-    expect run_command("", input: input) == CommandResult { stdout: "{opening}{report}\n" }
   })
 }
 
@@ -1078,12 +1052,6 @@ test "a standby-watchdog below the watchdog exits with 2, even if the wait is to
   })
 }
 
-// The servers that a run resets.
-fn reset_servers(input: Str) -> Text {
-  rows = rows_under("Resets", run_command("", input: input).stdout)
-  rows.map(row => "{row.words().list()[1]}").sorted().join(" ")
-}
-
 test "a cut that is shorter than a timeout may reset its server, unless that is sized as in README"
     with scenarios {
   (lines, reset) = each(
@@ -1290,10 +1258,6 @@ test "a standby that is too slow to own the room keeps its request until it's qu
 
 // Warnings.
 
-fn warning_line(setting: Str, value: Str, least: Str) -> Text {
-  "fence: warning: {setting} {value} is below {least}, so monitoring may fail even without faults\n"
-}
-
 test "a watchdog that is too short gets a warning, and the run goes ahead" with scenarios {
   with_tool(() => {
     printed = run_command("", input: "{steady}run 10s\nwatchdog 1s")
@@ -1364,16 +1328,6 @@ test "there is no warning exactly when monitoring is promised to resume" (storm:
 }
 
 // Generated runs, from the scenario's text to the printed report.
-
-// The lines under a heading, with a single space between their words.
-fn rows_under(heading: Str, output: Str) -> List<Text> {
-  (_, some(rest)) = output.cut_text("\n{heading}\n") else panic("there is no {heading}")
-  rows = rest.cut_text("\n\n").0.lines().map(line => line.words().list().join(" "))
-  expect not rows.is_empty()
-  if rows == ["none"] { [] } else { rows }
-}
-
-fn stamp(milliseconds: Int) -> Text { "{(F64(milliseconds) / 1000.0).to_fixed(3)}s" }
 
 // One row for each longest stretch of milliseconds that have the same label, if they have one.
 fn stretches(labels: [Text?]) -> List<Text> {

@@ -7,7 +7,7 @@ import ./network { Links }
 import ./scenario { Fault, FaultKind, Scenario }
 import ./scenario_file { parse }
 import ./simulation { run }
-import ./storms { Storm, Timing, patient_timing, sound_timing }
+import ./testing/storms { Storm, Timing, patient_timing, sound_timing }
 import ./timing { Limits, Settings }
 
 const million = 1_000_000

@@ -1,4 +1,4 @@
-import ./storms { Storm, file_of }
+import ./testing/storms { Storm, file_of }
 import ./timing { WaitTooShort }
 
 const start = "servers north south\nrun 1m\n"

@@ -6,8 +6,8 @@ import ./machine { ResetCause }
 import ./network { Latency, Links }
 import ./recovery { promised_runs }
 import ./server { Server }
-import ./storms { Storm, patient_timing, sound_timing, storm_length }
-import ./timeline { rooms_from, takes_down }
+import ./testing/storms { Storm, patient_timing, sound_timing, storm_length }
+import ./testing/timeline { rooms_from, takes_down }
 import ./timing { Limits, Pace, Settings }
 
 // Two servers with exact clocks and an instant network, so that the times can be worked out by

@@ -1,7 +1,7 @@
 // Works out who had the room in each millisecond, from a run's timeline alone.
-import ./disks { ServerId }
-import ./history { Event }
-import ./scenario { Fault }
+import ../disks { ServerId }
+import ../history { Event }
+import ../scenario { Fault }
 
 pub data Room { owner: ServerId?, is_monitored: Bool }
 

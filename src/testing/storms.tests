@@ -1,9 +1,9 @@
 // Generated scenarios, for the tests of whole runs. Their times are about a hundredth of the usual
 // ones, so that a test can look at every millisecond.
-import ./disks { DiskId }
-import ./network { Latency, Links }
-import ./scenario { Fault, FaultKind, Scenario }
-import ./timing { Drift, Limits, Pace, Settings }
+import ../disks { DiskId }
+import ../network { Latency, Links }
+import ../scenario { Fault, FaultKind, Scenario }
+import ../timing { Drift, Limits, Pace, Settings }
 
 type Brief = Int where 0 <= it <= 5
 type Pause = Int where 1 <= it <= 20
