@@ -280,7 +280,7 @@ drift and latency of zero, takeover waits above the least, and a longer `standby
   under 2.1s (src/handovers.tests). That includes handovers long after a takeover or a handover
   has failed, and with any orders left in the other standbys' mailboxes (src/cluster.tests).
 - A lone cut or stall that is shorter than a server's timeout, on the fastest clock, less two rounds
-  never gets it reset for not checking (src/recovery.tests).
+  never gets it reset for not checking (src/riding_out.tests).
 - Each request has one outcome, which is the one that the timeline shows.
 - Stalls and power cuts last as long as the scenario says. Each reset, boot and takeover comes at
   the millisecond that a plain model of the hardware gives, and each reset has the right cause.

@@ -2,12 +2,12 @@
 import server/scenarios { CommandResult, run_command, write_file }
 import ./disks { Order }
 import ./history { Event }
-import ./recovery { least_promised }
 import ./scenario { Fault, Scenario }
 import ./testing/command { exact, expect_report, later_gaps, pair, reset_servers, rows_under }
 import ./testing/command { stamp, steady, trio, warning_line, with_tool }
-import ./testing/storms { Storm, Timing, file_of, storm_length }
+import ./testing/storms { Storm, file_of, storm_length }
 import ./testing/timeline { rooms_from }
+import ./testing/timings { Timing, least_promised }
 
 const stall_report = """
   The worst-case reset time is 11.000s, and the takeover wait is 11.000s.

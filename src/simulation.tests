@@ -4,10 +4,11 @@ import ./disks { Disk, Order }
 import ./history { Event, Interval }
 import ./machine { ResetCause }
 import ./network { Latency, Links }
-import ./recovery { promised_runs }
+import ./testing/promises { promised_runs }
 import ./server { Server }
-import ./testing/storms { Storm, patient_timing, sound_timing, storm_length }
+import ./testing/storms { Storm, storm_length }
 import ./testing/timeline { rooms_from, takes_down }
+import ./testing/timings { patient_timing, sound_timing }
 import ./timing { Limits, Pace, Settings }
 
 // Two servers with exact clocks and an instant network, so that the times can be worked out by

@@ -1,55 +1,9 @@
 // Generated scenarios, for the tests of whole runs. Their times are about a hundredth of the usual
 // ones, so that a test can look at every millisecond.
 import ../disks { DiskId }
-import ../network { Latency, Links }
+import ../network { Links }
 import ../scenario { Fault, FaultKind, Scenario }
-import ../timing { Drift, Limits, Pace, Settings }
-
-type Brief = Int where 0 <= it <= 5
-type Pause = Int where 1 <= it <= 20
-type Timeout = Int where 1 <= it <= 150
-type Lag = Int where 0 <= it <= 150
-
-// The settings of a run. Each one that may be zero in a scenario may be zero here.
-pub data Timing {
-  watchdog: Timeout,
-  extra_watchdog: Lag,  // How far the standby's watchdog is above that.
-  reset_delay: Lag,
-  drift: Drift,
-  extra_wait: Lag,  // How far the takeover wait is above the least.
-  check_every: Pause,
-  silence: Timeout,
-  boot_time: Lag,
-  least_latency: Brief,
-  latency_spread: Brief,
-}
-
-// Settings that work well, so that the faults decide what happens.
-pub const sound_timing = Timing {
-  watchdog: 50,
-  extra_watchdog: 0,
-  reset_delay: 10,
-  drift: 100_000,
-  extra_wait: 0,
-  check_every: 10,
-  silence: 40,
-  boot_time: 20,
-  least_latency: 0,
-  latency_spread: 3,
-}
-
-// The same, with standbys that outlast most faults, and a whole takeover.
-pub const patient_timing = Timing { ..sound_timing, extra_watchdog: 150 }
-
-pub fn Timing.settings(self) -> Settings {
-  limits = Limits { watchdog: @watchdog, reset_delay: @reset_delay, drift: @drift }
-  pace = Pace { check_every: @check_every, silence: @silence }
-  Settings(limits, pace, limits.worst_case_reset() + @extra_wait, @watchdog + @extra_watchdog)
-}
-
-pub fn Timing.latency(self) -> Latency {
-  Latency { least: @least_latency, most: @least_latency + @latency_spread }
-}
+import ./timings { Timing, patient_timing, sound_timing }
 
 type Onset = Int where 0 <= it <= 2000
 type Lasting = Int where 1 <= it <= 200
