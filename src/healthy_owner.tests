@@ -1,11 +1,109 @@
 // Rule 8 in NOTES.md: one bad disk, trouble with the standbys or late heartbeats never interrupt a
 // healthy owner.
+import server/scenarios { run_command }
 import ./disks { DiskId }
 import ./network { Links }
 import ./scenario { Fault, FaultKind, Scenario }
 import ./simulation { run }
+import ./testing/command { expect_report, later_gaps, rows_under, steady, with_tool }
 import ./testing/storms { Storm }
 import ./testing/timings { Timing, patient_timing, sound_timing }
+
+// South's heartbeats land on every disk just after north's, and just before east reads them.
+test "the late heartbeats of a bid that lost don't hide a healthy owner's" with scenarios {
+  input = """
+    servers north south east
+    latency 1ms 1ms
+    run 2m
+    at 0s for 500ms stall east
+    at 3.008s for 10s delay 60.2s south
+    """
+  with_tool(() => { expect later_gaps(input).is_empty() })
+}
+
+// North's old heartbeats land on disks 2 and 3 from 120s on, and east can't read disk 1.
+test "a former owner's late heartbeats don't hide a healthy owner's" with scenarios {
+  input = """
+    servers north south east
+    latency 1ms 1ms
+    run 3m
+    at 0s for 500ms stall east
+    at 20s for 20s delay 100.5s north disk 2
+    at 41s for 20s delay 79.5s north disk 3
+    at 62s for 1h power-off north
+    at 110s for 1m cut east disk 1
+    """
+  with_tool(() => { expect later_gaps(input) == ["62.000s to 75.138s (13.138s)"] })
+}
+
+// South's heartbeats from its opening bid land on every disk from 123.3s on, when it's the owner.
+test "the late heartbeats of an owner's own earlier bid don't hide its new ones" with scenarios {
+  input = steady + """
+    run 3m
+    at 3.008s for 10s delay 120.3s south
+    at 50s for 1s power-off north
+    """
+  with_tool(() => { expect later_gaps(input) == ["50.000s to 64.044s (14.044s)"] })
+}
+
+// North's old heartbeats land on disks 2 and 3 from 120s on, while it's still the owner.
+test "an owner that was slow to reach two disks doesn't hide its own heartbeats" with scenarios {
+  input = """
+    servers north south east
+    latency 1ms 1ms
+    run 3m
+    at 0s for 500ms stall east
+    at 20s for 20s delay 100.5s north disk 2
+    at 41s for 20s delay 79.5s north disk 3
+    at 110s for 1m cut east disk 1
+    """
+  report = """
+    Timeline
+        0.000s  fault: east stalls for 0.500s
+        3.008s  north finds no heartbeat, and sends stop order 1
+        3.008s  south finds no heartbeat, and sends stop order 1
+        3.010s  north has its order on a majority of the disks, and waits
+        3.010s  south gives way to a higher order
+       14.014s  north takes control of the room
+       20.000s  fault: north's link to disk 2 is 100.500s slower for 20.000s
+       41.000s  fault: north's link to disk 3 is 79.500s slower for 20.000s
+      110.000s  fault: east's link to disk 1 is cut for 60.000s
+
+    Ownership
+      14.014s  to  180.000s  (165.986s)  north
+
+    Resets
+      none
+
+    Gaps in monitoring
+      0.000s  to  14.014s  (14.014s)
+
+    The room was unmonitored for 14.014s of 180.000s.
+    """
+  expect_report(input, report)
+}
+
+// South's order reaches only disk 3, which north can't read until 200s.
+test "a stop order never lapses, though its sender died long ago" with scenarios {
+  input = steady + """
+    run 5m
+    at 20s for 3m cut north disk 3
+    at 30s for 4s stall north
+    at 32.068s for 2s cut south disk 1
+    at 32.068s for 2s cut south disk 2
+    at 34s for 10m power-off south
+    """
+  with_tool(() => {
+    output = run_command("", input: input).stdout
+    expect rows_under("Resets", output)
+      == ["206.334s north is reset by its watchdog after a stop order"]
+    expect rows_under("Gaps in monitoring", output) == [
+      "0.000s to 14.014s (14.014s)",
+      "30.000s to 34.000s (4.000s)",
+      "200.334s to 250.348s (50.014s)",
+    ]
+  })
+}
 
 // Moves a fault off the first server, and off all of its links but the one to the weak disk.
 fn sparing_first(kind: FaultKind, weak: DiskId) -> FaultKind {

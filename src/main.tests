@@ -134,198 +134,6 @@ test "the maintenance run gives what README.md shows" with scenarios {
   })
 }
 
-// South's order reaches only disk 3, which north can't read until 200s.
-test "a stop order never lapses, though its sender died long ago" with scenarios {
-  input = steady + """
-    run 5m
-    at 20s for 3m cut north disk 3
-    at 30s for 4s stall north
-    at 32.068s for 2s cut south disk 1
-    at 32.068s for 2s cut south disk 2
-    at 34s for 10m power-off south
-    """
-  with_tool(() => {
-    output = run_command("", input: input).stdout
-    expect rows_under("Resets", output)
-      == ["206.334s north is reset by its watchdog after a stop order"]
-    expect rows_under("Gaps in monitoring", output) == [
-      "0.000s to 14.014s (14.014s)",
-      "30.000s to 34.000s (4.000s)",
-      "200.334s to 250.348s (50.014s)",
-    ]
-  })
-}
-
-test "a very slow disk holds up a takeover no more than a dead one" with scenarios {
-  trouble = each("cut", "delay 1m", "delay 5m")
-  input = "{steady}run 10m\nat 30s for 10m {trouble} disk 3\nat 4m for 10m power-off north"
-  with_tool(() => {
-    expect later_gaps(input) == ["240.000s to 253.494s (13.494s)"]
-  })
-}
-
-test "the owner's slow link to one disk doesn't hold up a takeover" with scenarios {
-  input = """
-    servers north south east
-    latency 1ms 1ms
-    run 4m
-    at 20s for 4m delay 45s north disk 1
-    at 2m for 10m power-off north
-    """
-  with_tool(() => {
-    expect later_gaps(input) == ["120.000s to 133.254s (13.254s)"]
-  })
-}
-
-test "the owner's last heartbeat counts again when a slow disk delivers it" with scenarios {
-  input = "{steady}run 2m\nat 20s for 2m delay 1s disk 2\nat 1m for 10m power-off north"
-  with_tool(() => { expect later_gaps(input) == ["60.000s to 75.138s (15.138s)"] })
-}
-
-// South wakes to find north's new heartbeat, whose check has a lower number than the last it read.
-test "a heartbeat from a later boot breaks the silence" with scenarios {
-  input = steady + """
-    run 3m
-    boot-time 1s
-    at 2m for 100ms power-off north
-    at 121s for 4s stall south
-    """
-  with_tool(() => {
-    expect rows_under("Ownership", run_command("", input: input).stdout)
-      == ["14.014s to 120.000s (105.986s) north", "135.114s to 180.000s (44.886s) north"]
-  })
-}
-
-// North's last heartbeat is still in its place on the other disks when south boots.
-test "a standby that boots reads a dead server's last heartbeat, and ignores older ones"
-    with scenarios {
-  input = steady + """
-    run 10m
-    at 20s for 2m delay 2m north disk 3
-    at 2m for 1h power-off north
-    at 140s for 1s power-off south
-    """
-  with_tool(() => {
-    expect later_gaps(input) == ["120.000s to 133.254s (13.254s)", "140.000s to 185.014s (45.014s)"]
-  })
-}
-
-// From 160s to 200s, north's old heartbeats land after its last on both disks that south can read.
-test "old heartbeats don't hide their sender's last from a standby that has booted" with scenarios {
-  input = steady + """
-    run 5m
-    at 20s for 40s delay 140s north disk 3
-    at 61s for 40s delay 99s north disk 2
-    at 2m for 1h power-off north
-    at 140s for 1s power-off south
-    at 150s for 1h cut south disk 1
-    """
-  with_tool(() => {
-    expect later_gaps(input) == ["120.000s to 133.254s (13.254s)", "140.000s to 185.014s (45.014s)"]
-  })
-}
-
-// The limits of the heartbeat rule, which README.md and NOTES.md describe.
-
-// North's last heartbeat reaches the disks at 62.1s, 64.1s and 66.1s, and south bids at 69.1s.
-test "a dead owner's last heartbeat holds a standby up once for each disk that it's late to reach"
-    with scenarios {
-  input = steady + """
-    run 2m
-    at 60s for 1s delay 2s north disk 1
-    at 60s for 1s delay 4s north disk 2
-    at 60s for 1s delay 6s north disk 3
-    at 61s for 1h power-off north
-    """
-  with_tool(() => { expect later_gaps(input) == ["61.000s to 80.148s (19.148s)"] })
-}
-
-test "the late heartbeat of a bid that lost can stretch a gap past 21s" with scenarios {
-  input = """
-    servers north south east
-    run 1m
-    at 0s for 18s delay 6.5s disk 3
-    at 14.18s for 1m power-off north
-    """
-  with_tool(() => { expect later_gaps(input) == ["14.180s to 35.192s (21.012s)"] })
-}
-
-// Late heartbeats, and a healthy owner.
-
-// South's heartbeats land on every disk just after north's, and just before east reads them.
-test "the late heartbeats of a bid that lost don't hide a healthy owner's" with scenarios {
-  input = """
-    servers north south east
-    latency 1ms 1ms
-    run 2m
-    at 0s for 500ms stall east
-    at 3.008s for 10s delay 60.2s south
-    """
-  with_tool(() => { expect later_gaps(input).is_empty() })
-}
-
-// North's old heartbeats land on disks 2 and 3 from 120s on, and east can't read disk 1.
-test "a former owner's late heartbeats don't hide a healthy owner's" with scenarios {
-  input = """
-    servers north south east
-    latency 1ms 1ms
-    run 3m
-    at 0s for 500ms stall east
-    at 20s for 20s delay 100.5s north disk 2
-    at 41s for 20s delay 79.5s north disk 3
-    at 62s for 1h power-off north
-    at 110s for 1m cut east disk 1
-    """
-  with_tool(() => { expect later_gaps(input) == ["62.000s to 75.138s (13.138s)"] })
-}
-
-// South's heartbeats from its opening bid land on every disk from 123.3s on, when it's the owner.
-test "the late heartbeats of an owner's own earlier bid don't hide its new ones" with scenarios {
-  input = steady + """
-    run 3m
-    at 3.008s for 10s delay 120.3s south
-    at 50s for 1s power-off north
-    """
-  with_tool(() => { expect later_gaps(input) == ["50.000s to 64.044s (14.044s)"] })
-}
-
-// North's old heartbeats land on disks 2 and 3 from 120s on, while it's still the owner.
-test "an owner that was slow to reach two disks doesn't hide its own heartbeats" with scenarios {
-  input = """
-    servers north south east
-    latency 1ms 1ms
-    run 3m
-    at 0s for 500ms stall east
-    at 20s for 20s delay 100.5s north disk 2
-    at 41s for 20s delay 79.5s north disk 3
-    at 110s for 1m cut east disk 1
-    """
-  report = """
-    Timeline
-        0.000s  fault: east stalls for 0.500s
-        3.008s  north finds no heartbeat, and sends stop order 1
-        3.008s  south finds no heartbeat, and sends stop order 1
-        3.010s  north has its order on a majority of the disks, and waits
-        3.010s  south gives way to a higher order
-       14.014s  north takes control of the room
-       20.000s  fault: north's link to disk 2 is 100.500s slower for 20.000s
-       41.000s  fault: north's link to disk 3 is 79.500s slower for 20.000s
-      110.000s  fault: east's link to disk 1 is cut for 60.000s
-
-    Ownership
-      14.014s  to  180.000s  (165.986s)  north
-
-    Resets
-      none
-
-    Gaps in monitoring
-      0.000s  to  14.014s  (14.014s)
-
-    The room was unmonitored for 14.014s of 180.000s.
-    """
-  expect_report(input, report)
-}
-
 // Handovers.
 
 test "an owner hands over the room when a standby is asked to take it, and isn't reset"

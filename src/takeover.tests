@@ -1,9 +1,42 @@
-// How soon a standby takes over from an owner that loses power, with the default timings.
+// Rule 7 in NOTES.md: how soon a standby takes over from an owner that loses power.
+import server/scenarios
 import ./disks { DiskId }
 import ./network { Latency, Links }
 import ./scenario { Fault, Scenario }
 import ./simulation { run }
+import ./testing/command { later_gaps, steady, with_tool }
 import ./timing { Limits, Pace, Settings }
+
+test "a very slow disk holds up a takeover no more than a dead one" with scenarios {
+  trouble = each("cut", "delay 1m", "delay 5m")
+  input = "{steady}run 10m\nat 30s for 10m {trouble} disk 3\nat 4m for 10m power-off north"
+  with_tool(() => {
+    expect later_gaps(input) == ["240.000s to 253.494s (13.494s)"]
+  })
+}
+
+test "the owner's slow link to one disk doesn't hold up a takeover" with scenarios {
+  input = """
+    servers north south east
+    latency 1ms 1ms
+    run 4m
+    at 20s for 4m delay 45s north disk 1
+    at 2m for 10m power-off north
+    """
+  with_tool(() => {
+    expect later_gaps(input) == ["120.000s to 133.254s (13.254s)"]
+  })
+}
+
+test "the late heartbeat of a bid that lost can stretch a gap past 21s" with scenarios {
+  input = """
+    servers north south east
+    run 1m
+    at 0s for 18s delay 6.5s disk 3
+    at 14.18s for 1m power-off north
+    """
+  with_tool(() => { expect later_gaps(input) == ["14.180s to 35.192s (21.012s)"] })
+}
 
 type Onset = Int where 0 <= it <= 120_000
 type Lasting = Int where 1 <= it <= 120_000
