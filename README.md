@@ -277,7 +277,7 @@ drift and latency of zero, takeover waits above the least, and a longer `standby
   heartbeats of earlier bids arrive late, whoever sent them, or after a stall or slow links have
   held the standby up through the whole takeover.
 - With the default timings and no fault but one bad disk, a handover resets nobody and its gap is
-  under 2.1s (src/handovers.tests). That includes handovers long after a takeover or a handover
+  under 2.1s (src/quick_handovers.tests). That includes handovers long after a takeover or a handover
   has failed, and with any orders left in the other standbys' mailboxes (src/cluster.tests).
 - A lone cut or stall that is shorter than a server's timeout, on the fastest clock, less two rounds
   never gets it reset for not checking (src/riding_out.tests).

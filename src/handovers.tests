@@ -1,12 +1,292 @@
-// Handovers in generated runs.
-import ./disks { DiskId }
-import ./history { Event, History }
-import ./network { Effect, Latency, Links }
-import ./scenario { Fault, FaultKind, Scenario }
+// What becomes of a request for a handover, and when it costs the full wait (rule 9 in NOTES.md).
+import server/scenarios { run_command }
+import ./history { Event }
+import ./scenario { Fault, Scenario }
 import ./simulation { run }
+import ./testing/command { exact, expect_report, later_gaps, pair, rows_under, trio, with_tool }
 import ./testing/storms { Storm }
 import ./testing/timeline { takes_down }
-import ./timing { Limits, Pace, Settings }
+
+test "an owner hands over the room when a standby is asked to take it, and isn't reset"
+    with scenarios {
+  input = "{exact}run 1m\nat 20.5s hand-over south"
+  with_tool(() => {
+    expect rows_under("Timeline", run_command("", input: input).stdout)[5..] == [
+      "20.500s south is asked to take the room",
+      "21.000s south sends handover order 2",
+      "21.000s south has its order on a majority of the disks, and waits",
+      "22.000s north hands over the room",
+      "23.000s south takes control of the room",
+    ]
+  })
+}
+
+test "an absent server costs the full wait, unless it boots in time to answer" with scenarios {
+  input = trio + """
+    run 3m
+    at 40.7s for 1m power-off east
+    at 1m hand-over south
+    at 126.1s hand-over north
+    """
+  report = """
+    Timeline
+        0.000s  fault: south stalls for 0.300s
+        0.000s  fault: east stalls for 0.600s
+        3.000s  north finds no heartbeat, and sends stop order 1
+        3.000s  north has its order on a majority of the disks, and waits
+       14.004s  north takes control of the room
+       40.700s  fault: east loses power for 60.000s
+       60.000s  south is asked to take the room
+       60.300s  south sends handover order 2
+       60.300s  south has its order on a majority of the disks, and waits
+       61.000s  north hands over the room
+       71.304s  south takes control of the room
+      126.100s  north is asked to take the room
+      127.000s  north sends handover order 3
+      127.000s  north has its order on a majority of the disks, and waits
+      127.300s  south hands over the room
+      130.700s  east boots
+      131.000s  north takes control of the room
+
+    Ownership
+       14.004s  to   61.000s  (46.996s)  north
+       71.304s  to  127.300s  (55.996s)  south
+      131.000s  to  180.000s  (49.000s)  north
+
+    Handovers
+       60.000s  south took control at 71.304s, after the full wait
+      126.100s  north took control at 131.000s
+
+    Resets
+      none
+
+    Gaps in monitoring
+        0.000s  to   14.004s  (14.004s)
+       61.000s  to   71.304s  (10.304s)
+      127.300s  to  131.000s   (3.700s)
+
+    The room was unmonitored for 28.008s of 180.000s.
+    """
+  expect_report(input, report)
+}
+
+test "a stalled owner costs the full wait, and a stalled standby holds one request" with scenarios {
+  input = pair + """
+    run 2m
+    at 59.5s for 20s stall north
+    at 1m hand-over south
+    at 110s for 2s stall north
+    at 110.5s hand-over north
+    at 111.5s hand-over north
+    """
+  report = """
+    Timeline
+        0.000s  fault: south stalls for 0.300s
+        3.000s  north finds no heartbeat, and sends stop order 1
+        3.000s  north has its order on a majority of the disks, and waits
+       14.004s  north takes control of the room
+       59.500s  fault: north stalls for 20.000s
+       60.000s  south is asked to take the room
+       60.300s  south sends handover order 2
+       60.300s  south has its order on a majority of the disks, and waits
+       65.000s  north is reset by its watchdog for not checking a majority of the disks
+       71.304s  south takes control of the room
+       95.000s  north boots
+      110.000s  fault: north stalls for 2.000s
+      110.500s  north is asked to take the room
+      111.500s  north is asked to take the room
+      112.000s  north sends handover order 3
+      112.000s  north has its order on a majority of the disks, and waits
+      112.300s  south hands over the room
+      113.000s  north takes control of the room
+
+    Ownership
+       14.004s  to   65.000s  (50.996s)  north
+       71.304s  to  112.300s  (40.996s)  south
+      113.000s  to  120.000s   (7.000s)  north
+
+    Handovers
+       60.000s  south took control at 71.304s, after the full wait
+      110.500s  north took control at 113.000s
+      111.500s  north ignored the request
+
+    Resets
+      65.000s  north is reset by its watchdog for not checking a majority of the disks
+
+    Gaps in monitoring
+        0.000s  to   14.004s  (14.004s)
+       59.500s  to   71.304s  (11.804s)
+      112.300s  to  113.000s   (0.700s)
+
+    The room was unmonitored for 26.508s of 120.000s.
+    """
+  expect_report(input, report)
+}
+
+test "an owner that finds the order on only one disk hands over, but doesn't answer"
+    with scenarios {
+  input = pair + """
+    run 90s
+    at 50s for 1m cut south disk 1
+    at 50s for 1m cut north disk 3
+    at 1m hand-over south
+    """
+  report = """
+    Timeline
+       0.000s  fault: south stalls for 0.300s
+       3.000s  north finds no heartbeat, and sends stop order 1
+       3.000s  north has its order on a majority of the disks, and waits
+      14.004s  north takes control of the room
+      50.000s  fault: south's link to disk 1 is cut for 60.000s
+      50.000s  fault: north's link to disk 3 is cut for 60.000s
+      60.000s  south is asked to take the room
+      60.300s  south sends handover order 2
+      60.300s  south has its order on a majority of the disks, and waits
+      61.000s  north hands over the room
+      71.304s  south takes control of the room
+
+    Ownership
+      14.004s  to  61.000s  (46.996s)  north
+      71.304s  to  90.000s  (18.696s)  south
+
+    Handovers
+      60.000s  south took control at 71.304s, after the full wait
+
+    Resets
+      none
+
+    Gaps in monitoring
+       0.000s  to  14.004s  (14.004s)
+      61.000s  to  71.304s  (10.304s)
+
+    The room was unmonitored for 24.308s of 90.000s.
+    """
+  expect_report(input, report)
+}
+
+test "a request may be outbid, ignored by the owner, or overtaken by the end of the run"
+    with scenarios {
+  input = trio + """
+    run 90s
+    at 60.1s hand-over south
+    at 60.1s hand-over east
+    at 70.1s hand-over east
+    at 89.5s hand-over north
+    """
+  report = """
+    Timeline
+       0.000s  fault: south stalls for 0.300s
+       0.000s  fault: east stalls for 0.600s
+       3.000s  north finds no heartbeat, and sends stop order 1
+       3.000s  north has its order on a majority of the disks, and waits
+      14.004s  north takes control of the room
+      60.100s  south is asked to take the room
+      60.100s  east is asked to take the room
+      60.300s  south sends handover order 2
+      60.300s  south has its order on a majority of the disks, and waits
+      60.600s  east sends handover order 3
+      60.600s  east has its order on a majority of the disks, and waits
+      61.000s  north hands over the room
+      61.300s  south gives way to a higher order
+      61.600s  east takes control of the room
+      70.100s  east is asked to take the room
+      89.500s  north is asked to take the room
+
+    Ownership
+      14.004s  to  61.000s  (46.996s)  north
+      61.600s  to  90.000s  (28.400s)  east
+
+    Handovers
+      60.100s  south was outbid
+      60.100s  east took control at 61.600s
+      70.100s  east ignored the request
+      89.500s  north was still trying
+
+    Resets
+      none
+
+    Gaps in monitoring
+       0.000s  to  14.004s  (14.004s)
+      61.000s  to  61.600s   (0.600s)
+
+    The room was unmonitored for 14.604s of 90.000s.
+    """
+  expect_report(input, report)
+}
+
+test "a server that goes down drops its handover, and ignores a request while it's down"
+    with scenarios {
+  input = trio + """
+    run 90s
+    at 1m hand-over south
+    at 60.8s for 1m power-off south
+    at 80.5s hand-over south
+    at 90s hand-over south
+    """
+  report = """
+    Timeline
+       0.000s  fault: south stalls for 0.300s
+       0.000s  fault: east stalls for 0.600s
+       3.000s  north finds no heartbeat, and sends stop order 1
+       3.000s  north has its order on a majority of the disks, and waits
+      14.004s  north takes control of the room
+      60.000s  south is asked to take the room
+      60.300s  south sends handover order 2
+      60.300s  south has its order on a majority of the disks, and waits
+      60.800s  fault: south loses power for 60.000s
+      61.000s  north hands over the room
+      64.600s  east finds no heartbeat, and sends stop order 3
+      64.600s  east has its order on a majority of the disks, and waits
+      75.604s  east takes control of the room
+      80.500s  south is asked to take the room
+
+    Ownership
+      14.004s  to  61.000s  (46.996s)  north
+      75.604s  to  90.000s  (14.396s)  east
+
+    Handovers
+      60.000s  south went down first
+      80.500s  south ignored the request
+
+    Resets
+      none
+
+    Gaps in monitoring
+       0.000s  to  14.004s  (14.004s)
+      61.000s  to  75.604s  (14.604s)
+
+    The room was unmonitored for 28.608s of 90.000s.
+    """
+  expect_report(input, report)
+}
+
+test "a request that falls with a power cut comes in the order of their lines" with scenarios {
+  (lines, outcome) = each(
+    ("at 1m hand-over south\nat 1m for 1s power-off south", "went down first"),
+    ("at 1m for 1s power-off south\nat 1m hand-over south", "ignored the request"),
+  )
+
+  with_tool(() => {
+    expect rows_under("Handovers", run_command("", input: "{pair}run 2m\n{lines}").stdout)
+      == ["60.000s south {outcome}"]
+  })
+}
+
+test "a reset drops the request that a stalled standby held" with scenarios {
+  input = "{pair}run 3m\nat 59s for 20s stall south\nat 1m hand-over south"
+  with_tool(() => {
+    expect rows_under("Handovers", run_command("", input: input).stdout)
+      == ["60.000s south went down first"]
+    expect later_gaps(input).is_empty()
+  })
+}
+
+test "a request at the end of the run never happens, and gets no section" with scenarios {
+  with_tool(() => {
+    expect run_command("", input: "{pair}run 1m\nat 1m hand-over south")
+      == run_command("", input: "{pair}run 1m")
+  })
+}
 
 // Whether these events leave the server up, as a standby, and holding no request.
 fn is_free(events: [(Int, Event)], id: ServerId) -> Bool {
@@ -57,138 +337,4 @@ test "each request has one outcome, which is the one that the timeline shows" (s
   expect history.handovers.all == expected
   expect expected.size
     == scenario.faults.count(fault => fault.kind is :hand_over(_) and fault.at < scenario.length)
-}
-
-type Seat = Int where 0 <= it < 4
-type Tilt = Int where -1 <= it <= 1
-type Phase = Int where 0 <= it <= 1100
-type Onset = Int where 0 <= it <= 60_000
-type Harm = cut | lose | repeat | delay(Onset)
-
-// Without `lasts`, it goes on to the end of the run.
-data Flaw { at: Onset, lasts: Onset?, harm: Harm, server: Seat? }
-type Flaws = List<Flaw> where it.size <= 6
-
-// The default timings, and one bad disk. Each server starts to check the disks at its own time.
-data Site { spares: Seat, tilts: [Tilt; 4], phases: [Phase; 4], disk: DiskId, flaws: Flaws }
-
-const run_length = 80_000
-
-fn Harm.effect(self) -> Effect {
-  match self {
-    :cut => :lose(100)
-    :lose => :lose(50)
-    :repeat => :repeat(100)
-    :delay(extra) => :delay(extra)
-  }
-}
-
-fn Site.scenario(self) -> Scenario {
-  count = 2 + @spares % 3
-  late_starts =
-    List.filled_by(count, id => Fault { at: 0, kind: :stall(id), lasts: 1 + @phases[id] })
-  flaws = @flaws.map(flaw => {
-    links = Links { server: flaw.server.map(seat => seat % count), disk: @disk }
-    Fault {
-      at: flaw.at,
-      kind: :trouble(links, flaw.harm.effect()),
-      lasts: 1 + (flaw.lasts else run_length),
-    }
-  })
-
-  Scenario {
-    names: List.filled_by(count, id => "s{id}"),
-    clocks: List.filled_by(count, id => @tilts[id] * Limits {}.drift),
-    settings: Settings(Limits {}, Pace {}),
-    latency: Latency {},
-    boot_time: 30_000,
-    length: run_length,
-    faults: late_starts + flaws,
-  }
-}
-
-test "with one bad disk at most, each handover resets nobody and its gap is under 2.1s" (
-  site: Site,
-  turns: [(Seat, Phase); 10],
-  seed: Int,
-) {
-  var scenario = site.scenario()
-  count = scenario.names.size
-  [first] = run(scenario, seed).ownerships else panic("a bad disk interrupted the owner")
-  var owners: List<ServerId> = [first.owner]
-  for turn, (seat, phase) in turns {
-    next = (owners[turn] + 1 + seat % (count - 1)) % count
-    scenario.faults.push(Fault {
-      at: 20_000 + 5000 * turn + phase,
-      kind: :hand_over(next),
-      lasts: 0,
-    })
-
-    owners.push(next)
-  }
-
-  history = run(scenario, seed)
-  expect history.ownerships.map(held => held.owner) == owners
-  expect history.handovers.all.all(handover => handover.outcome is :took_control(_, false))
-  expect not history.events.any(((_, event)) => event is :reset(_, _))
-  expect history.gaps[1..].all(gap => gap.length() < 2100)
-}
-
-// An earlier bid among four servers, whose sender loses power as soon as it has sent its orders.
-// Most or all of them are lost, except on the bad disk. From then on, only the sender and one
-// witness reach that disk, so nobody first reads an old order during a later handover.
-data Misfire { server: Seat, witness: Seat, is_handover: Bool, is_lost: Bool }
-
-fn Misfire.spoil(self, take scenario: Scenario, bad: DiskId, seed: Int) -> Scenario {
-  [held] = run(scenario, seed).ownerships else panic("nothing interrupts the owner")
-  scenario.faults.push(
-    if @is_handover {
-      Fault { at: 20_000, kind: :hand_over((held.owner + 1 + @server % 3) % 4), lasts: 0 }
-    } else {
-      Fault { at: 20_000, kind: :stall(held.owner), lasts: 3500 }
-    }
-  )
-
-  for (at, event) in run(scenario, seed).events {
-    :became(sender, :ordering(_)) = event else continue
-    if at < 20_000 { continue }
-    for disk in 0..3 {
-      loss = Effect.lose(if @is_lost { 100 } else { 70 })
-      kind = FaultKind.trouble(Links { server: sender, disk }, loss)
-      if disk != bad { scenario.faults.push(Fault { at, kind, lasts: 1 }) }
-    }
-
-    for server in 0..4 {
-      if server == sender or server == @witness { continue }
-      kind = FaultKind.trouble(Links { server, disk: bad }, :lose(100))
-      scenario.faults.push(Fault { at, kind, lasts: scenario.length })
-    }
-
-    scenario.faults.push(Fault { at: at + 1, kind: :power_cut(sender), lasts: 1 })
-    break
-  }
-
-  scenario
-}
-
-test "long after a bid has failed, a handover resets nobody and its gap is under 2.1s" (
-  site: Site,
-  misfire: Misfire,
-  seed: Int,
-) {
-  asked_at = 200_000
-  calm = Scenario { ..Site { ..site, spares: 2, flaws: [] }.scenario(), length: 220_000 }
-  var scenario = misfire.spoil(calm, site.disk, seed)
-  before = run(scenario, seed)
-  expect before.gaps.all(gap => gap.to < asked_at)
-  owner = before.ownerships.last()?.owner else panic("monitoring resumes")
-  next = (owner + each(1..4)) % 4
-  scenario.faults.push(Fault { at: asked_at, kind: :hand_over(next), lasts: 0 })
-
-  history = run(scenario, seed)
-  expect history.handovers.all.last()?.outcome is some(:took_control(_, false))
-  expect history.ownerships.map(held => held.owner)
-    == before.ownerships.map(held => held.owner) + [next]
-  expect history.events.all(((time, event)) => time < asked_at or event is not :reset(_, _))
-  expect history.unmonitored() - before.unmonitored() < 2100
 }

@@ -134,341 +134,6 @@ test "the maintenance run gives what README.md shows" with scenarios {
   })
 }
 
-// Handovers.
-
-test "an owner hands over the room when a standby is asked to take it, and isn't reset"
-    with scenarios {
-  input = "{exact}run 1m\nat 20.5s hand-over south"
-  with_tool(() => {
-    expect rows_under("Timeline", run_command("", input: input).stdout)[5..] == [
-      "20.500s south is asked to take the room",
-      "21.000s south sends handover order 2",
-      "21.000s south has its order on a majority of the disks, and waits",
-      "22.000s north hands over the room",
-      "23.000s south takes control of the room",
-    ]
-  })
-}
-
-test "the room is handed over and back, with a short gap and no reset, even with a disk dead"
-    with scenarios {
-  input = trio + """
-    run 4m
-    at 1m hand-over south
-    at 70s for 1m power-off north
-    at 170s for 1m cut disk 2
-    at 180.1s hand-over north
-    """
-  report = """
-    Timeline
-        0.000s  fault: south stalls for 0.300s
-        0.000s  fault: east stalls for 0.600s
-        3.000s  north finds no heartbeat, and sends stop order 1
-        3.000s  north has its order on a majority of the disks, and waits
-       14.004s  north takes control of the room
-       60.000s  south is asked to take the room
-       60.300s  south sends handover order 2
-       60.300s  south has its order on a majority of the disks, and waits
-       61.000s  north hands over the room
-       61.300s  south takes control of the room
-       70.000s  fault: north loses power for 60.000s
-      160.000s  north boots
-      170.000s  fault: each link to disk 2 is cut for 60.000s
-      180.100s  north is asked to take the room
-      181.000s  north sends handover order 3
-      181.000s  north has its order on a majority of the disks, and waits
-      181.300s  south hands over the room
-      182.000s  north takes control of the room
-
-    Ownership
-       14.004s  to   61.000s   (46.996s)  north
-       61.300s  to  181.300s  (120.000s)  south
-      182.000s  to  240.000s   (58.000s)  north
-
-    Handovers
-       60.000s  south took control at 61.300s
-      180.100s  north took control at 182.000s
-
-    Resets
-      none
-
-    Gaps in monitoring
-        0.000s  to   14.004s  (14.004s)
-       61.000s  to   61.300s   (0.300s)
-      181.300s  to  182.000s   (0.700s)
-
-    The room was unmonitored for 15.004s of 240.000s.
-    """
-  expect_report(input, report)
-}
-
-test "an absent server costs the full wait, unless it boots in time to answer" with scenarios {
-  input = trio + """
-    run 3m
-    at 40.7s for 1m power-off east
-    at 1m hand-over south
-    at 126.1s hand-over north
-    """
-  report = """
-    Timeline
-        0.000s  fault: south stalls for 0.300s
-        0.000s  fault: east stalls for 0.600s
-        3.000s  north finds no heartbeat, and sends stop order 1
-        3.000s  north has its order on a majority of the disks, and waits
-       14.004s  north takes control of the room
-       40.700s  fault: east loses power for 60.000s
-       60.000s  south is asked to take the room
-       60.300s  south sends handover order 2
-       60.300s  south has its order on a majority of the disks, and waits
-       61.000s  north hands over the room
-       71.304s  south takes control of the room
-      126.100s  north is asked to take the room
-      127.000s  north sends handover order 3
-      127.000s  north has its order on a majority of the disks, and waits
-      127.300s  south hands over the room
-      130.700s  east boots
-      131.000s  north takes control of the room
-
-    Ownership
-       14.004s  to   61.000s  (46.996s)  north
-       71.304s  to  127.300s  (55.996s)  south
-      131.000s  to  180.000s  (49.000s)  north
-
-    Handovers
-       60.000s  south took control at 71.304s, after the full wait
-      126.100s  north took control at 131.000s
-
-    Resets
-      none
-
-    Gaps in monitoring
-        0.000s  to   14.004s  (14.004s)
-       61.000s  to   71.304s  (10.304s)
-      127.300s  to  131.000s   (3.700s)
-
-    The room was unmonitored for 28.008s of 180.000s.
-    """
-  expect_report(input, report)
-}
-
-test "a stalled owner costs the full wait, and a stalled standby holds one request" with scenarios {
-  input = pair + """
-    run 2m
-    at 59.5s for 20s stall north
-    at 1m hand-over south
-    at 110s for 2s stall north
-    at 110.5s hand-over north
-    at 111.5s hand-over north
-    """
-  report = """
-    Timeline
-        0.000s  fault: south stalls for 0.300s
-        3.000s  north finds no heartbeat, and sends stop order 1
-        3.000s  north has its order on a majority of the disks, and waits
-       14.004s  north takes control of the room
-       59.500s  fault: north stalls for 20.000s
-       60.000s  south is asked to take the room
-       60.300s  south sends handover order 2
-       60.300s  south has its order on a majority of the disks, and waits
-       65.000s  north is reset by its watchdog for not checking a majority of the disks
-       71.304s  south takes control of the room
-       95.000s  north boots
-      110.000s  fault: north stalls for 2.000s
-      110.500s  north is asked to take the room
-      111.500s  north is asked to take the room
-      112.000s  north sends handover order 3
-      112.000s  north has its order on a majority of the disks, and waits
-      112.300s  south hands over the room
-      113.000s  north takes control of the room
-
-    Ownership
-       14.004s  to   65.000s  (50.996s)  north
-       71.304s  to  112.300s  (40.996s)  south
-      113.000s  to  120.000s   (7.000s)  north
-
-    Handovers
-       60.000s  south took control at 71.304s, after the full wait
-      110.500s  north took control at 113.000s
-      111.500s  north ignored the request
-
-    Resets
-      65.000s  north is reset by its watchdog for not checking a majority of the disks
-
-    Gaps in monitoring
-        0.000s  to   14.004s  (14.004s)
-       59.500s  to   71.304s  (11.804s)
-      112.300s  to  113.000s   (0.700s)
-
-    The room was unmonitored for 26.508s of 120.000s.
-    """
-  expect_report(input, report)
-}
-
-test "a request may be outbid, ignored by the owner, or overtaken by the end of the run"
-    with scenarios {
-  input = trio + """
-    run 90s
-    at 60.1s hand-over south
-    at 60.1s hand-over east
-    at 70.1s hand-over east
-    at 89.5s hand-over north
-    """
-  report = """
-    Timeline
-       0.000s  fault: south stalls for 0.300s
-       0.000s  fault: east stalls for 0.600s
-       3.000s  north finds no heartbeat, and sends stop order 1
-       3.000s  north has its order on a majority of the disks, and waits
-      14.004s  north takes control of the room
-      60.100s  south is asked to take the room
-      60.100s  east is asked to take the room
-      60.300s  south sends handover order 2
-      60.300s  south has its order on a majority of the disks, and waits
-      60.600s  east sends handover order 3
-      60.600s  east has its order on a majority of the disks, and waits
-      61.000s  north hands over the room
-      61.300s  south gives way to a higher order
-      61.600s  east takes control of the room
-      70.100s  east is asked to take the room
-      89.500s  north is asked to take the room
-
-    Ownership
-      14.004s  to  61.000s  (46.996s)  north
-      61.600s  to  90.000s  (28.400s)  east
-
-    Handovers
-      60.100s  south was outbid
-      60.100s  east took control at 61.600s
-      70.100s  east ignored the request
-      89.500s  north was still trying
-
-    Resets
-      none
-
-    Gaps in monitoring
-       0.000s  to  14.004s  (14.004s)
-      61.000s  to  61.600s   (0.600s)
-
-    The room was unmonitored for 14.604s of 90.000s.
-    """
-  expect_report(input, report)
-}
-
-test "a server that goes down drops its handover, and ignores a request while it's down"
-    with scenarios {
-  input = trio + """
-    run 90s
-    at 1m hand-over south
-    at 60.8s for 1m power-off south
-    at 80.5s hand-over south
-    at 90s hand-over south
-    """
-  report = """
-    Timeline
-       0.000s  fault: south stalls for 0.300s
-       0.000s  fault: east stalls for 0.600s
-       3.000s  north finds no heartbeat, and sends stop order 1
-       3.000s  north has its order on a majority of the disks, and waits
-      14.004s  north takes control of the room
-      60.000s  south is asked to take the room
-      60.300s  south sends handover order 2
-      60.300s  south has its order on a majority of the disks, and waits
-      60.800s  fault: south loses power for 60.000s
-      61.000s  north hands over the room
-      64.600s  east finds no heartbeat, and sends stop order 3
-      64.600s  east has its order on a majority of the disks, and waits
-      75.604s  east takes control of the room
-      80.500s  south is asked to take the room
-
-    Ownership
-      14.004s  to  61.000s  (46.996s)  north
-      75.604s  to  90.000s  (14.396s)  east
-
-    Handovers
-      60.000s  south went down first
-      80.500s  south ignored the request
-
-    Resets
-      none
-
-    Gaps in monitoring
-       0.000s  to  14.004s  (14.004s)
-      61.000s  to  75.604s  (14.604s)
-
-    The room was unmonitored for 28.608s of 90.000s.
-    """
-  expect_report(input, report)
-}
-
-test "an owner that finds the order on only one disk hands over, but doesn't answer"
-    with scenarios {
-  input = pair + """
-    run 90s
-    at 50s for 1m cut south disk 1
-    at 50s for 1m cut north disk 3
-    at 1m hand-over south
-    """
-  report = """
-    Timeline
-       0.000s  fault: south stalls for 0.300s
-       3.000s  north finds no heartbeat, and sends stop order 1
-       3.000s  north has its order on a majority of the disks, and waits
-      14.004s  north takes control of the room
-      50.000s  fault: south's link to disk 1 is cut for 60.000s
-      50.000s  fault: north's link to disk 3 is cut for 60.000s
-      60.000s  south is asked to take the room
-      60.300s  south sends handover order 2
-      60.300s  south has its order on a majority of the disks, and waits
-      61.000s  north hands over the room
-      71.304s  south takes control of the room
-
-    Ownership
-      14.004s  to  61.000s  (46.996s)  north
-      71.304s  to  90.000s  (18.696s)  south
-
-    Handovers
-      60.000s  south took control at 71.304s, after the full wait
-
-    Resets
-      none
-
-    Gaps in monitoring
-       0.000s  to  14.004s  (14.004s)
-      61.000s  to  71.304s  (10.304s)
-
-    The room was unmonitored for 24.308s of 90.000s.
-    """
-  expect_report(input, report)
-}
-
-test "a request that falls with a power cut comes in the order of their lines" with scenarios {
-  (lines, outcome) = each(
-    ("at 1m hand-over south\nat 1m for 1s power-off south", "went down first"),
-    ("at 1m for 1s power-off south\nat 1m hand-over south", "ignored the request"),
-  )
-
-  with_tool(() => {
-    expect rows_under("Handovers", run_command("", input: "{pair}run 2m\n{lines}").stdout)
-      == ["60.000s south {outcome}"]
-  })
-}
-
-test "a reset drops the request that a stalled standby held" with scenarios {
-  input = "{pair}run 3m\nat 59s for 20s stall south\nat 1m hand-over south"
-  with_tool(() => {
-    expect rows_under("Handovers", run_command("", input: input).stdout)
-      == ["60.000s south went down first"]
-    expect later_gaps(input).is_empty()
-  })
-}
-
-test "a request at the end of the run never happens, and gets no section" with scenarios {
-  with_tool(() => {
-    expect run_command("", input: "{pair}run 1m\nat 1m hand-over south")
-      == run_command("", input: "{pair}run 1m")
-  })
-}
-
 test "a request for a server that isn't listed exits with 2" with scenarios {
   with_tool(() => {
     expect run_command("", input: "servers north south\nrun 2m\nat 1m hand-over west\n")
@@ -476,101 +141,6 @@ test "a request for a server that isn't listed exits with 2" with scenarios {
         exit_code: 2,
         stderr: "fence: line 3: `west` isn't in a `servers` line above\n",
       }
-  })
-}
-
-// B's order reaches only disk 3, where c alone reads it. It outranks d's, which has the same
-// number.
-test "a handover that failed long ago doesn't slow a later one" with scenarios {
-  input = """
-    servers a b c d
-    latency 1ms 1ms
-    run 4m
-    at 0s for 4m cut a disk 3
-    at 0s for 4m cut d disk 3
-    at 1m hand-over b
-    at 60.124s for 10s cut b disk 1
-    at 60.124s for 10s cut b disk 2
-    at 3m hand-over d
-    """
-  report = """
-    Timeline
-        0.000s  fault: a's link to disk 3 is cut for 240.000s
-        0.000s  fault: d's link to disk 3 is cut for 240.000s
-        3.008s  a finds no heartbeat, and sends stop order 1
-        3.008s  b finds no heartbeat, and sends stop order 1
-        3.008s  c finds no heartbeat, and sends stop order 1
-        3.008s  d finds no heartbeat, and sends stop order 1
-        3.010s  a has its order on a majority of the disks, and waits
-        3.010s  b gives way to a higher order
-        3.010s  c gives way to a higher order
-        3.010s  d gives way to a higher order
-       14.014s  a takes control of the room
-       60.000s  b is asked to take the room
-       60.124s  fault: b's link to disk 1 is cut for 10.000s
-       60.124s  fault: b's link to disk 2 is cut for 10.000s
-       60.124s  b sends handover order 2
-       66.124s  b is reset by its watchdog for not checking a majority of the disks
-       96.124s  b boots
-      180.000s  d is asked to take the room
-      180.364s  d sends handover order 2
-      180.366s  d has its order on a majority of the disks, and waits
-      181.366s  a hands over the room
-      181.368s  d takes control of the room
-
-    Ownership
-       14.014s  to  181.366s  (167.352s)  a
-      181.368s  to  240.000s   (58.632s)  d
-
-    Handovers
-       60.000s  b went down first
-      180.000s  d took control at 181.368s
-
-    Resets
-      66.124s  b is reset by its watchdog for not checking a majority of the disks
-
-    Gaps in monitoring
-        0.000s  to   14.014s  (14.014s)
-      181.366s  to  181.368s   (0.002s)
-
-    The room was unmonitored for 14.016s of 240.000s.
-    """
-  expect_report(input, report)
-}
-
-test "a handover that failed on lossy links doesn't slow one an hour later" with scenarios {
-  input = """
-    servers a b c d
-    run 70m
-    at 73s hand-over b
-    at 73s for 10s lose 75% b
-    at 1h hand-over d
-    """
-  with_tool(() => {
-    expect later_gaps(input) == ["3601.406s to 3601.444s (0.038s)"]
-  })
-}
-
-// With these seeds, b's order reaches c's mailbox but not a's or d's.
-test "a takeover that failed long ago doesn't slow a handover" with scenarios {
-  input = """
-    servers a b c d
-    latency 0s 0s
-    run 4m
-    at 0s for 300ms stall b
-    at 0s for 600ms stall c
-    at 0s for 900ms stall d
-    at 59.5s for 3s stall a
-    at 62.3s for 1ms lose 60% b
-    at 62.301s for 1s power-off b
-    at 3m hand-over d
-    """
-  seed = each(736, 789, 1270, 2006, 2067, 2313, 2666, 2875)
-  with_tool(() => {
-    output = run_command("--seed {seed}", input: input).stdout
-    expect output.contains("b finds no heartbeat, and sends stop order 2")
-    expect output.contains("d sends handover order 2")
-    expect rows_under("Handovers", output) == ["180.000s d took control at 181.900s"]
   })
 }
 
