@@ -38,12 +38,6 @@ pub fn later_gaps(input: Str) -> List<Text> {
   copy rows_under("Gaps in monitoring", run_command("", input: input).stdout)[1..]
 }
 
-// The servers that a run resets, in alphabetical order.
-pub fn reset_servers(input: Str) -> Text {
-  rows = rows_under("Resets", run_command("", input: input).stdout)
-  rows.map(row => "{row.words().list()[1]}").sorted().join(" ")
-}
-
 // A time as the report shows it.
 pub fn stamp(milliseconds: Int) -> Text { "{(F64(milliseconds) / 1000.0).to_fixed(3)}s" }
 
