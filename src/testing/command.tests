@@ -1,6 +1,7 @@
 // Helpers for the tests that run the real main on a simulated machine, and read what it prints.
 import server/scenarios { CommandResult, run_command }
 import ../main
+import ./timings { Timing, least_promised }
 
 // With exact clocks and an instant network, the times can be worked out by hand.
 pub const exact = "servers north south\ndrift 0ppm\nlatency 0s 0s\n"
@@ -43,4 +44,19 @@ pub fn stamp(milliseconds: Int) -> Text { "{(F64(milliseconds) / 1000.0).to_fixe
 
 pub fn warning_line(setting: Str, value: Str, least: Str) -> Text {
   "fence: warning: {setting} {value} is below {least}, so monitoring may fail even without faults\n"
+}
+
+// What a run should warn of, by the limits under which src/recovery.tests tries the promise.
+pub fn warnings_for(timing: Timing) -> Text {
+  least = least_promised(timing)
+  var warnings = ""
+  if timing.watchdog < least.watchdog {
+    warnings.add(warning_line("watchdog", stamp(timing.watchdog), stamp(least.watchdog)))
+  }
+
+  if timing.silence < least.silence {
+    warnings.add(warning_line("silence", stamp(timing.silence), stamp(least.silence)))
+  }
+
+  warnings
 }

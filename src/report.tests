@@ -1,0 +1,88 @@
+// The printed report, which shows every gap in monitoring (rule 6 in NOTES.md).
+import server/scenarios { CommandResult, run_command }
+import ./disks { Order }
+import ./simulation
+import ./testing/command { exact, rows_under, stamp, warnings_for, with_tool }
+import ./testing/storms { Storm, file_of, storm_length }
+import ./testing/timeline { rooms_from }
+
+test "each kind of fault is described, and an empty section says so" with scenarios {
+  with_tool(() => {
+    for (fault, description) in [
+      ("power-off south", "south loses power"),
+      ("cut north disk 2", "north's link to disk 2 is cut"),
+      ("lose 5% south", "each of south's links loses 5% of packets"),
+      ("repeat 7% disk 3", "each link to disk 3 repeats 7% of packets"),
+      ("delay 20ms", "every link is 0.020s slower"),
+    ] {
+      output = run_command("", input: "{exact}run 2s\nat 1s for 9s {fault}").stdout
+      expect output.contains("  1.000s  fault: {description} for 9.000s\n\nOwnership\n  none\n")
+    }
+  })
+}
+
+// One row for each longest stretch of milliseconds that have the same label, if they have one.
+fn stretches(labels: [Text?]) -> List<Text> {
+  var rows = List<Text>(), from = 0
+  for to in 1..=labels.size {
+    if to < labels.size and labels[to] == labels[from] { continue }
+    if labels[from] is some(label) {
+      rows.push("{stamp(from)} to {stamp(to)} ({stamp(to - from)}){label}")
+    }
+
+    from = to
+  }
+
+  rows
+}
+
+// How an event's row begins, after its time.
+fn gist(event: Event, names: [Text]) -> Text {
+  match event {
+    :fault(Fault { kind: :stall(id), lasts, .. }) => "fault: {names[id]} stalls for {stamp(lasts)}"
+    :fault(Fault { kind: :power_cut(id), .. }) => "fault: {names[id]} loses power"
+    :fault(Fault { kind: :hand_over(id), .. }) => "{names[id]} is asked to take the room"
+    :fault(_) => "fault: "
+    :handed_over(id) => "{names[id]} hands over the room"
+    :became(id, :ordering(Order { round, is_handover: true, .. })) =>
+      "{names[id]} sends handover order {round}"
+    :became(id, :ordering(_)) => "{names[id]} finds no heartbeat"
+    :became(id, :waiting(_, _)) => "{names[id]} has its order on a majority"
+    :became(id, :in_control(_)) => "{names[id]} takes control"
+    :became(id, :standby) => "{names[id]} gives way"
+    :became(id, :stopped) => "{names[id]} reads a stop order, and lets go"
+    :reset(id, :stop_order) => "{names[id]} is reset by its watchdog after a stop order"
+    :reset(id, :missed_checks) => "{names[id]} is reset by its watchdog for not checking"
+    :booted(id) => "{names[id]} boots"
+  }
+}
+
+test "the printed report has every event, owner, reset and gap, and the right total" (storm: Storm)
+    with scenarios {
+  variant = each(storm.variants())
+  scenario = variant.scenario()
+  names = scenario.names
+  events = simulation.run(scenario, storm.seed).events
+  rooms = rooms_from(events, names.size, storm_length)
+  with_tool(() => {
+    printed = run_command("--seed {storm.seed}", input: file_of(scenario))
+    output = printed.stdout
+    expect printed == CommandResult { stdout: output, stderr: warnings_for(variant.timing) }
+    expect output.lines()[0].ends_with("takeover wait is {stamp(scenario.settings.takeover_wait)}.")
+
+    rows = rows_under("Timeline", output)
+    expect rows.size == events.size
+    for at, (time, event) in events {
+      expect rows[at].starts_with("{stamp(time)} {gist(event, names)}")
+    }
+
+    expect rows_under("Resets", output) == rows.filter(row => row.contains(" is reset "))
+    expect rows_under("Ownership", output)
+      == stretches(rooms.map(room => room.owner.map(id => " {names[id]}")))
+    expect rows_under("Gaps in monitoring", output)
+      == stretches(rooms.map(room => if room.is_monitored { none } else { "" }))
+
+    total = stamp(rooms.count(room => not room.is_monitored))
+    expect output.ends_with("\n\nThe room was unmonitored for {total} of {stamp(storm_length)}.\n")
+  })
+}
