@@ -288,6 +288,60 @@ test "a request at the end of the run never happens, and gets no section" with s
   })
 }
 
+// B boots and uses the same number again, and the answers of a and c are still on the disks.
+test "an answer from a failed handover counts for the next, though its server is down"
+    with scenarios {
+  input = """
+    servers a b c
+    latency 0s 0s
+    run 90s
+    boot-time 500ms
+    at 0s for 300ms stall b
+    at 0s for 600ms stall c
+    at 1m hand-over b
+    at 61.1s for 100ms power-off b
+    at 61.5s for 1h power-off c
+    at 62s hand-over b
+    """
+  report = """
+    Timeline
+       0.000s  fault: b stalls for 0.300s
+       0.000s  fault: c stalls for 0.600s
+       3.000s  a finds no heartbeat, and sends stop order 1
+       3.000s  a has its order on a majority of the disks, and waits
+      14.004s  a takes control of the room
+      60.000s  b is asked to take the room
+      60.300s  b sends handover order 2
+      60.300s  b has its order on a majority of the disks, and waits
+      61.000s  a hands over the room
+      61.100s  fault: b loses power for 0.100s
+      61.500s  fault: c loses power for 3600.000s
+      61.700s  b boots
+      62.000s  b is asked to take the room
+      62.700s  b sends handover order 2
+      62.700s  b has its order on a majority of the disks, and waits
+      62.700s  b takes control of the room
+
+    Ownership
+      14.004s  to  61.000s  (46.996s)  a
+      62.700s  to  90.000s  (27.300s)  b
+
+    Handovers
+      60.000s  b went down first
+      62.000s  b took control at 62.700s
+
+    Resets
+      none
+
+    Gaps in monitoring
+       0.000s  to  14.004s  (14.004s)
+      61.000s  to  62.700s   (1.700s)
+
+    The room was unmonitored for 15.704s of 90.000s.
+    """
+  expect_report(input, report)
+}
+
 // Whether these events leave the server up, as a standby, and holding no request.
 fn is_free(events: [(Int, Event)], id: ServerId) -> Bool {
   for (_, event) in reverse events {

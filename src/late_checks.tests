@@ -249,5 +249,5 @@ test "a standby whose watchdog has fired doesn't bid, however promptly it checks
 
     The room was unmonitored for 33.016s of 120.000s.
     """
-  expect_report(input, report, wait: "30.006s")
+  expect_report(input, report, reset_time: "30.006s")
 }

@@ -1,6 +1,6 @@
 // The command itself: its arguments, its streams and its exit codes.
 import server/scenarios { CommandResult, run_command, write_file }
-import ./testing/command { exact, with_tool }
+import ./testing/command { exact, expect_report, with_opening, with_tool }
 
 const stall_report = """
   The worst-case reset time is 11.000s, and the takeover wait is 11.000s.
@@ -38,6 +38,100 @@ test "it prints ownership, resets and gaps" with scenarios {
   stall = "{exact}run 1m\nat 20.5s for 4s stall north\n"
   scenarios.run(main, autostart: false, files: [("stall", stall.bytes)], () => {
     expect run_command("stall") == CommandResult { stdout: stall_report }
+  })
+}
+
+test "a run follows all of its settings, with its clocks at the ends of the drift" with scenarios {
+  input = """
+    servers a b
+    latency 2ms 2ms
+    run 1m
+    drift 100000ppm
+    clock a -100000ppm
+    clock b +100000ppm
+    watchdog 2s
+    reset-delay 0s
+    check-every 400ms
+    silence 1.5s
+    takeover-wait 6s
+    boot-time 5s
+    at 10s for 40s repeat 100% disk 1
+    at 20s for 10s delay 200ms b
+    at 22s for 2s delay 1.5s b
+    """
+  report = """
+    Timeline
+       1.476s  b finds no heartbeat, and sends stop order 1
+       1.480s  b has its order on a majority of the disks, and waits
+       6.935s  b takes control of the room
+      10.000s  fault: each link to disk 1 repeats 100% of packets for 40.000s
+      20.000s  fault: each of b's links is 0.200s slower for 10.000s
+      22.000s  fault: each of b's links is 1.500s slower for 2.000s
+      23.801s  a finds no heartbeat, and sends stop order 2
+      23.805s  a has its order on a majority of the disks, and waits
+      24.003s  b is reset by its watchdog for not checking a majority of the disks
+      29.003s  b boots
+      30.472s  a takes control of the room
+
+    Ownership
+       6.935s  to  24.003s  (17.068s)  b
+      30.472s  to  60.000s  (29.528s)  a
+
+    Resets
+      24.003s  b is reset by its watchdog for not checking a majority of the disks
+
+    Gaps in monitoring
+       0.000s  to   6.935s  (6.935s)
+      24.003s  to  30.472s  (6.469s)
+
+    The room was unmonitored for 13.404s of 60.000s.
+    """
+  expect_report(input, report, reset_time: "4.891s", wait: "6.000s")
+}
+
+test "it reads a file with comments, whose servers are named like a disk and an amount"
+    with scenarios {
+  input = """
+    # Servers may be named like a disk or an amount.
+
+    servers disk 2s
+    latency 1ms 1ms
+    run 2m  # Two minutes.
+    at 20s for 10s delay 1s 2s
+    at 40s for 5s lose 100% disk disk 2
+    at 1m for 10s cut disk
+    """
+  report = """
+    Timeline
+       3.008s  disk finds no heartbeat, and sends stop order 1
+       3.008s  2s finds no heartbeat, and sends stop order 1
+       3.010s  disk has its order on a majority of the disks, and waits
+       3.010s  2s gives way to a higher order
+      14.014s  disk takes control of the room
+      20.000s  fault: each of 2s's links is 1.000s slower for 10.000s
+      40.000s  fault: disk's link to disk 2 is cut for 5.000s
+      60.000s  fault: each of disk's links is cut for 10.000s
+      63.116s  2s finds no heartbeat, and sends stop order 2
+      63.118s  2s has its order on a majority of the disks, and waits
+      65.122s  disk is reset by its watchdog for not checking a majority of the disks
+      74.122s  2s takes control of the room
+      95.122s  disk boots
+
+    Ownership
+      14.014s  to   65.122s  (51.108s)  disk
+      74.122s  to  120.000s  (45.878s)  2s
+
+    Resets
+      65.122s  disk is reset by its watchdog for not checking a majority of the disks
+
+    Gaps in monitoring
+       0.000s  to  14.014s  (14.014s)
+      65.122s  to  74.122s   (9.000s)
+
+    The room was unmonitored for 23.014s of 120.000s.
+    """
+  scenarios.run(main, autostart: false, files: [("plans/odd.txt", input.bytes)], () => {
+    expect run_command("--seed 9 plans/odd.txt") == CommandResult { stdout: with_opening(report) }
   })
 }
 
@@ -84,6 +178,24 @@ test "a line with a word missing is told its form, and standby-watchdog is named
   with_tool(() => {
     expect run_command("", input: "servers a b\nrun 1m\n{line}\n")
       == CommandResult { exit_code: 2, stderr: "fence: line 3: {message}\n" }
+  })
+}
+
+test "an amount that is missing or too large, or a clock that is given twice, exits with 2"
+    with scenarios {
+  (lines, message) = each(
+    (
+      "at 20s for 2s lose a",
+      "line 3: expected `at TIME for TIME lose N% LINKS`, where LINKS is nothing, `SERVER`, "
+        + "`disk N` or `SERVER disk N`",
+    ),
+    ("at 20s for 2s lose 101% a", "line 3: expected 0% to 100%, but found `101%`"),
+    ("clock a 5ppm\nclock b 5ppm\nclock a 6ppm", "line 5: `clock a` is given twice"),
+  )
+
+  with_tool(() => {
+    expect run_command("", input: "servers a b\nrun 1m\n{lines}\n")
+      == CommandResult { exit_code: 2, stderr: "fence: {message}\n" }
   })
 }
 

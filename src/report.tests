@@ -2,7 +2,7 @@
 import server/scenarios { CommandResult, run_command }
 import ./disks { Order }
 import ./simulation
-import ./testing/command { exact, rows_under, stamp, warnings_for, with_tool }
+import ./testing/command { exact, expect_report, rows_under, stamp, warnings_for, with_tool }
 import ./testing/storms { Storm, file_of, storm_length }
 import ./testing/timeline { rooms_from }
 
@@ -19,6 +19,55 @@ test "each kind of fault is described, and an empty section says so" with scenar
       expect output.contains("  1.000s  fault: {description} for 9.000s\n\nOwnership\n  none\n")
     }
   })
+}
+
+test "a stall of a server that is down is listed but does nothing, and a late fault is left out"
+    with scenarios {
+  input = """
+    servers a b
+    latency 1ms 1ms
+    run 3m
+    at 1m for 6s cut
+    at 90s for 10m stall a
+    at 90s for 10m stall b
+    at 3m for 1m power-off a
+    at 5m for 1m cut
+    """
+  report = """
+    Timeline
+        3.008s  a finds no heartbeat, and sends stop order 1
+        3.008s  b finds no heartbeat, and sends stop order 1
+        3.010s  a has its order on a majority of the disks, and waits
+        3.010s  b gives way to a higher order
+       14.014s  a takes control of the room
+       60.000s  fault: every link is cut for 6.000s
+       65.122s  a is reset by its watchdog for not checking a majority of the disks
+       65.122s  b is reset by its watchdog for not checking a majority of the disks
+       90.000s  fault: a stalls for 600.000s
+       90.000s  fault: b stalls for 600.000s
+       95.122s  a boots
+       95.122s  b boots
+       98.130s  a finds no heartbeat, and sends stop order 2
+       98.130s  b finds no heartbeat, and sends stop order 2
+       98.132s  a has its order on a majority of the disks, and waits
+       98.132s  b gives way to a higher order
+      109.136s  a takes control of the room
+
+    Ownership
+       14.014s  to   65.122s  (51.108s)  a
+      109.136s  to  180.000s  (70.864s)  a
+
+    Resets
+      65.122s  a is reset by its watchdog for not checking a majority of the disks
+      65.122s  b is reset by its watchdog for not checking a majority of the disks
+
+    Gaps in monitoring
+       0.000s  to   14.014s  (14.014s)
+      65.122s  to  109.136s  (44.014s)
+
+    The room was unmonitored for 58.028s of 180.000s.
+    """
+  expect_report(input, report)
 }
 
 // One row for each longest stretch of milliseconds that have the same label, if they have one.

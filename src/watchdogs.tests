@@ -172,5 +172,46 @@ test "the standby-watchdog may equal the watchdog" with scenarios {
 
     The room was unmonitored for 10.003s of 60.000s.
     """
-  expect_report(input, report, wait: "7.003s")
+  expect_report(input, report, reset_time: "7.003s")
+}
+
+test "a hung standby leaves a gap until its watchdog has fired and it has booted and taken over"
+    with scenarios {
+  input = """
+    servers a b
+    latency 1ms 1ms
+    run 15m
+    standby-watchdog 10m
+    at 50s for 15m stall b
+    at 1m for 1h power-off a
+    """
+  report = """
+    Timeline
+        3.008s  a finds no heartbeat, and sends stop order 1
+        3.008s  b finds no heartbeat, and sends stop order 1
+        3.010s  a has its order on a majority of the disks, and waits
+        3.010s  b gives way to a higher order
+       14.014s  a takes control of the room
+       50.000s  fault: b stalls for 900.000s
+       60.000s  fault: a loses power for 3600.000s
+      650.102s  b is reset by its watchdog for not checking a majority of the disks
+      680.102s  b boots
+      683.110s  b finds no heartbeat, and sends stop order 2
+      683.112s  b has its order on a majority of the disks, and waits
+      694.116s  b takes control of the room
+
+    Ownership
+       14.014s  to   60.000s   (45.986s)  a
+      694.116s  to  900.000s  (205.884s)  b
+
+    Resets
+      650.102s  b is reset by its watchdog for not checking a majority of the disks
+
+    Gaps in monitoring
+       0.000s  to   14.014s   (14.014s)
+      60.000s  to  694.116s  (634.116s)
+
+    The room was unmonitored for 648.130s of 900.000s.
+    """
+  expect_report(input, report)
 }

@@ -18,11 +18,17 @@ pub const trio = "servers north south east\nlatency 0s 0s\nat 0s for 300ms stall
 
 pub fn with_tool(scene: fn()) { scenarios.run(main.main, autostart: false, scene) }
 
-// `report` is all that follows the opening line, which gives this wait.
-pub fn expect_report(input: Str, report: Str, wait: Str = "11.004s") {
-  opening = "The worst-case reset time is {wait}, and the takeover wait is {wait}.\n\n"
+// The whole output of a run, given all that follows its opening line. The takeover wait is the
+// worst-case reset time, unless it's given.
+pub fn with_opening(report: Str, reset_time: Str = "11.004s", wait: Str? = none) -> Text {
+  "The worst-case reset time is {reset_time}, and the takeover wait is {wait else reset_time}.\n\n"
+    + "{report}\n"
+}
+
+pub fn expect_report(input: Str, report: Str, reset_time: Str = "11.004s", wait: Str? = none) {
+  output = with_opening(report, reset_time, wait)
   with_tool(() => {
-    expect run_command("", input: input) == CommandResult { stdout: "{opening}{report}\n" }
+    expect run_command("", input: input) == CommandResult { stdout: output }
   })
 }
 
