@@ -1,4 +1,5 @@
 import ./network { Links }
+import ./testing/draws { Seat, UpTo }
 import ./timing { Limits, Pace }
 
 fn cluster_of(clocks: [ClockError], limits: Limits = Limits {}, pace: Pace = Pace {}) -> Cluster {
@@ -77,18 +78,22 @@ test "the worst case really happens, and the shortest wait only just outlasts it
 }
 
 type Round = Int where 1 <= it <= 3
-type Seat = Int where 0 <= it < 4
-type Onset = Int where 0 <= it <= 5000
-type Phase = Int where 0 <= it <= 1000
 
 // The order of a bid that failed, as it lands in one mailbox on one disk.
-data Leftover { at: Onset, seat: Seat, disk: DiskId, round: Round, sender: Seat, is_handover: Bool }
+data Leftover {
+  at: UpTo<5000>,
+  seat: Seat,
+  disk: DiskId,
+  round: Round,
+  sender: Seat,
+  is_handover: Bool,
+}
 
 // Server 0 owns the room, and server 3 is asked for it at 19s. Neither first reads any of these
 // orders during the handover, but the other two may.
 test "whatever orders failed bids leave with the standbys, a handover's gap is under 2.1s" (
   leftovers: List<Leftover>,
-  phases: [Phase; 3],
+  phases: [UpTo<1000>; 3],
   dead: DiskId?,
   seed: Int,
 ) {

@@ -6,6 +6,7 @@ import ./network { Links }
 import ./scenario { Fault, FaultKind, Scenario }
 import ./simulation { run }
 import ./testing/command { expect_report, later_gaps, rows_under, steady, with_tool }
+import ./testing/draws { Lasting, UpTo }
 import ./testing/storms { Storm }
 import ./testing/timings { Timing, patient_timing, sound_timing }
 
@@ -135,12 +136,10 @@ test "one bad disk, and any trouble with the standbys, never interrupt a healthy
   expect history.gaps.all(gap => gap.to <= 300)
 }
 
-type Nap = Int where 1 <= it <= 300
-
 // Nobody owns the room yet, so the second server may be about to bid when it's held up.
 test "however long a standby is held up, it never bids against a healthy owner" (
   storm: Storm,
-  lasts: Nap,
+  lasts: Lasting<300>,
 ) {
   timing = Timing { ..sound_timing, extra_watchdog: 150, watchdog: each(20, 50) }
   scenario = Storm { ..storm, timing, blows: [], asks: [] }.scenario()
@@ -155,8 +154,6 @@ test "however long a standby is held up, it never bids against a healthy owner" 
   }
 }
 
-type Lag = Int where 0 <= it <= 2000
-
 // Holds a delay's packets up for this much longer.
 fn prolonged(kind: FaultKind, by: Int) -> FaultKind {
   if kind is :trouble(links, :delay(extra)) { :trouble(links, :delay(extra + by)) } else { kind }
@@ -168,7 +165,7 @@ fn prolonged(kind: FaultKind, by: Int) -> FaultKind {
 test "no standby bids against a healthy owner, whatever heartbeats of earlier bids arrive late" (
   storm: Storm,
   weak: DiskId,
-  lag: Lag,
+  lag: UpTo<2000>,
 ) {
   half = 2500
 

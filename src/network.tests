@@ -67,9 +67,9 @@ test "a lossy link loses about its share, and the rest arrive within the latency
   expect times.is_sorted() and times.first() == 3 and times.last() == 6
 }
 
-type Seat = Int where 0 <= it < 2
+type OneOfTwo = Int where 0 <= it < 2
 type Soon = Int where 0 <= it < 6
-type Step = send(Seat, Soon) | hold(Soon) | drop(Seat) | deliver
+type Step = send(OneOfTwo, Soon) | hold(Soon) | drop(OneOfTwo) | deliver
 
 // The model keeps each packet's time of arrival, its server and whether it's held, in order.
 test "a dropped packet never comes next, and no other is lost or out of order" (steps: List<Step>) {

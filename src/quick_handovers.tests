@@ -6,6 +6,7 @@ import ./network { Effect, Latency, Links }
 import ./scenario { Fault, FaultKind, Scenario }
 import ./simulation { run }
 import ./testing/command { expect_report, later_gaps, rows_under, trio, with_tool }
+import ./testing/draws { Harm, Seat, Tilt, UpTo }
 import ./timing { Limits, Pace, Settings }
 
 test "the room is handed over and back, with a short gap and no reset, even with a disk dead"
@@ -155,29 +156,17 @@ test "a takeover that failed long ago doesn't slow a handover" with scenarios {
   })
 }
 
-type Seat = Int where 0 <= it < 4
-type Tilt = Int where -1 <= it <= 1
-type Phase = Int where 0 <= it <= 1100
-type Onset = Int where 0 <= it <= 60_000
-type Harm = cut | lose | repeat | delay(Onset)
+// When a server first checks the disks, or a request comes, within a little over one round.
+type Phase = UpTo<1100>
 
 // Without `lasts`, it goes on to the end of the run.
-data Flaw { at: Onset, lasts: Onset?, harm: Harm, server: Seat? }
+data Flaw { at: UpTo<60_000>, lasts: UpTo<60_000>?, harm: Harm<0, 60_000>, server: Seat? }
 type Flaws = List<Flaw> where it.size <= 6
 
 // The default timings, and one bad disk. Each server starts to check the disks at its own time.
 data Site { spares: Seat, tilts: [Tilt; 4], phases: [Phase; 4], disk: DiskId, flaws: Flaws }
 
 const run_length = 80_000
-
-fn Harm.effect(self) -> Effect {
-  match self {
-    :cut => :lose(100)
-    :lose => :lose(50)
-    :repeat => :repeat(100)
-    :delay(extra) => :delay(extra)
-  }
-}
 
 fn Site.scenario(self) -> Scenario {
   count = 2 + @spares % 3

@@ -7,6 +7,7 @@ import ./scenario { Fault, FaultKind, Scenario }
 import ./scenario_file { parse }
 import ./simulation { run }
 import ./testing/command { expect_report, pair, rows_under, with_tool }
+import ./testing/draws { UpTo }
 import ./testing/storms { Storm }
 import ./testing/timings { Timing }
 import ./timing { Limits, Settings }
@@ -85,11 +86,9 @@ fn has_standby_timeout(events: [(Int, Event)], id: Int, time: Int, timing: Timin
   true
 }
 
-type Onset = Int where 0 <= it <= 2000
-
 test "a lone cut or stall under a timeout less two rounds resets nobody for not checking" (
   storm: Storm,
-  at: Onset,
+  at: UpTo<2000>,
   weak: DiskId,
 ) {
   // The drawn watchdog is added to two rounds, so that there is some loss for it to ride out.

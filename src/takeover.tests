@@ -5,6 +5,7 @@ import ./network { Latency, Links }
 import ./scenario { Fault, Scenario }
 import ./simulation { run }
 import ./testing/command { later_gaps, steady, with_tool }
+import ./testing/draws { Lasting, Seat, Tilt, UpTo }
 import ./timing { Limits, Pace, Settings }
 
 test "a very slow disk holds up a takeover no more than a dead one" with scenarios {
@@ -38,14 +39,8 @@ test "the late heartbeat of a bid that lost can stretch a gap past 21s" with sce
   with_tool(() => { expect later_gaps(input) == ["14.180s to 35.192s (21.012s)"] })
 }
 
-type Onset = Int where 0 <= it <= 120_000
-type Lasting = Int where 1 <= it <= 120_000
-type Lag = Int where 0 <= it <= 6000
-type Tilt = Int where -1 <= it <= 1
-type Seat = Int where 0 <= it < 4
-
 // Without `lasts`, it goes on to the end of the run.
-data Slowdown { at: Onset, lasts: Lasting?, lag: Lag }
+data Slowdown { at: UpTo<120_000>, lasts: Lasting<120_000>?, lag: UpTo<6000> }
 type Slowdowns = List<Slowdown> where it.size <= 4
 
 // One disk, or one server's link to it, is slow by amounts that may change during the run.
@@ -81,7 +76,7 @@ fn Site.scenario(self, lag_scale: Int, is_contested: Bool) -> Scenario {
 
 test "however slow one disk or link is, the gap after the owner loses power is under 21s" (
   site: Site,
-  owned_for: Onset,
+  owned_for: UpTo<120_000>,
   seed: Int,
 ) {
   var scenario = site.scenario(lag_scale: each(1, 10, 100), is_contested: each(false, true))

@@ -3,21 +3,26 @@
 import ../disks { DiskId }
 import ../network { Links }
 import ../scenario { Fault, FaultKind, Scenario }
+import ./draws { Harm, Lasting, Seat, Tilt, UpTo }
 import ./timings { Timing, patient_timing, sound_timing }
 
-type Onset = Int where 0 <= it <= 2000
-type Lasting = Int where 1 <= it <= 200
-type Tilt = Int where -1 <= it <= 1
-type Seat = Int where 0 <= it < 4
-type Mishap = stall | power_cut | cut | lose | repeat | delay(Lasting)
+type LinkHarm = Harm<1, 200>
 
-data Blow { at: Onset, lasts: Lasting, mishap: Mishap, server: Seat, disk: DiskId?, is_wide: Bool }
+type Mishap =
+  | stall(Seat)
+  | power_cut(Seat)
+  | one_link(Seat, DiskId, LinkHarm)
+  | server_links(Seat, LinkHarm)
+  | disk_links(DiskId, LinkHarm)
+  | every_link(LinkHarm)
+
+data Blow { at: UpTo<2000>, lasts: Lasting<200>, mishap: Mishap }
 
 // Hundreds of repeats at once make millions of packets, so test/run.sh tries those.
 type Blows = List<Blow> where it.size <= 32
 
 // A request for a handover.
-data Ask { at: Onset, server: Seat }
+data Ask { at: UpTo<2000>, server: Seat }
 
 pub data Storm {
   timing: Timing,
@@ -39,7 +44,8 @@ pub fn Storm.variants(self) -> List<Storm> {
 
 pub fn Storm.scenario(self) -> Scenario {
   count = 2 + @spares % 3
-  blows = @blows.map(blow => Fault { at: blow.at, lasts: blow.lasts, kind: blow.kind(count) })
+  blows =
+    @blows.map(blow => Fault { at: blow.at, lasts: blow.lasts, kind: blow.mishap.kind(count) })
   asks = @asks.map(ask => Fault { at: ask.at, lasts: 0, kind: :hand_over(ask.server % count) })
   Scenario {
     names: List.filled_by(count, id => "s{id}"),
@@ -52,16 +58,14 @@ pub fn Storm.scenario(self) -> Scenario {
   }
 }
 
-fn Blow.kind(self, server_count: Int) -> FaultKind {
-  id = @server % server_count
-  links = Links { server: if @is_wide { none } else { id }, disk: @disk }
-  match @mishap {
-    :stall => :stall(id)
-    :power_cut => :power_cut(id)
-    :cut => :trouble(links, :lose(100))
-    :lose => :trouble(links, :lose(50))
-    :repeat => :trouble(links, :repeat(100))
-    :delay(extra) => :trouble(links, :delay(extra))
+fn Mishap.kind(self, count: Int) -> FaultKind {
+  match self {
+    :stall(seat) => :stall(seat % count)
+    :power_cut(seat) => :power_cut(seat % count)
+    :one_link(seat, disk, harm) => :trouble(Links { server: seat % count, disk }, harm.effect())
+    :server_links(seat, harm) => :trouble(Links { server: seat % count }, harm.effect())
+    :disk_links(disk, harm) => :trouble(Links { disk }, harm.effect())
+    :every_link(harm) => :trouble(Links {}, harm.effect())
   }
 }
 

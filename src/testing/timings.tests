@@ -2,24 +2,20 @@
 // out by the code under test.
 import ../network { Latency }
 import ../timing { Drift, Limits, Pace, Settings }
-
-type Brief = Int where 0 <= it <= 5
-type Pause = Int where 1 <= it <= 20
-type Timeout = Int where 1 <= it <= 150
-type Lag = Int where 0 <= it <= 150
+import ./draws { Lasting, UpTo }
 
 // The settings of a run. Each one that may be zero in a scenario may be zero here.
 pub data Timing {
-  watchdog: Timeout,
-  extra_watchdog: Lag,  // How far the standby's watchdog is above that.
-  reset_delay: Lag,
+  watchdog: Lasting<150>,
+  extra_watchdog: UpTo<150>,  // How far the standby's watchdog is above that.
+  reset_delay: UpTo<150>,
   drift: Drift,
-  extra_wait: Lag,  // How far the takeover wait is above the least.
-  check_every: Pause,
-  silence: Timeout,
-  boot_time: Lag,
-  least_latency: Brief,
-  latency_spread: Brief,
+  extra_wait: UpTo<150>,  // How far the takeover wait is above the least.
+  check_every: Lasting<20>,
+  silence: Lasting<150>,
+  boot_time: UpTo<150>,
+  least_latency: UpTo<5>,
+  latency_spread: UpTo<5>,
 }
 
 // Settings that work well, so that the faults decide what happens.
