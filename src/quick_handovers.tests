@@ -2,12 +2,12 @@
 // failed before it.
 import server/scenarios { run_command }
 import ./disks { DiskId, ServerId }
-import ./network { Effect, Latency, Links }
+import ./network { Effect, Links }
 import ./scenario { Fault, FaultKind, Scenario }
 import ./simulation { run }
 import ./testing/command { expect_report, later_gaps, rows_under, trio, with_tool }
-import ./testing/draws { Harm, Seat, Tilt, UpTo }
-import ./timing { Limits, Pace, Settings }
+import ./testing/draws { Harm, Seat, UpTo }
+import ./testing/sites { Site }
 
 test "the room is handed over and back, with a short gap and no reset, even with a disk dead"
     with scenarios {
@@ -164,12 +164,12 @@ data Flaw { at: UpTo<60_000>, lasts: UpTo<60_000>?, harm: Harm<0, 60_000>, serve
 type Flaws = List<Flaw> where it.size <= 6
 
 // The default timings, and one bad disk. Each server starts to check the disks at its own time.
-data Site { spares: Seat, tilts: [Tilt; 4], phases: [Phase; 4], disk: DiskId, flaws: Flaws }
+data BadDisk { site: Site, phases: [Phase; 4], disk: DiskId, flaws: Flaws }
 
 const run_length = 80_000
 
-fn Site.scenario(self) -> Scenario {
-  count = 2 + @spares % 3
+fn BadDisk.scenario(self) -> Scenario {
+  count = @site.server_count()
   late_starts =
     List.filled_by(count, id => Fault { at: 0, kind: :stall(id), lasts: 1 + @phases[id] })
   flaws = @flaws.map(flaw => {
@@ -181,23 +181,15 @@ fn Site.scenario(self) -> Scenario {
     }
   })
 
-  Scenario {
-    names: List.filled_by(count, id => "s{id}"),
-    clocks: List.filled_by(count, id => @tilts[id] * Limits {}.drift),
-    settings: Settings(Limits {}, Pace {}),
-    latency: Latency {},
-    boot_time: 30_000,
-    length: run_length,
-    faults: late_starts + flaws,
-  }
+  @site.scenario(run_length, late_starts + flaws)
 }
 
 test "with one bad disk at most, each handover resets nobody and its gap is under 2.1s" (
-  site: Site,
+  bad: BadDisk,
   turns: [(Seat, Phase); 10],
   seed: Int,
 ) {
-  var scenario = site.scenario()
+  var scenario = bad.scenario()
   count = scenario.names.size
   [first] = run(scenario, seed).ownerships else panic("a bad disk interrupted the owner")
   var owners: List<ServerId> = [first.owner]
@@ -257,13 +249,14 @@ fn Misfire.spoil(self, take scenario: Scenario, bad: DiskId, seed: Int) -> Scena
 }
 
 test "long after a bid has failed, a handover resets nobody and its gap is under 2.1s" (
-  site: Site,
+  bad: BadDisk,
   misfire: Misfire,
   seed: Int,
 ) {
   asked_at = 200_000
-  calm = Scenario { ..Site { ..site, spares: 2, flaws: [] }.scenario(), length: 220_000 }
-  var scenario = misfire.spoil(calm, site.disk, seed)
+  four = Site { ..bad.site, spares: 2 }
+  calm = Scenario { ..BadDisk { ..bad, site: four, flaws: [] }.scenario(), length: 220_000 }
+  var scenario = misfire.spoil(calm, bad.disk, seed)
   before = run(scenario, seed)
   expect before.gaps.all(gap => gap.to < asked_at)
   owner = before.ownerships.last()?.owner else panic("monitoring resumes")

@@ -3,6 +3,7 @@ import ./history { History }
 import ./scenario { Fault, Scenario }
 import ./simulation { run }
 import ./testing/promises { promised_runs }
+import ./testing/sites { Site }
 import ./testing/storms { Storm }
 import ./testing/timings { Timing, sound_timing }
 
@@ -15,7 +16,8 @@ test "under any promised settings, monitoring resumes in time and then nothing d
 
 // The first server has the slowest clock and a head start, and the second has the fastest clock.
 fn calm(timing: Timing) -> History {
-  pair = Storm { timing, tilts: [-1, 1, 0, 0], spares: 0, blows: [], asks: [], seed: 1 }.scenario()
+  site = Site { spares: 0, tilts: [-1, 1, 0, 0] }
+  pair = Storm { timing, site, blows: [], asks: [], seed: 1 }.scenario()
   run(Scenario { ..pair, faults: [Fault { at: 0, kind: :power_cut(1), lasts: 1 }] }, seed: 1)
 }
 

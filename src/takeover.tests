@@ -1,12 +1,12 @@
 // Rule 7 in NOTES.md: how soon a standby takes over from an owner that loses power.
 import server/scenarios
 import ./disks { DiskId }
-import ./network { Latency, Links }
+import ./network { Links }
 import ./scenario { Fault, Scenario }
 import ./simulation { run }
 import ./testing/command { later_gaps, steady, with_tool }
-import ./testing/draws { Lasting, Seat, Tilt, UpTo }
-import ./timing { Limits, Pace, Settings }
+import ./testing/draws { Lasting, Seat, UpTo }
+import ./testing/sites { Site }
 
 test "a very slow disk holds up a takeover no more than a dead one" with scenarios {
   trouble = each("cut", "delay 1m", "delay 5m")
@@ -44,14 +44,14 @@ data Slowdown { at: UpTo<120_000>, lasts: Lasting<120_000>?, lag: UpTo<6000> }
 type Slowdowns = List<Slowdown> where it.size <= 4
 
 // One disk, or one server's link to it, is slow by amounts that may change during the run.
-data Site { spares: Seat, tilts: [Tilt; 4], server: Seat?, disk: DiskId, slowdowns: Slowdowns }
+data SlowDisk { server: Seat?, disk: DiskId, slowdowns: Slowdowns }
 
 const run_length = 200_000
 
 // A heartbeat from a bid that lost may hold a standby up too, as README.md says. So either the
 // opening bids are over before anything is slow, or the first server bids alone.
-fn Site.scenario(self, lag_scale: Int, is_contested: Bool) -> Scenario {
-  count = 2 + @spares % 3
+fn SlowDisk.scenario(self, site: Site, lag_scale: Int, is_contested: Bool) -> Scenario {
+  count = site.server_count()
   links = Links { server: @server.map(seat => seat % count), disk: @disk }
   var faults = @slowdowns.map(slow => Fault {
     at: slow.at + if is_contested { 5000 } else { 0 },
@@ -63,23 +63,16 @@ fn Site.scenario(self, lag_scale: Int, is_contested: Bool) -> Scenario {
     for id in 1..count { faults.push(Fault { at: 0, kind: :stall(id), lasts: 500 }) }
   }
 
-  Scenario {
-    names: List.filled_by(count, id => "s{id}"),
-    clocks: List.filled_by(count, id => @tilts[id] * Limits {}.drift),
-    settings: Settings(Limits {}, Pace {}),
-    latency: Latency {},
-    boot_time: 30_000,
-    length: run_length,
-    faults,
-  }
+  site.scenario(run_length, faults)
 }
 
 test "however slow one disk or link is, the gap after the owner loses power is under 21s" (
   site: Site,
+  slow: SlowDisk,
   owned_for: UpTo<120_000>,
   seed: Int,
 ) {
-  var scenario = site.scenario(lag_scale: each(1, 10, 100), is_contested: each(false, true))
+  var scenario = slow.scenario(site, lag_scale: each(1, 10, 100), is_contested: each(false, true))
   [held] = run(scenario, seed).ownerships else panic("a slow disk interrupted the owner")
   dies = held.interval.from + 1 + owned_for
   scenario.faults.push(Fault { at: dies, kind: :power_cut(held.owner), lasts: run_length })

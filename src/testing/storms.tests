@@ -3,7 +3,8 @@
 import ../disks { DiskId }
 import ../network { Links }
 import ../scenario { Fault, FaultKind, Scenario }
-import ./draws { Harm, Lasting, Seat, Tilt, UpTo }
+import ./draws { Harm, Lasting, Seat, UpTo }
+import ./sites { Site }
 import ./timings { Timing, patient_timing, sound_timing }
 
 type LinkHarm = Harm<1, 200>
@@ -24,14 +25,7 @@ type Blows = List<Blow> where it.size <= 32
 // A request for a handover.
 data Ask { at: UpTo<2000>, server: Seat }
 
-pub data Storm {
-  timing: Timing,
-  tilts: [Tilt; 4],
-  spares: Seat,
-  blows: Blows,
-  asks: List<Ask>,
-  seed: Int,
-}
+pub data Storm { timing: Timing, site: Site, blows: Blows, asks: List<Ask>, seed: Int }
 
 pub const storm_length = 3500
 
@@ -43,13 +37,13 @@ pub fn Storm.variants(self) -> List<Storm> {
 }
 
 pub fn Storm.scenario(self) -> Scenario {
-  count = 2 + @spares % 3
+  count = @site.server_count()
   blows =
     @blows.map(blow => Fault { at: blow.at, lasts: blow.lasts, kind: blow.mishap.kind(count) })
   asks = @asks.map(ask => Fault { at: ask.at, lasts: 0, kind: :hand_over(ask.server % count) })
   Scenario {
-    names: List.filled_by(count, id => "s{id}"),
-    clocks: List.filled_by(count, id => @tilts[id] * @timing.drift),
+    names: @site.names(),
+    clocks: @site.clocks(@timing.drift),
     settings: @timing.settings(),
     latency: @timing.latency(),
     boot_time: @timing.boot_time,
