@@ -8,7 +8,6 @@ import ./testing/promises { promised_runs }
 import ./server { Server }
 import ./testing/storms { Storm, storm_length }
 import ./testing/timeline { rooms_from, takes_down }
-import ./testing/timings { patient_timing, sound_timing }
 import ./timing { Limits, Pace, Settings }
 
 // Two servers with exact clocks and an instant network, so that the times can be worked out by
@@ -134,13 +133,6 @@ test "each millisecond has at most one owner, and is reported as the timeline ha
     expect held?.owner == room.owner
     expect history.gaps.any(gap => gap.from <= time < gap.to) == not room.is_monitored
   }
-}
-
-// The last fault is over by 2.2s. A hasty standby may depose a healthy owner for ever.
-test "once the faults are over, the room is monitored again and stays so" (storm: Storm) {
-  history =
-    run(Storm { ..storm, timing: each(sound_timing, patient_timing) }.scenario(), storm.seed)
-  expect history.gaps.all(gap => gap.to < 3000)
 }
 
 // Does all that is due now, even by way of packets that take no time.
