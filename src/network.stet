@@ -66,7 +66,8 @@ pub fn Network.new(latency: Latency, seed: Int) -> Network {
   Network { conditions: Conditions { latency, rng: random.new(seed) } }
 }
 
-// The packets that are on their way.
+// Every packet that may yet arrive or be read, and any dropped ones that are still in `flights`.
+// Those are never delivered, so what holds of all these packets holds of each one that is.
 pub spec fn Network.packets(self) -> [Packet] { @flights.items().map(flight => flight.packet) }
 
 pub fn Network.add_trouble(edit self, trouble: Trouble) {

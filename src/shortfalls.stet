@@ -9,7 +9,7 @@ pub data Shortfall { setting: Timeout, value: Period, least: Int }
 pub fn shortfalls(settings: Settings, latency: Latency) -> List<Shortfall> {
   drift = settings.limits.drift
   check_every = settings.pace.check_every
-  pause = on_slowest_clock(check_every, drift)
+  pause = settings.limits.slowest(check_every)
   spread = latency.most - latency.least
   can_overtake = spread > on_fastest_clock(check_every, drift)
   lateness = if can_overtake { 6 * latency.most } else { 3 * spread }
@@ -28,11 +28,7 @@ pub fn shortfalls(settings: Settings, latency: Latency) -> List<Shortfall> {
   [watchdog, silence].filter(found => found.value < found.least)
 }
 
-// The true time for which a setting lasts, rounded up to a millisecond.
-fn on_slowest_clock(setting: Period, drift: Drift) -> Int {
-  (setting * ns_per_ms).ceil_div(ns_per_ms - drift)
-}
-
+// The least true time for which a setting lasts, rounded up to a millisecond.
 fn on_fastest_clock(setting: Period, drift: Drift) -> Int {
   (setting * ns_per_ms).ceil_div(ns_per_ms + drift)
 }
