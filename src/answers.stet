@@ -9,9 +9,9 @@ part of cluster
 // An answer that a server has sent, with the boot that it was in and the disks that held the order.
 data Answer { server: ServerId, order: Order, boot: Int, seen_on: DiskSet }
 
-spec fn answers_in(requests: [Request], sender: Server) -> [Answer] {
+spec fn answers_in(commands: [Command], sender: Server) -> [Answer] {
   some(order) = sender.answer() else return []
-  if not requests.has(:answer(order)) { return [] }
+  if not commands.has(:answer(order)) { return [] }
   seen_on = sender.handovers_seen.disks_covering(order)
   [Answer { server: sender.id, order, boot: sender.check.boot, seen_on }]
 }
@@ -34,9 +34,9 @@ spec fn places_are_true(places: [Place], sent: [Answer]) -> Bool {
 
 spec fn carries_true_answers(packet: Packet, sent: [Answer]) -> Bool {
   match packet.body {
-    :request(:answer(order)) => was_sent(sent, packet.server, order)
+    :command(:answer(order)) => was_sent(sent, packet.server, order)
     :reply(:checked(reading)) => places_are_true(reading.places.value, sent)
-    :request(_) | :reply(:stored(_, _)) => true
+    :command(_) | :reply(:stored(_, _)) => true
   }
 }
 
@@ -62,7 +62,7 @@ spec fn is_on_majority(answer: Answer, disks: [Disk]) -> Bool {
 // A server knows of an order that it has answered, unless it has booted since and has yet to hear
 // from one of those disks.
 spec fn remembers(server: Server, answer: Answer) -> Bool {
-  has_heard = any disk in 0..disk_count { answer.seen_on.has(disk) and server.answered.has(disk) }
+  has_heard = any disk in 0..disk_count { answer.seen_on.has(disk) and server.replied.has(disk) }
   answer.boot <= server.check.boot
     and if answer.boot == server.check.boot or server.check.number > 0 or has_heard {
       covers(server.highest_seen, answer.order)

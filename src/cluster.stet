@@ -4,7 +4,7 @@
 part answers, exclusion
 
 import ./crystal { ClockError }
-import ./disks { CheckId, Disk, DiskId, Order, Reply, Request, ServerId, covers, disk_count }
+import ./disks { CheckId, Disk, DiskId, Order, Reply, Command, ServerId, covers, disk_count }
 import ./disks { DiskSet, Place }
 import ./machine { Machine }
 import ./network { Body, Latency, Network, Packet, Trouble }
@@ -130,11 +130,11 @@ pub fn Cluster.tick(edit self, id: ServerId) {
     }
   }
 
-  requests = @machines[id].tick(@now)
-  @answers_sent = proof_only(@answers_sent + answers_in(requests, @machines[id].server))
-  for request in requests {
+  commands = @machines[id].tick(@now)
+  @answers_sent = proof_only(@answers_sent + answers_in(commands, @machines[id].server))
+  for command in commands {
     for disk in 0..disk_count {
-      @network.send(Packet { server: id, disk, body: :request(request) }, @now)
+      @network.send(Packet { server: id, disk, body: :command(command) }, @now)
     }
   }
 }
@@ -153,17 +153,17 @@ pub fn Cluster.deliver_next_packet(edit self) {
 
   packet = @network.take_next() else return
   match packet.body {
-    :request(request) => @serve(packet.server, packet.disk, request)
+    :command(command) => @serve(packet.server, packet.disk, command)
     :reply(reply) => @receive(packet.server, packet.disk, reply)
   }
 }
 
-fn Cluster.serve(edit self, id: ServerId, disk: DiskId, request: Request) {
-  spec packet = Packet { server: id, disk, body: :request(request) }
+fn Cluster.serve(edit self, id: ServerId, disk: DiskId, command: Command) {
+  spec packet = Packet { server: id, disk, body: :command(command) }
   proved require is_genuine(packet, @machines, @disks)
   proved require carries_true_answers(packet, @answers_sent)
 
-  if @disks[disk].serve(id, request) is some(reply) {
+  if @disks[disk].serve(id, command) is some(reply) {
     @network.send(Packet { server: id, disk, body: :reply(reply) }, @now)
   }
 }

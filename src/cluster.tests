@@ -53,11 +53,11 @@ test "the worst case really happens, and the shortest wait only just outlasts it
   while cluster.machines[1].server.role is :standby { cluster.run([1], until: cluster.now + 1) }
   cluster.run([0], until: cluster.now + 1)
 
-  // It reads its mailbox once more, but only gets the answers in its watchdog's last millisecond.
+  // It reads its mailbox once more, but only gets the replies in its watchdog's last millisecond.
   ordered_at = cluster.now + 2
   cluster.advance_to(ordered_at)
   cluster.tick(0)
-  while cluster.network.next_flight()?.packet.body is some(:request(_)) {
+  while cluster.network.next_flight()?.packet.body is some(:command(_)) {
     cluster.deliver_next_packet()
   }
 

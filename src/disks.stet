@@ -1,4 +1,4 @@
-// The three shared disks: what they hold, and the requests that they answer.
+// The three shared disks: what they hold, and the commands that they serve.
 
 pub const disk_count = 3
 
@@ -63,7 +63,7 @@ pub fn Mailbox.store(edit self, order: Order) {
   if order.is_handover { keep_highest(edit @handover, order) }
 }
 
-// Names one of a server's checks. The boot keeps an answer from before a reset from counting after.
+// Names one of a server's checks. The boot keeps a reply from before a reset from counting after.
 pub data CheckId { boot: Int, number: Int }
 
 pub fn CheckId.is_later_than(self, other: CheckId) -> Bool {
@@ -75,7 +75,7 @@ pub fn CheckId.is_later_than(self, other: CheckId) -> Bool {
 // Only a new heartbeat means anything. It shows that its sender has finished another check.
 pub data Heartbeat { sender: ServerId, check: CheckId }
 
-pub type Request =
+pub type Command =
   | check(CheckId)                       // Read the sender's own mailbox, and every place.
   | beat(CheckId)                        // Write a heartbeat.
   | stop(rival: ServerId, order: Order)  // Write an order into a rival's mailbox.
@@ -110,7 +110,7 @@ pub fn Disk.new(server_count: Size) -> Disk {
   }
 }
 
-pub fn Disk.serve(edit self, sender: ServerId, request: Request) -> Reply? {
+pub fn Disk.serve(edit self, sender: ServerId, command: Command) -> Reply? {
   // No order is ever lost, except to a higher one.
   claim @mailboxes.size == old @mailboxes.size
   claim every server, held in old @mailboxes {
@@ -122,7 +122,7 @@ pub fn Disk.serve(edit self, sender: ServerId, request: Request) -> Reply? {
   claim every server, place in old @places.value {
     @places[server].heartbeat
       == if server == sender
-          and request is :beat(check)
+          and command is :beat(check)
           and not (place.heartbeat is some(held) and held.is_later_than(check)) {
             some(check)
           } else {
@@ -130,7 +130,7 @@ pub fn Disk.serve(edit self, sender: ServerId, request: Request) -> Reply? {
           }
   }
 
-  match request {
+  match command {
     :check(check) => :checked(Reading { check, mailbox: @mailboxes[sender], places: @places })
     :beat(check) => {
       @places.edit_value(places => places[sender].write_heartbeat(check))

@@ -1,7 +1,7 @@
 const first_check = CheckId { boot: 1, number: 0 }
 
 fn Disk.read(edit self, server: ServerId) -> Reading {
-  some(:checked(reading)) = @serve(server, :check(first_check)) else panic("a check is answered")
+  some(:checked(reading)) = @serve(server, :check(first_check)) else panic("a check gets a reply")
   reading
 }
 

@@ -23,8 +23,8 @@ spec fn is_well_formed(machines: [Machine], disks: [Disk]) -> Bool {
 // No packet is about a check that has yet to be opened, or reports an order that wasn't stored.
 spec fn is_genuine(packet: Packet, machines: [Machine], disks: [Disk]) -> Bool {
   packet.server < machines.size and match packet.body {
-    :request(:check(check)) => has_opened(machines[packet.server], check)
-    :request(_) => true
+    :command(:check(check)) => has_opened(machines[packet.server], check)
+    :command(_) => true
     :reply(:checked(reading)) => has_opened(machines[packet.server], reading.check)
       and if reading.mailbox.highest is some(order) {
         holds(disks, packet.disk, packet.server, order)
@@ -64,7 +64,7 @@ spec fn has_heeded(rival: Machine, taker: Machine) -> Bool {
   id = rival.server.id
   has_finished = taker.order_placed < rival.previous_check_opened and rival.server.check.number > 0
   has_heard = taker.order_placed < rival.check_opened and any disk in 0..disk_count {
-    has_confirmed(taker, id, disk) and rival.server.answered.has(disk)
+    has_confirmed(taker, id, disk) and rival.server.replied.has(disk)
   }
 
   if id != taker.server.id and (has_finished or has_heard) {
@@ -72,7 +72,7 @@ spec fn has_heeded(rival: Machine, taker: Machine) -> Bool {
   }
 }
 
-// Those disks' answers to such a check have the order in them.
+// Those disks' replies to such a check have the order in them.
 spec fn shows_order(packet: Packet, rival: Machine, taker: Machine) -> Bool {
   some(order) = taker.server.role.placed_order() else return true
   :reply(:checked(reading)) = packet.body else return true

@@ -1,7 +1,7 @@
 // A server on simulated hardware: a clock that drifts, a watchdog and a power supply. Here `now` is
 // the true time, which the server never sees.
 import ./crystal { ClockError, Crystal, keeps_pace }
-import ./disks { DiskId, DiskSet, Reply, Request, ServerId }
+import ./disks { DiskId, DiskSet, Reply, Command, ServerId }
 import ./server { Server }
 import ./timing { Limits, Period, Settings, ns_per_ms }
 
@@ -81,7 +81,7 @@ pub type Machine {
     @watchdog_due == old @watchdog_due
       and @check_opened == old @check_opened
       and @server.check == old @server.check
-      and @server.answered == old @server.answered
+      and @server.replied == old @server.replied
       and @server.renewed_at == old @server.renewed_at
   }
 
@@ -159,7 +159,7 @@ pub fn Machine.controls_room(self, now: Int) -> Bool {
 // The true time at which `tick` next has something to do.
 pub fn Machine.next_tick(self) -> Int? { @clock.time_of(try @server.next_tick()) }
 
-pub fn Machine.tick(edit self, now: Int) -> List<Request> {
+pub fn Machine.tick(edit self, now: Int) -> List<Command> {
   claim if (old self).fits_time(now) { @fits_time(now) }
 
   if not @is_up(now) { return [] }
@@ -175,9 +175,9 @@ pub fn Machine.receive(edit self, disk: DiskId, reply: Reply, now: Int) {
   claim if @watchdog_due != old @watchdog_due
       or @watchdog_fires != old @watchdog_fires
       or @up_until != old @up_until {
-    (old @server).is_second_answer(disk, reply)
+    (old @server).is_second_reply(disk, reply)
       and @server.check.number > old @server.check.number
-      and @server.answered == DiskSet {}
+      and @server.replied == DiskSet {}
   }
 
   // A check that's finished in time does renew it, for exactly one timeout of its new role.

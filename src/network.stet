@@ -1,10 +1,10 @@
 // The simulated network between the servers and the disks. It may delay, reorder, lose and repeat
 // packets, but it never makes one up.
 import random
-import ./disks { DiskId, Reply, Request, ServerId }
+import ./disks { DiskId, Reply, Command, ServerId }
 import ./timing { Span }
 
-pub type Body = request(Request) | reply(Reply)
+pub type Body = command(Command) | reply(Reply)
 
 pub data Packet { server: ServerId, disk: DiskId, body: Body }
 

@@ -1,7 +1,7 @@
 import ./disks { CheckId }
 
 fn between(server: ServerId, disk: DiskId) -> Packet {
-  Packet { server, disk, body: :request(:check(CheckId { boot: 1, number: 0 })) }
+  Packet { server, disk, body: :command(:check(CheckId { boot: 1, number: 0 })) }
 }
 
 fn steady_network() -> Network { Network(Latency { least: 2, most: 2 }, seed: 1) }

@@ -1,6 +1,12 @@
 // The rules that each server follows. A server knows only its own clock, in nanoseconds, and the
-// replies that reach it. Any request or reply may be late, lost or repeated.
-import ./disks { CheckId, DiskId, DiskSet, Heartbeat, Order, Reading, Reply, Request, ServerId }
+// replies that reach it. Any command or reply may be late, lost or repeated.
+//
+// - A server sends *commands* to the disks, and gets their *replies*.
+// - A *request* comes from a person, and asks a standby to take the room.
+// - A standby *bids* for the room by sending an order: for a handover if it holds a request, and
+//   otherwise for a takeover.
+// - An *answer* is a standby's promise never to bid below a handover order that it has read.
+import ./disks { CheckId, DiskId, DiskSet, Heartbeat, Order, Reading, Reply, Command, ServerId }
 import ./disks { Place, covers, keep_highest }
 import ./heartbeats { Heartbeats }
 import ./sightings { Sightings }
@@ -31,10 +37,10 @@ pub type Server {
   pub readonly settings: Settings,
   pub readonly role: Role = :standby,
 
-  // The one check that is open. It's repeated until a majority of the disks have answered it, and
+  // The one check that is open. It's repeated until a majority of the disks have replied, and
   // only then is the next one begun, so no check is older than the renewal before it.
   pub readonly check: CheckId,
-  pub readonly answered: DiskSet = DiskSet {},
+  pub readonly replied: DiskSet = DiskSet {},
   check_began: Int,
   next_poll: Int,
 
@@ -49,11 +55,11 @@ pub type Server {
   pub readonly highest_seen: Order? = none,
   pub readonly handovers_seen: Sightings = Sightings(),
 
-  // For each server, the disks that have stored the order of the latest takeover in its mailbox.
+  // For each server, the disks that have stored the order of its latest bid in its mailbox.
   pub readonly confirmed: List<DiskSet>,
 
-  // For each server, whether a check has shown its answer to the latest takeover's order or a
-  // higher one.
+  // For each server, whether a check has shown its answer to the latest bid's order or a higher
+  // one.
   pub readonly has_answer_from: List<Bool>,
 
   // It was asked to take the room, and bids when it next finishes a check that lets it.
@@ -66,7 +72,7 @@ pub type Server {
   heartbeats: Heartbeats,
   last_heard: Int,
 }
-  claim @check.number >= 0 and not @answered.is_majority()
+  claim @check.number >= 0 and not @replied.is_majority()
   claim @has_answer_from.size == @confirmed.size
 
   // Only a standby ever has the longer timeout.
@@ -99,7 +105,7 @@ pub fn Server.new(
   boot: Int,
   clock: Int,
 ) -> Server {
-  claim result.answered == DiskSet {} and result.role == :standby
+  claim result.replied == DiskSet {} and result.role == :standby
 
   Server {
     id,
@@ -134,8 +140,8 @@ pub fn Server.next_tick(self) -> Int? {
   }
 }
 
-// The order that it answers. An answer promises never to bid below that order, so two disks have to
-// hold it or a higher one: then the server's first check finds that again, even after a boot.
+// The order that it answers. Two disks have to hold it or a higher one, so that the server can keep
+// its promise: its first check finds that order again, even after a boot.
 pub fn Server.answer(self) -> Order? {
   if @role is :standby { @handovers_seen.on_majority } else { none }
 }
@@ -150,19 +156,19 @@ fn Server.can_cut_wait_short(self) -> Bool {
   @role is :waiting(order, _) and order.is_handover and @has_every_answer()
 }
 
-// Returns the requests to send to every disk.
-pub fn Server.tick(edit self, clock: Int) -> List<Request> {
+// Returns the commands to send to every disk.
+pub fn Server.tick(edit self, clock: Int) -> List<Command> {
   // Control only comes when the wait is over, or every rival has answered a handover order.
   claim @role == old @role
     or (old @role is :waiting(order, until)
       and (clock >= until or (order.is_handover and @has_every_answer()))
       and @role == :in_control(order))
-  claim every request in result {
-    if request is :check(check) { check == @check }
+  claim every command in result {
+    if command is :check(check) { check == @check }
   }
 
-  claim every request in result {
-    if request is :answer(order) { @answer() == order }
+  claim every command in result {
+    if command is :answer(order) { @answer() == order }
   }
 
   if @role is :waiting(order, until) and (clock >= until or @can_cut_wait_short()) {
@@ -172,59 +178,60 @@ pub fn Server.tick(edit self, clock: Int) -> List<Request> {
   is_polling = @role is not :stopped and clock >= @next_poll
   if not is_polling and not @owes_answer() { return [] }
 
-  var requests = List<Request>()
+  var commands = List<Command>()
   if is_polling {
     @next_poll = clock + @settings.pace.check_every * ns_per_ms
-    requests = @requests()
+    commands = @poll()
   }
 
   // A new answer is written at once, and then again with each check.
   if @answer() is some(order) {
-    requests.push(:answer(order))
+    commands.push(:answer(order))
     @last_answer = order
   }
 
-  requests
+  commands
 }
 
-fn Server.requests(self) -> List<Request> {
-  claim every request in result {
-    if request is :check(check) { check == @check }
+// What it sends to every disk as a check begins, and again until the check is finished.
+fn Server.poll(self) -> List<Command> {
+  claim every command in result {
+    if command is :check(check) { check == @check }
   }
 
-  claim every request in result { request is not :answer(_) }
+  claim every command in result { command is not :answer(_) }
 
-  var requests: List<Request> = [:check(@check)]
+  var commands: List<Command> = [:check(@check)]
 
-  // The heartbeat starts with the takeover, so that other standbys don't outbid it during the wait.
-  if @role.order() is not none { requests.push(:beat(@check)) }
+  // The heartbeat starts with the bid, so that other standbys don't outbid it during the wait.
+  if @role.order() is not none { commands.push(:beat(@check)) }
   if @role is :ordering(order) {
     for rival in 0..@confirmed.size {
-      if @needs_order(rival) { requests.push(:stop(rival, order)) }
+      if @needs_order(rival) { commands.push(:stop(rival, order)) }
     }
   }
 
-  requests
+  commands
 }
 
 fn Server.needs_order(self, rival: ServerId) -> Bool {
   rival != @id and not @confirmed[rival].is_majority()
 }
 
-// Whether this reply answers the open check, which a different disk has answered already.
-pub spec fn Server.is_second_answer(self, disk: DiskId, reply: Reply) -> Bool {
+// Whether this is a reply to the open check, to which a different disk has replied already.
+pub spec fn Server.is_second_reply(self, disk: DiskId, reply: Reply) -> Bool {
   reply is :checked(reading)
     and reading.check == @check
-    and any other in 0..3 { other != disk and @answered.has(other) }
+    and any other in 0..3 { other != disk and @replied.has(other) }
 }
 
 // Returns true if the watchdog is to be renewed, for `timeout`.
 pub fn Server.receive(edit self, disk: DiskId, reply: Reply, clock: Int) -> Bool {
-  // A renewal takes answers to the open check from two different disks, and uses them up.
-  claim result == ((old self).is_second_answer(disk, reply) and @role is not :stopped)
+  // A renewal takes replies to the open check from two different disks, and uses them up.
+  claim result == ((old self).is_second_reply(disk, reply) and @role is not :stopped)
   claim if result {
     @check == CheckId { boot: old @check.boot, number: old @check.number + 1 }
-      and @answered == DiskSet {}
+      and @replied == DiskSet {}
   } else {
     @check == old @check
   }
@@ -232,9 +239,9 @@ pub fn Server.receive(edit self, disk: DiskId, reply: Reply, clock: Int) -> Bool
   // It only bids as it finishes a check.
   claim if @role is :ordering(_) and @role != old @role { result }
 
-  // A disk only counts once it has answered the open check.
+  // A disk only counts once it has replied to the open check.
   claim every counted in 0..3 {
-    if @answered.has(counted) and not (old @answered).has(counted) {
+    if @replied.has(counted) and not (old @replied).has(counted) {
       counted == disk and reply is :checked(reading) and reading.check == @check
     }
   }
@@ -273,7 +280,7 @@ pub fn Server.receive(edit self, disk: DiskId, reply: Reply, clock: Int) -> Bool
       if reading.mailbox.highest is some(order) { @read_order(order, clock) }
       if reading.mailbox.handover is some(order) { @handovers_seen.record(disk, order) }
       @read_answers(reading.places.value)
-      @count_answer(disk, reading.check, clock)
+      @count_reply(disk, reading.check, clock)
     }
     :stored(rival, order) => {
       @confirm_order(disk, rival, order, clock)
@@ -318,19 +325,19 @@ fn Server.read_answers(edit self, places: [Place]) {
   }
 }
 
-// Returns true if this answer completes the open check.
-fn Server.count_answer(edit self, disk: DiskId, check: CheckId, clock: Int) -> Bool {
+// Returns true if this reply completes the open check.
+fn Server.count_reply(edit self, disk: DiskId, check: CheckId, clock: Int) -> Bool {
   if @role is :stopped or check != @check { return false }
-  @answered.add(disk)
-  if not @answered.is_majority() { return false }
+  @replied.add(disk)
+  if not @replied.is_majority() { return false }
 
   @check.number += 1
-  @answered = DiskSet {}
+  @replied = DiskSet {}
   @next_poll = clock + @settings.pace.check_every * ns_per_ms
   bids = @role is :standby and @may_bid(clock) and (@holds_request or @found_silence())
   @check_began = @next_poll
   @renew(clock, bids)
-  if bids { @begin_takeover(clock) }
+  if bids { @bid(clock) }
   true
 }
 
@@ -353,7 +360,7 @@ fn Server.found_silence(self) -> Bool {
   @check_began - @last_heard >= @settings.pace.silence * ns_per_ms
 }
 
-fn Server.begin_takeover(edit self, clock: Int) {
+fn Server.bid(edit self, clock: Int) {
   proved require @check.number > 0 and @timeout == @settings.limits.watchdog
 
   last_round = @highest_seen?.round else 0

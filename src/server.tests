@@ -18,20 +18,20 @@ fn reading(check: CheckId, order: Order?, heartbeats: [Heartbeat]) -> Reply {
 
 fn empty_reading(check: CheckId) -> Reply { reading(check, none, []) }
 
-test "the watchdog is renewed by the second disk to answer, and only once" {
+test "the watchdog is renewed by the second disk to reply, and only once" {
   var server = booted(0)
   reply = empty_reading(server.check)
   expect [2, 2, 0, 1, 0].map(disk => server.receive(disk, reply, 0))
     == [false, false, true, false, false]
 }
 
-test "answers from before a reset don't renew the watchdog" {
+test "replies from before a reset don't renew the watchdog" {
   var server = booted(0)
   stale = empty_reading(CheckId { boot: 1, number: 0 })
   for disk in 0..3 { expect not server.receive(disk, stale, 0) }
 }
 
-test "an unanswered check is repeated, and a late answer to it still counts" {
+test "an unfinished check is repeated, and a late reply to it still counts" {
   var server = booted(0)
   check = server.check
   expect server.tick(0) == [:check(check)]
@@ -42,7 +42,7 @@ test "an unanswered check is repeated, and a late answer to it still counts" {
   expect server.next_tick() == 3 * second
 }
 
-// Has two disks give the same answer to the open check, and returns whether that renewed the
+// Has two disks give the same reply to the open check, and returns whether that renewed the
 // watchdog.
 fn Server.finish_check(
   edit self,
@@ -159,7 +159,7 @@ test "the wait starts only when every rival's order is on two disks" {
   for disk in 0..3 { _ = server.receive(disk, :stored(0, own_order), 4 * second) }
   for _ in 0..2 { _ = server.receive(0, :stored(2, own_order), 4 * second) }
   _ = server.receive(1, :stored(2, Order { round: 0, sender: 1 }), 4 * second)
-  expect server.tick(5 * second).filter(request => request is :stop(_, _)) == [:stop(2, own_order)]
+  expect server.tick(5 * second).filter(command => command is :stop(_, _)) == [:stop(2, own_order)]
 
   _ = server.receive(2, :stored(2, own_order), 6 * second)
   expect server.role == :waiting(own_order, 17 * second)
@@ -201,7 +201,7 @@ test "a standby that is asked bids when it finishes a check, whatever heartbeats
   var server = booted(1)
   expect server.ask_to_take_room() and server.tick(0) == [:check(server.check)]
   server.finish_check(0, heartbeats: [Heartbeat { sender: 0, check: server.check }])
-  expect server.tick(0).filter(request => request is :stop(_, _))
+  expect server.tick(0).filter(command => command is :stop(_, _))
     == [:stop(0, own_handover), :stop(2, own_handover)]
 }
 
@@ -270,16 +270,16 @@ test "a standby answers the highest handover order that two disks have equaled o
 
   var server = booted(1)
   for disk, order in orders { server.read_mailbox(disk, order, 0) }
-  requests = server.tick(second)
-  expect requests[0] == :check(server.check)
-  expect requests[1..] == if answer is some(order) { [Request.answer(order)] } else { [] }
+  commands = server.tick(second)
+  expect commands[0] == :check(server.check)
+  expect commands[1..] == if answer is some(order) { [Command.answer(order)] } else { [] }
 }
 
 test "a server stops answering when it bids" {
   var server = booted(1)
   for at in 0..=3 { server.finish_check(at * second, rival_handover) }
   expect server.role is :ordering(_)
-  expect not server.tick(3 * second).any(request => request is :answer(_))
+  expect not server.tick(3 * second).any(command => command is :answer(_))
 }
 
 fn Server.read_answer(edit self, disk: DiskId, rival: ServerId, answer: Order, clock: Int) {

@@ -50,7 +50,7 @@ pub fn Limits.worst_case_reset(self) -> Int {
 
 // How eager the servers are. A poor choice causes gaps, but never two owners.
 pub data Pace {
-  check_every: Period = 1000,  // The pause between checks, and between repeats of a lost request.
+  check_every: Period = 1000,  // The pause between checks, and between repeats of a lost command.
   silence: Period = 3000,      // A standby takes over after this long without a heartbeat.
 }
 

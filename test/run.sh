@@ -44,7 +44,7 @@ printf 'at 0s for 1s stall 77\nat 30s hand-over 77\n' >> crowd
 expect_count 1 '77 took control at 3[0-9.]*s$'
 expect_count 0 'is reset'
 
-# Hundreds of repeats overlap, and each adds a copy of every request and reply.
+# Hundreds of repeats overlap, and each adds a copy of every command and reply.
 {
   printf 'servers a b\nrun 30s\n'
   for n in $(seq 214); do echo 'at 0s for 30s repeat 100%'; done
