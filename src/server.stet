@@ -180,7 +180,7 @@ pub fn Server.tick(edit self, clock: Int) -> List<Command> {
 
   var commands = List<Command>()
   if is_polling {
-    @next_poll = clock + @settings.pace.check_every * ns_per_ms
+    @next_poll = @after_pause(clock)
     commands = @poll()
   }
 
@@ -192,6 +192,8 @@ pub fn Server.tick(edit self, clock: Int) -> List<Command> {
 
   commands
 }
+
+fn Server.after_pause(self, clock: Int) -> Int { clock + @settings.pace.check_every * ns_per_ms }
 
 // What it sends to every disk as a check begins, and again until the check is finished.
 fn Server.poll(self) -> List<Command> {
@@ -280,7 +282,9 @@ pub fn Server.receive(edit self, disk: DiskId, reply: Reply, clock: Int) -> Bool
       if reading.mailbox.highest is some(order) { @read_order(order, clock) }
       if reading.mailbox.handover is some(order) { @handovers_seen.record(disk, order) }
       @read_answers(reading.places.value)
-      @count_reply(disk, reading.check, clock)
+      is_finished = @count_reply(disk, reading.check)
+      if is_finished { @finish_check(clock) }
+      is_finished
     }
     :stored(rival, order) => {
       @confirm_order(disk, rival, order, clock)
@@ -325,20 +329,34 @@ fn Server.read_answers(edit self, places: [Place]) {
   }
 }
 
-// Returns true if this reply completes the open check.
-fn Server.count_reply(edit self, disk: DiskId, check: CheckId, clock: Int) -> Bool {
+// Returns true if this reply makes a majority for the open check, and so uses the replies up.
+fn Server.count_reply(edit self, disk: DiskId, check: CheckId) -> Bool {
   if @role is :stopped or check != @check { return false }
   @replied.add(disk)
   if not @replied.is_majority() { return false }
 
-  @check.number += 1
   @replied = DiskSet {}
-  @next_poll = clock + @settings.pace.check_every * ns_per_ms
-  bids = @role is :standby and @may_bid(clock) and (@holds_request or @found_silence())
-  @check_began = @next_poll
-  @renew(clock, bids)
-  if bids { @bid(clock) }
   true
+}
+
+// A bidder has an owner's timeout, and doesn't pause, since its order goes out with its next check.
+fn Server.finish_check(edit self, clock: Int) {
+  if @wants_room() and @may_bid(clock) {
+    @open_next_check(begins: clock)
+    @renew(@settings.limits.watchdog, clock)
+    @bid()
+  } else {
+    @open_next_check(begins: @after_pause(clock))
+    @renew(@timeout_of_role(), clock)
+  }
+}
+
+fn Server.wants_room(self) -> Bool { @role is :standby and (@holds_request or @found_silence()) }
+
+// Silence counts only up to the start of the check, or a standby would mistake its own stall for
+// the owner's.
+fn Server.found_silence(self) -> Bool {
+  @check_began - @last_heard >= @settings.pace.silence * ns_per_ms
 }
 
 // A server that is about to be reset, or checks too slowly for an owner's watchdog, would only cost
@@ -347,20 +365,25 @@ fn Server.may_bid(self, clock: Int) -> Bool {
   not @missed_watchdog and clock - @renewed_at < @settings.limits.watchdog * ns_per_ms
 }
 
-fn Server.renew(edit self, clock: Int, bids: Bool) {
-  watchdog = @settings.limits.watchdog
+fn Server.open_next_check(edit self, begins: Int) {
+  @check.number += 1
+  @check_began = begins
+  @next_poll = begins
+}
+
+fn Server.timeout_of_role(self) -> Period {
+  if @role is :standby { @settings.standby_watchdog } else { @settings.limits.watchdog }
+}
+
+fn Server.renew(edit self, timeout: Period, clock: Int) {
+  proved require timeout == @settings.limits.watchdog or timeout == @timeout_of_role()
+
   if clock - @renewed_at >= @timeout * ns_per_ms { @missed_watchdog = true }
   @renewed_at = clock
-  @timeout = if @role is :standby and not bids { @settings.standby_watchdog } else { watchdog }
+  @timeout = timeout
 }
 
-// Silence counts only up to the start of the check, or a standby would mistake its own stall for
-// the owner's.
-fn Server.found_silence(self) -> Bool {
-  @check_began - @last_heard >= @settings.pace.silence * ns_per_ms
-}
-
-fn Server.bid(edit self, clock: Int) {
+fn Server.bid(edit self) {
   proved require @check.number > 0 and @timeout == @settings.limits.watchdog
 
   last_round = @highest_seen?.round else 0
@@ -368,8 +391,6 @@ fn Server.bid(edit self, clock: Int) {
   @holds_request = false
   @confirmed = List.filled(@confirmed.size, DiskSet {})
   @has_answer_from = List.filled(@confirmed.size, false)
-  @next_poll = clock
-  @check_began = clock
 }
 
 // The wait starts only when the order is on a majority of the disks for every rival.

@@ -44,7 +44,7 @@ test "an unfinished check is repeated, and a late reply to it still counts" {
 
 // Has two disks give the same reply to the open check, and returns whether that renewed the
 // watchdog.
-fn Server.finish_check(
+fn Server.pass_check(
   edit self,
   clock: Int,
   mailbox: Order? = none,
@@ -60,7 +60,7 @@ const own_order = Order { round: 1, sender: 1 }
 // Server 1, which began a takeover at 3s.
 fn ordering() -> Server {
   var server = booted(1)
-  for at in 0..=3 { server.finish_check(at * second) }
+  for at in 0..=3 { server.pass_check(at * second) }
   server
 }
 
@@ -92,7 +92,7 @@ test "a standby stays one while the heartbeat changes" {
   var server = booted(1)
   for at in 0..20 {
     heartbeat = Heartbeat { sender: 0, check: CheckId { boot: 1, number: at } }
-    server.finish_check(at * second, heartbeats: [heartbeat])
+    server.pass_check(at * second, heartbeats: [heartbeat])
   }
 
   expect server.role == :standby
@@ -133,22 +133,22 @@ test "a heartbeat breaks the silence unless a later one was read, or this one on
 
 test "a standby doesn't take its own stall for silence" {
   var server = booted(1)
-  server.finish_check(0)
-  server.finish_check(4 * second)
+  server.pass_check(0)
+  server.pass_check(4 * second)
   expect server.role == :standby
 }
 
 test "a standby doesn't outbid an order that has only just arrived" {
   var server = booted(1)
-  for at in 0..3 { server.finish_check(at * second) }
-  server.finish_check(3 * second, Order { round: 1, sender: 2 })
+  for at in 0..3 { server.pass_check(at * second) }
+  server.pass_check(3 * second, Order { round: 1, sender: 2 })
   expect server.role == :standby
 }
 
 test "a new order outranks the one in the server's own mailbox" {
   var server = booted(1)
   for at in 0..=3 {
-    expect server.finish_check(at * second, Order { round: 7, sender: 0 })
+    expect server.pass_check(at * second, Order { round: 7, sender: 0 })
   }
 
   expect server.role == :ordering(Order { round: 8, sender: 1 })
@@ -175,21 +175,21 @@ test "control comes at the end of the wait, and no sooner" {
 
 test "a takeover gives way to a higher order, without a reset" {
   var server = each(ordering(), waiting())
-  expect server.finish_check(5 * second, Order { round: 1, sender: 0 })
+  expect server.pass_check(5 * second, Order { round: 1, sender: 0 })
   expect server.role == :standby
 }
 
 test "an owner ignores a lower order" {
   var server = in_control()
-  expect server.finish_check(16 * second, Order { round: 1, sender: 2 })
+  expect server.pass_check(16 * second, Order { round: 1, sender: 2 })
   expect server.role == :in_control(own_order)
 }
 
 test "an owner stops at a higher order, and never renews its watchdog again" {
   var server = in_control()
-  expect not server.finish_check(16 * second, Order { round: 2, sender: 2 })
+  expect not server.pass_check(16 * second, Order { round: 2, sender: 2 })
   expect server.role == :stopped and server.next_tick() is none
-  expect server.tick(17 * second).is_empty() and not server.finish_check(17 * second)
+  expect server.tick(17 * second).is_empty() and not server.pass_check(17 * second)
 }
 
 // Handovers.
@@ -200,7 +200,7 @@ const rival_handover = Order { round: 2, sender: 2, is_handover: true }
 test "a standby that is asked bids when it finishes a check, whatever heartbeats it has read" {
   var server = booted(1)
   expect server.ask_to_take_room() and server.tick(0) == [:check(server.check)]
-  server.finish_check(0, heartbeats: [Heartbeat { sender: 0, check: server.check }])
+  server.pass_check(0, heartbeats: [Heartbeat { sender: 0, check: server.check }])
   expect server.tick(0).filter(command => command is :stop(_, _))
     == [:stop(0, own_handover), :stop(2, own_handover)]
 }
@@ -208,7 +208,7 @@ test "a standby that is asked bids when it finishes a check, whatever heartbeats
 test "a server ignores a request if it isn't a standby, or already holds one" {
   var holding = booted(1), stopped = in_control()
   _ = holding.ask_to_take_room()
-  stopped.finish_check(16 * second, Order { round: 2, sender: 2 })
+  stopped.pass_check(16 * second, Order { round: 2, sender: 2 })
   before = each(holding, ordering(), waiting(), in_control(), stopped)
   var server = copy before
   expect not server.ask_to_take_room() and server == before
@@ -217,8 +217,8 @@ test "a server ignores a request if it isn't a standby, or already holds one" {
 test "a request that is outbid isn't tried again" {
   var server = booted(1)
   _ = server.ask_to_take_room()
-  server.finish_check(0)
-  for at in 1..3 { server.finish_check(at * second, rival_handover) }
+  server.pass_check(0)
+  for at in 1..3 { server.pass_check(at * second, rival_handover) }
   expect server.role == :standby
 }
 
@@ -246,7 +246,7 @@ fn Server.read_mailbox(edit self, disk: DiskId, order: Order, clock: Int) {
 
 test "a standby answers once it has read the order on two disks, and again with each check" {
   var server = booted(1)
-  server.finish_check(0)
+  server.pass_check(0)
   for _ in 0..2 { server.read_mailbox(2, rival_handover, 1) }
   expect server.next_tick() == second and server.tick(1).is_empty()
 
@@ -277,7 +277,7 @@ test "a standby answers the highest handover order that two disks have equaled o
 
 test "a server stops answering when it bids" {
   var server = booted(1)
-  for at in 0..=3 { server.finish_check(at * second, rival_handover) }
+  for at in 0..=3 { server.pass_check(at * second, rival_handover) }
   expect server.role is :ordering(_)
   expect not server.tick(3 * second).any(command => command is :answer(_))
 }
@@ -293,7 +293,7 @@ fn Server.read_answer(edit self, disk: DiskId, rival: ServerId, answer: Order, c
 fn asked() -> Server {
   var server = booted(1)
   _ = server.ask_to_take_room()
-  server.finish_check(0)
+  server.pass_check(0)
   _ = server.tick(0)
   server
 }
@@ -338,9 +338,9 @@ test "answers that come before the order is known to be in place count once it i
 test "the answers to a bid that lost don't count toward the next" {
   var server = asked()
   for rival in [0, 2] { server.read_answer(0, rival, own_handover, 1) }
-  server.finish_check(second, rival_handover)
+  server.pass_check(second, rival_handover)
   expect server.ask_to_take_room()
-  server.finish_check(2 * second)
+  server.pass_check(2 * second)
   server.place_order(2 * second)
   _ = server.tick(2 * second)
   expect server.role is :waiting(_, _)
@@ -365,7 +365,7 @@ fn eager(is_asked: Bool, standby_watchdog: Period) -> (Server, Int) {
     return (server, 0)
   }
 
-  for at in 0..3 { server.finish_check(at * second) }
+  for at in 0..3 { server.pass_check(at * second) }
   (server, 2 * second)
 }
 
@@ -373,7 +373,7 @@ test "a standby bids on a check that it finishes just within the watchdog" {
   is_asked = each(false, true)
   (standby, since) = eager(is_asked, each(5000, 60_000))
   var server = copy standby
-  server.finish_check(since + 5 * second - 1)
+  server.pass_check(since + 5 * second - 1)
   expect server.role == :ordering(Order { ..own_order, is_handover: is_asked })
   expect server.timeout == 5000
 }
@@ -383,11 +383,11 @@ test "after a late check, a standby renews as one, and bids on the next that is 
   (standby, since) = eager(is_asked, 60_000)
   var server = copy standby
   for at in [5, 10, 69] {
-    expect server.finish_check(since + at * second)
+    expect server.pass_check(since + at * second)
     expect server.role == :standby and server.timeout == 60_000
   }
 
-  server.finish_check(since + 70 * second)
+  server.pass_check(since + 70 * second)
   expect server.role == :ordering(Order { ..own_order, is_handover: is_asked })
 }
 
@@ -395,13 +395,13 @@ test "a standby never bids once its watchdog has fired" {
   timeout = each(5, 60)
   (standby, since) = eager(each(false, true), timeout * 1000)
   var server = copy standby
-  for at in timeout..timeout + 10 { server.finish_check(since + at * second) }
+  for at in timeout..timeout + 10 { server.pass_check(since + at * second) }
   expect server.role == :standby
 }
 
 test "a bidder that gives way too late for its watchdog doesn't bid again" {
   var server = booted(1, 60_000)
-  for at in 0..=3 { server.finish_check(at * second) }
-  for at in 8..20 { server.finish_check(at * second, rival_handover) }
+  for at in 0..=3 { server.pass_check(at * second) }
+  for at in 8..20 { server.pass_check(at * second, rival_handover) }
   expect server.role == :standby
 }
