@@ -15,7 +15,7 @@ spec fn is_well_formed(machines: [Machine], disks: [Disk]) -> Bool {
     and (every disk in disks { disk.mailboxes.size == machines.size })
     and every id, machine in machines {
       machine.server.id == id
-        and machine.server.confirmed.size == machines.size
+        and machine.server.server_count == machines.size
         and machine.limits() == machines[0].limits()
     }
 }
@@ -45,12 +45,12 @@ spec fn holds(disks: [Disk], disk: Int, rival: Int, order: Order) -> Bool {
 }
 
 spec fn has_confirmed(taker: Machine, rival: Int, disk: DiskId) -> Bool {
-  0 <= rival < taker.server.confirmed.size and taker.server.confirmed[rival].has(disk)
+  0 <= rival < taker.server.server_count and taker.server.confirmed[rival].has(disk)
 }
 
 spec fn confirmations_are_true(taker: Machine, disks: [Disk]) -> Bool {
   some(order) = taker.server.role.order() else return true
-  every rival in 0..taker.server.confirmed.size {
+  every rival in 0..taker.server.server_count {
     every disk in 0..disk_count {
       if has_confirmed(taker, rival, disk) { holds(disks, disk, rival, order) }
     }

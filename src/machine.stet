@@ -289,5 +289,5 @@ pub fn Machine.cut_power(edit self, now: Int) { @up_until = min(@up_until, now) 
 // Returns this machine as it is after a fresh boot, which keeps nothing that the server knew.
 pub fn Machine.rebooted(self, now: Int) -> Machine {
   boot = @server.check.boot + 1
-  Machine(@server.id, @server.confirmed.size, @server.settings, @clock.error, boot, now)
+  Machine(@server.id, @server.server_count, @server.settings, @clock.error, boot, now)
 }

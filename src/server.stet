@@ -34,6 +34,7 @@ pub spec fn Role.placed_order(self) -> Order? {
 
 pub type Server {
   pub readonly id: ServerId,
+  pub readonly server_count: Size,
   pub readonly settings: Settings,
   pub readonly role: Role = :standby,
 
@@ -73,7 +74,7 @@ pub type Server {
   last_heard: Int,
 }
   claim @check.number >= 0 and not @replied.is_majority()
-  claim @has_answer_from.size == @confirmed.size
+  claim @confirmed.size == @server_count and @has_answer_from.size == @server_count
 
   // Only a standby ever has the longer timeout.
   claim @timeout == @settings.limits.watchdog
@@ -94,7 +95,7 @@ pub type Server {
 
   // It only waits or takes control once its order is on a majority of the disks, for every rival.
   claim if @role.placed_order() is not none {
-    every rival in 0..@confirmed.size { rival == @id or @confirmed[rival].is_majority() }
+    every rival in 0..@server_count { rival == @id or @confirmed[rival].is_majority() }
   }
 
 // `boot` has to be higher each time that this server starts.
@@ -109,6 +110,7 @@ pub fn Server.new(
 
   Server {
     id,
+    server_count,
     settings,
     check: CheckId { boot, number: 0 },
     check_began: clock,
@@ -208,7 +210,7 @@ fn Server.poll(self) -> List<Command> {
   // The heartbeat starts with the bid, so that other standbys don't outbid it during the wait.
   if @role.order() is not none { commands.push(:beat(@check)) }
   if @role is :ordering(order) {
-    for rival in 0..@confirmed.size {
+    for rival in 0..@server_count {
       if @needs_order(rival) { commands.push(:stop(rival, order)) }
     }
   }
@@ -256,7 +258,7 @@ pub fn Server.receive(edit self, disk: DiskId, reply: Reply, clock: Int) -> Bool
   claim if old @highest_seen is some(order) { covers(@highest_seen, order) }
 
   // A disk only confirms an order by saying that it has stored it.
-  claim @confirmed.size == old @confirmed.size
+  claim @server_count == old @server_count
   claim if @role.order() is some(own) {
     every rival, disks in @confirmed {
       every counted in 0..3 {
@@ -389,14 +391,14 @@ fn Server.bid(edit self) {
   last_round = @highest_seen?.round else 0
   @role = :ordering(Order { round: last_round + 1, sender: @id, is_handover: @holds_request })
   @holds_request = false
-  @confirmed = List.filled(@confirmed.size, DiskSet {})
-  @has_answer_from = List.filled(@confirmed.size, false)
+  @confirmed = List.filled(@server_count, DiskSet {})
+  @has_answer_from = List.filled(@server_count, false)
 }
 
 // The wait starts only when the order is on a majority of the disks for every rival.
 fn Server.confirm_order(edit self, disk: DiskId, rival: ServerId, order: Order, clock: Int) {
   if @role != :ordering(order) { return }
   @confirmed[rival].add(disk)
-  if any server in 0..@confirmed.size { @needs_order(server) } { return }
+  if any server in 0..@server_count { @needs_order(server) } { return }
   @role = :waiting(order, clock + @settings.takeover_wait * ns_per_ms)
 }

@@ -285,7 +285,7 @@ fn Board.observe(edit self, server: Server, timeout: Int, answers: Set<(ServerId
   } else {
     if server.role is :in_control(order) and not has_waited {
       expect order.is_handover
-      for rival in 0..server.confirmed.size {
+      for rival in 0..server.server_count {
         expect rival == server.id
           or answers.any(((by, answer)) => by == rival and not order.outranks(answer))
       }
