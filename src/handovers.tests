@@ -347,8 +347,8 @@ fn is_free(events: [(Int, Event)], id: ServerId) -> Bool {
   for (_, event) in reverse events {
     if takes_down(event, id) { return false }
     if event is :fault(fault) and fault.kind == :hand_over(id) { return false }
-    if event is :became(who, role) and who == id { return role is :standby }
-    if event == :booted(id) or event == :handed_over(id) { return true }
+    if event is :became(who, role, _) and who == id { return role is :standby }
+    if event == :booted(id) { return true }
   }
 
   true
@@ -361,7 +361,7 @@ fn outcome_of(events: [(Int, Event)], row: Int, id: ServerId, scenario: Scenario
   var waiting_since = 0
   for (time, event) in events[row..] {
     if takes_down(event, id) { return :went_down }
-    :became(who, role) = event else continue
+    :became(who, role, _) = event else continue
     if who != id { continue }
     match role {
       :ordering(order) => expect order.is_handover

@@ -148,7 +148,7 @@ test "however long a standby is held up, it never bids against a healthy owner" 
     faults = [Fault { at, kind, lasts: if kind is :stall(_) { lasts } else { 200 } }]
     history = run(Scenario { ..scenario, faults, length: 600 }, storm.seed)
     for (time, event) in history.events {
-      if event is not :became(1, :ordering(_)) { continue }
+      if event is not :became(1, :ordering(_), _) { continue }
       expect not history.ownerships.any(held => held.interval.from < time < held.interval.to)
     }
   }
@@ -189,10 +189,11 @@ test "no standby bids against a healthy owner, whatever heartbeats of earlier bi
   expect held.owner == 0
   for (time, event) in history.events {
     if held.interval.from <= time < held.interval.to {
-      expect event is not :became(_, :ordering(_))
+      expect event is not :became(_, :ordering(_), _)
     }
   }
 
   ends = held.interval.to
-  expect ends == history.end or history.events.has((ends, :became(0, :stopped)))
+  expect ends == history.end
+    or history.events.any(((time, event)) => time == ends and event is :became(0, :stopped, _))
 }

@@ -7,8 +7,7 @@ import ./server { Role }
 
 pub type Event =
   | fault(Fault)
-  | became(ServerId, Role)
-  | handed_over(ServerId)  // It went from owner to standby.
+  | became(ServerId, Role, was: Role)
   | reset(ServerId, ResetCause)
   | booted(ServerId)
 

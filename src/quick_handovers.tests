@@ -227,7 +227,7 @@ fn Misfire.spoil(self, take scenario: Scenario, bad: DiskId, seed: Int) -> Scena
   )
 
   for (at, event) in run(scenario, seed).events {
-    :became(sender, :ordering(_)) = event else continue
+    :became(sender, :ordering(_), _) = event else continue
     if at < 20_000 { continue }
     for disk in 0..3 {
       loss = Effect.lose(if @is_lost { 100 } else { 70 })

@@ -53,8 +53,7 @@ fn interval_row(interval: Interval) -> List<Text> {
 fn event_row(time: Int, event: Event, names: [Text]) -> List<Text> {
   description = match event {
     :fault(fault) => describe_fault(fault, names)
-    :became(id, role) => "{names[id]} {describe_role(role)}"
-    :handed_over(id) => "{names[id]} hands over the room"
+    :became(id, role, was) => "{names[id]} {describe_role(role, was)}"
     :reset(id, cause) => "{names[id]} is reset by its watchdog {describe_cause(cause)}"
     :booted(id) => "{names[id]} boots"
   }
@@ -62,12 +61,13 @@ fn event_row(time: Int, event: Event, names: [Text]) -> List<Text> {
   [seconds(time), description]
 }
 
-fn describe_role(role: Role) -> Text {
+fn describe_role(role: Role, was: Role) -> Text {
   match role {
     :ordering(order) if order.is_handover => "sends handover order {order.round}"
     :ordering(order) => "finds no heartbeat, and sends stop order {order.round}"
     :waiting(_, _) => "has its order on a majority of the disks, and waits"
     :in_control(_) => "takes control of the room"
+    :standby if was is :in_control(_) => "hands over the room"
     :standby => "gives way to a higher order"
     :stopped => "reads a stop order, and lets go of the room"
   }

@@ -92,14 +92,14 @@ fn gist(event: Event, names: [Text]) -> Text {
     :fault(Fault { kind: :power_cut(id), .. }) => "fault: {names[id]} loses power"
     :fault(Fault { kind: :hand_over(id), .. }) => "{names[id]} is asked to take the room"
     :fault(_) => "fault: "
-    :handed_over(id) => "{names[id]} hands over the room"
-    :became(id, :ordering(Order { round, is_handover: true, .. })) =>
+    :became(id, :ordering(Order { round, is_handover: true, .. }), _) =>
       "{names[id]} sends handover order {round}"
-    :became(id, :ordering(_)) => "{names[id]} finds no heartbeat"
-    :became(id, :waiting(_, _)) => "{names[id]} has its order on a majority"
-    :became(id, :in_control(_)) => "{names[id]} takes control"
-    :became(id, :standby) => "{names[id]} gives way"
-    :became(id, :stopped) => "{names[id]} reads a stop order, and lets go"
+    :became(id, :ordering(_), _) => "{names[id]} finds no heartbeat"
+    :became(id, :waiting(_, _), _) => "{names[id]} has its order on a majority"
+    :became(id, :in_control(_), _) => "{names[id]} takes control"
+    :became(id, :standby, :in_control(_)) => "{names[id]} hands over the room"
+    :became(id, :standby, _) => "{names[id]} gives way"
+    :became(id, :stopped, _) => "{names[id]} reads a stop order, and lets go"
     :reset(id, :stop_order) => "{names[id]} is reset by its watchdog after a stop order"
     :reset(id, :missed_checks) => "{names[id]} is reset by its watchdog for not checking"
     :booted(id) => "{names[id]} boots"

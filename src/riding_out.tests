@@ -76,11 +76,9 @@ fn Timing.loss_limit(self, timeout: Int) -> Int { @at_fastest(timeout) - 2 * @lo
 fn has_standby_timeout(events: [(Int, Event)], id: Int, time: Int, timing: Timing) -> Bool {
   for (since, event) in reverse events {
     if event is :booted(who) and who == id { return true }
-    if event is :became(who, :standby) | :handed_over(who) and who == id {
-      return since + timing.longest_round() < time
+    if event is :became(who, role, _) and who == id {
+      return role is :standby and since + timing.longest_round() < time
     }
-
-    if event is :became(who, _) and who == id { return false }
   }
 
   true

@@ -163,8 +163,7 @@ fn Simulation.note_role(edit self, id: ServerId, was: Role) {
   if role == was { return }
 
   now = @cluster.now
-  hands_over = was is :in_control(_) and role is :standby
-  @history.add_event(now, if hands_over { :handed_over(id) } else { :became(id, role) })
+  @history.add_event(now, :became(id, role, was))
   if role is :standby { @history.handovers.settle(id, :outbid) }
   if role is :in_control(_) and was is :waiting(_, until) {
     waited_in_full = @cluster.machines[id].clock.read(now) >= until

@@ -306,7 +306,7 @@ fn Board.observe(edit self, server: Server, timeout: Int, answers: Set<(ServerId
 // a standby in that pass, only it knows which came first, and `Machine.receive` claims the rule.
 fn timeout_after(server: Server, events: [(Int, Event)]) -> Int {
   id = server.id
-  if events.any(((_, event)) => event == :became(id, :standby) or event == :handed_over(id)) {
+  if events.any(((_, event)) => event is :became(who, :standby, _) and who == id) {
     return server.timeout
   }
 
@@ -367,7 +367,7 @@ test "resets, boots, bids and takeovers come on time and for cause, and a stall 
       if board.is_running(now) {
         expect not (machine.next_tick() is some(due) and due <= now)
         has_bid = simulation.history.events[earlier_events..].any(((_, event)) => {
-          event is :became(who, :ordering(_)) and who == id
+          event is :became(who, :ordering(_), _) and who == id
         })
 
         expect board.is_fit_to_bid() or not has_bid

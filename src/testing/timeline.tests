@@ -9,8 +9,7 @@ data Seen { is_owner: Bool = false, stalled_until: Int = 0 }
 
 fn replay(edit servers: List<Seen>, event: Event) {
   match event {
-    :became(id, role) => servers[id].is_owner = role is :in_control(_)
-    :handed_over(id) => servers[id].is_owner = false
+    :became(id, role, _) => servers[id].is_owner = role is :in_control(_)
     :booted(id)
       | :reset(id, _)
       | :fault(Fault { kind: :power_cut(id), .. }) => servers[id] = Seen {}
