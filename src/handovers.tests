@@ -1,7 +1,7 @@
 // What becomes of a request for a handover, and when it costs the full wait (rule 9 in NOTES.md).
 import server/scenarios { run_command }
 import ./history { Event }
-import ./scenario { Fault, Scenario }
+import ./scenario { Scenario }
 import ./simulation { run }
 import ./testing/command { exact, expect_report, later_gaps, pair, rows_under, trio, with_tool }
 import ./testing/storms { Storm }
@@ -346,7 +346,7 @@ test "an answer from a failed handover counts for the next, though its server is
 fn is_free(events: [(Int, Event)], id: ServerId) -> Bool {
   for (_, event) in reverse events {
     if takes_down(event, id) { return false }
-    if event is :fault(fault) and fault.kind == :hand_over(id) { return false }
+    if event == :asked(id) { return false }
     if event is :became(who, role, _) and who == id { return role is :standby }
     if event == :booted(id) { return true }
   }
@@ -383,12 +383,12 @@ test "each request has one outcome, which is the one that the timeline shows" (s
   history = run(scenario, storm.seed)
   var expected = List<Handover>()
   for row, (asked_at, event) in history.events {
-    :fault(Fault { kind: :hand_over(server), .. }) = event else continue
+    :asked(server) = event else continue
     outcome = outcome_of(history.events, row, server, scenario)
     expected.push(Handover { asked_at, server, outcome })
   }
 
   expect history.handovers.all == expected
   expect expected.size
-    == scenario.faults.count(fault => fault.kind is :hand_over(_) and fault.at < scenario.length)
+    == scenario.cues.count(cue => cue is :request(request) and request.at < scenario.length)
 }

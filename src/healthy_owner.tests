@@ -3,7 +3,7 @@
 import server/scenarios { run_command }
 import ./disks { DiskId }
 import ./network { Links }
-import ./scenario { Fault, FaultKind, Scenario }
+import ./scenario { Fault, FaultKind, Scenario, cues_of }
 import ./simulation { run }
 import ./testing/command { expect_report, later_gaps, rows_under, steady, with_tool }
 import ./testing/draws { Lasting, UpTo }
@@ -122,8 +122,8 @@ test "one bad disk, and any trouble with the standbys, never interrupt a healthy
   storm: Storm,
   weak: DiskId,
 ) {
-  scenario = Storm { ..storm, timing: each(sound_timing, patient_timing), asks: [] }.scenario()
-  var faults = scenario.faults.map(fault => {
+  scenario = Storm { ..storm, timing: each(sound_timing, patient_timing) }.scenario()
+  var faults = storm.faults().map(fault => {
     Fault { ..fault, at: fault.at + 300, kind: sparing_first(fault.kind, weak) }
   })
 
@@ -131,7 +131,7 @@ test "one bad disk, and any trouble with the standbys, never interrupt a healthy
     faults.push(Fault { at: 0, kind: :power_cut(id), lasts: 60 })
   }
 
-  history = run(Scenario { ..scenario, faults }, storm.seed)
+  history = run(Scenario { ..scenario, cues: cues_of(faults) }, storm.seed)
   expect history.ownerships.map(held => held.owner) == [0]
   expect history.gaps.all(gap => gap.to <= 300)
 }
@@ -142,11 +142,11 @@ test "however long a standby is held up, it never bids against a healthy owner" 
   lasts: Lasting<300>,
 ) {
   timing = Timing { ..sound_timing, extra_watchdog: 150, watchdog: each(20, 50) }
-  scenario = Storm { ..storm, timing, blows: [], asks: [] }.scenario()
+  scenario = Storm { ..storm, timing }.scenario()
   kind = each(FaultKind.stall(1), FaultKind.trouble(Links { server: 1 }, :delay(lasts)))
   for at in 35..65 {
     faults = [Fault { at, kind, lasts: if kind is :stall(_) { lasts } else { 200 } }]
-    history = run(Scenario { ..scenario, faults, length: 600 }, storm.seed)
+    history = run(Scenario { ..scenario, cues: cues_of(faults), length: 600 }, storm.seed)
     for (time, event) in history.events {
       if event is not :became(1, :ordering(_), _) { continue }
       expect not history.ownerships.any(held => held.interval.from < time < held.interval.to)
@@ -171,11 +171,11 @@ test "no standby bids against a healthy owner, whatever heartbeats of earlier bi
 
   // Heartbeats hide each other best when the latency is steady, and all links were slow at once.
   timing = each(sound_timing, Timing { ..sound_timing, latency_spread: 0 }, patient_timing)
-  scenario = Storm { ..storm, timing, asks: [] }.scenario()
+  scenario = Storm { ..storm, timing }.scenario()
   var faults: List<Fault> = [
     Fault { at: 250, kind: :trouble(Links {}, :delay(half + lag)), lasts: 60 },
   ]
-  for fault in scenario.faults {
+  for fault in storm.faults() {
     faults.push(Fault { ..fault, kind: prolonged(fault.kind, by: half + 300) })
     faults.push(Fault { ..fault, at: fault.at + half + 300, kind: sparing_first(fault.kind, weak) })
   }
@@ -184,7 +184,7 @@ test "no standby bids against a healthy owner, whatever heartbeats of earlier bi
     faults.push(Fault { at: half, kind: :power_cut(id), lasts: if id == 0 { 1 } else { 60 } })
   }
 
-  history = run(Scenario { ..scenario, faults, length: 2 * half + 500 }, storm.seed)
+  history = run(Scenario { ..scenario, cues: cues_of(faults), length: 2 * half + 500 }, storm.seed)
   held = history.ownerships.first_where(held => held.interval.from > half) else panic("no owner")
   expect held.owner == 0
   for (time, event) in history.events {

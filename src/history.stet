@@ -7,6 +7,7 @@ import ./server { Role }
 
 pub type Event =
   | fault(Fault)
+  | asked(ServerId)  // It was asked to take the room.
   | became(ServerId, Role, was: Role)
   | reset(ServerId, ResetCause)
   | booted(ServerId)

@@ -3,7 +3,7 @@
 import server/scenarios { run_command }
 import ./disks { DiskId, ServerId }
 import ./network { Effect, Links }
-import ./scenario { Fault, FaultKind, Scenario }
+import ./scenario { Fault, FaultKind, Request, Scenario }
 import ./simulation { run }
 import ./testing/command { expect_report, later_gaps, rows_under, trio, with_tool }
 import ./testing/draws { Harm, Seat, UpTo }
@@ -195,12 +195,7 @@ test "with one bad disk at most, each handover resets nobody and its gap is unde
   var owners: List<ServerId> = [first.owner]
   for turn, (seat, phase) in turns {
     next = (owners[turn] + 1 + seat % (count - 1)) % count
-    scenario.faults.push(Fault {
-      at: 20_000 + 5000 * turn + phase,
-      kind: :hand_over(next),
-      lasts: 0,
-    })
-
+    scenario.cues.push(:request(Request { at: 20_000 + 5000 * turn + phase, server: next }))
     owners.push(next)
   }
 
@@ -218,11 +213,11 @@ data Misfire { server: Seat, witness: Seat, is_handover: Bool, is_lost: Bool }
 
 fn Misfire.spoil(self, take scenario: Scenario, bad: DiskId, seed: Int) -> Scenario {
   [held] = run(scenario, seed).ownerships else panic("nothing interrupts the owner")
-  scenario.faults.push(
+  scenario.cues.push(
     if @is_handover {
-      Fault { at: 20_000, kind: :hand_over((held.owner + 1 + @server % 3) % 4), lasts: 0 }
+      :request(Request { at: 20_000, server: (held.owner + 1 + @server % 3) % 4 })
     } else {
-      Fault { at: 20_000, kind: :stall(held.owner), lasts: 3500 }
+      :fault(Fault { at: 20_000, kind: :stall(held.owner), lasts: 3500 })
     }
   )
 
@@ -232,16 +227,16 @@ fn Misfire.spoil(self, take scenario: Scenario, bad: DiskId, seed: Int) -> Scena
     for disk in 0..3 {
       loss = Effect.lose(if @is_lost { 100 } else { 70 })
       kind = FaultKind.trouble(Links { server: sender, disk }, loss)
-      if disk != bad { scenario.faults.push(Fault { at, kind, lasts: 1 }) }
+      if disk != bad { scenario.cues.push(:fault(Fault { at, kind, lasts: 1 })) }
     }
 
     for server in 0..4 {
       if server == sender or server == @witness { continue }
       kind = FaultKind.trouble(Links { server, disk: bad }, :lose(100))
-      scenario.faults.push(Fault { at, kind, lasts: scenario.length })
+      scenario.cues.push(:fault(Fault { at, kind, lasts: scenario.length }))
     }
 
-    scenario.faults.push(Fault { at: at + 1, kind: :power_cut(sender), lasts: 1 })
+    scenario.cues.push(:fault(Fault { at: at + 1, kind: :power_cut(sender), lasts: 1 }))
     break
   }
 
@@ -261,7 +256,7 @@ test "long after a bid has failed, a handover resets nobody and its gap is under
   expect before.gaps.all(gap => gap.to < asked_at)
   owner = before.ownerships.last()?.owner else panic("monitoring resumes")
   next = (owner + each(1..4)) % 4
-  scenario.faults.push(Fault { at: asked_at, kind: :hand_over(next), lasts: 0 })
+  scenario.cues.push(:request(Request { at: asked_at, server: next }))
 
   history = run(scenario, seed)
   expect history.handovers.all.last()?.outcome is some(:took_control(_, false))

@@ -18,7 +18,8 @@ test "under any promised settings, monitoring resumes in time and then nothing d
 fn calm(timing: Timing) -> History {
   site = Site { spares: 0, tilts: [-1, 1, 0, 0] }
   pair = Storm { timing, site, blows: [], asks: [], seed: 1 }.scenario()
-  run(Scenario { ..pair, faults: [Fault { at: 0, kind: :power_cut(1), lasts: 1 }] }, seed: 1)
+  late_start = Fault { at: 0, kind: :power_cut(1), lasts: 1 }
+  run(Scenario { ..pair, cues: [:fault(late_start)] }, seed: 1)
 }
 
 test "the limit on the watchdog is exact: a millisecond less, and nobody ever monitors the room" {

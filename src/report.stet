@@ -53,6 +53,7 @@ fn interval_row(interval: Interval) -> List<Text> {
 fn event_row(time: Int, event: Event, names: [Text]) -> List<Text> {
   description = match event {
     :fault(fault) => describe_fault(fault, names)
+    :asked(id) => "{names[id]} is asked to take the room"
     :became(id, role, was) => "{names[id]} {describe_role(role, was)}"
     :reset(id, cause) => "{names[id]} is reset by its watchdog {describe_cause(cause)}"
     :booted(id) => "{names[id]} boots"
@@ -98,7 +99,6 @@ fn describe_fault(fault: Fault, names: [Text]) -> Text {
     :stall(id) => "{names[id]} stalls"
     :power_cut(id) => "{names[id]} loses power"
     :trouble(links, effect) => "{describe_links(links, names)} {describe_effect(effect)}"
-    :hand_over(id) => return "{names[id]} is asked to take the room"
   }
 
   "fault: {what} for {seconds(fault.lasts)}"

@@ -90,8 +90,8 @@ fn gist(event: Event, names: [Text]) -> Text {
   match event {
     :fault(Fault { kind: :stall(id), lasts, .. }) => "fault: {names[id]} stalls for {stamp(lasts)}"
     :fault(Fault { kind: :power_cut(id), .. }) => "fault: {names[id]} loses power"
-    :fault(Fault { kind: :hand_over(id), .. }) => "{names[id]} is asked to take the room"
     :fault(_) => "fault: "
+    :asked(id) => "{names[id]} is asked to take the room"
     :became(id, :ordering(Order { round, is_handover: true, .. }), _) =>
       "{names[id]} sends handover order {round}"
     :became(id, :ordering(_), _) => "{names[id]} finds no heartbeat"

@@ -110,7 +110,7 @@ test "a lone cut or stall under a timeout less two rounds resets nobody for not 
   )
 
   var scenario = Scenario { ..Storm { ..storm, blows: [] }.scenario(), settings }
-  scenario.faults.push(Fault { at, kind, lasts })
+  scenario.cues.push(:fault(Fault { at, kind, lasts }))
   events = run(scenario, storm.seed).events
   for row, (_, event) in events {
     :reset(id, :missed_checks) = event else continue

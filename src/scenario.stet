@@ -4,14 +4,22 @@ import ./disks { ServerId }
 import ./network { Effect, Latency, Links }
 import ./timing { Period, Settings, Span }
 
-pub type FaultKind =
-  | stall(ServerId)
-  | power_cut(ServerId)
-  | trouble(Links, Effect)
-  | hand_over(ServerId)  // A request to take the room, which is played in turn with the faults.
+pub type FaultKind = stall(ServerId) | power_cut(ServerId) | trouble(Links, Effect)
 
-pub data Fault { at: Span, kind: FaultKind, lasts: Span }
-  where (lasts == 0) == (kind is :hand_over(_))
+pub data Fault { at: Span, kind: FaultKind, lasts: Period }
+
+// Asks this server to take the room.
+pub data Request { at: Span, server: ServerId }
+
+// Something that the scenario has happen at a given time.
+pub type Cue = fault(Fault) | request(Request)
+
+pub fn Cue.at(self) -> Span {
+  match self {
+    :fault(fault) => fault.at
+    :request(request) => request.at
+  }
+}
 
 pub data Scenario {
   names: List<Text>,
@@ -20,5 +28,5 @@ pub data Scenario {
   latency: Latency,
   boot_time: Span,
   length: Period,
-  faults: List<Fault>,
+  cues: List<Cue>,  // Those that have the same time are played in this order.
 }

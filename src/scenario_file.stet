@@ -3,7 +3,7 @@ import time
 import ./crystal { ClockError }
 import ./disks { DiskId, ServerId }
 import ./network { Effect, Latency, Links, Percent }
-import ./scenario { Fault, FaultKind, Scenario }
+import ./scenario { Cue, Fault, FaultKind, Request, Scenario }
 import ./timing { Drift, Limits, Pace, Period, Settings, Span, largest_drift }
 
 pub data Invalid { message: Text }
@@ -21,7 +21,7 @@ type Draft {
   latency: Latency = Latency {},
   boot_time: Span = 30_000,
   length: Period? = none,
-  faults: List<Fault> = [],
+  cues: List<Cue> = [],
   given: Set<Text> = Set(),
 }
 
@@ -59,7 +59,7 @@ fn Draft.finish(self) -> Scenario {
     latency: @latency,
     boot_time: @boot_time,
     length,
-    faults: @faults,
+    cues: @cues,
   }
 }
 
@@ -67,11 +67,11 @@ fn Draft.read_line(edit self, words: [Str]) {
   match words {
     ["at", at, "for", lasts, ..] => {
       kind = @fault_kind(words[4..]) else fail misshapen(words)
-      @faults.push(Fault { at: span(at), lasts: period(lasts), kind })
+      @cues.push(:fault(Fault { at: span(at), lasts: period(lasts), kind }))
       return
     }
     ["at", at, "hand-over", name] => {
-      @faults.push(Fault { at: span(at), lasts: 0, kind: :hand_over(@server(name)) })
+      @cues.push(:request(Request { at: span(at), server: @server(name) }))
       return
     }
     ["servers", _, _, ..] => @name_servers(words[1..])

@@ -38,7 +38,7 @@ test "the standby-watchdog defaults to the scenario's watchdog, and can only be 
 }
 
 fn kind_of(fault: Str) -> FaultKind {
-  [read] = parse("{start}at 2s for 3s {fault}").faults else panic("there is one fault")
+  [:fault(read)] = parse("{start}at 2s for 3s {fault}").cues else panic("there is one fault")
   expect read.at == 2000 and read.lasts == 3000
   read.kind
 }
@@ -53,15 +53,16 @@ test "every fault is read" {
 }
 
 test "a server may be named like a disk or an amount" {
-  faults = parse("servers disk 2s\nrun 1m\nat 0s for 1s cut disk\nat 0s for 1s delay 2s 2s").faults
-  expect faults.map(fault => fault.kind)
+  cues = parse("servers disk 2s\nrun 1m\nat 0s for 1s cut disk\nat 0s for 1s delay 2s 2s").cues
+  [:fault(cut), :fault(delay)] = cues else panic("there are two faults")
+  expect [cut.kind, delay.kind]
     == [:trouble(Links { server: 0 }, :lose(100)), :trouble(Links { server: 1 }, :delay(2000))]
 }
 
 test "a request for a handover is read, and keeps its place among the faults" {
-  expect parse("{start}at 2s hand-over south\nat 2s for 3s stall south").faults == [
-    Fault { at: 2000, kind: :hand_over(1), lasts: 0 },
-    Fault { at: 2000, kind: :stall(1), lasts: 3000 },
+  expect parse("{start}at 2s hand-over south\nat 2s for 3s stall south").cues == [
+    :request(Request { at: 2000, server: 1 }),
+    :fault(Fault { at: 2000, kind: :stall(1), lasts: 3000 }),
   ]
 }
 

@@ -3,7 +3,7 @@ import ./cluster { Cluster }
 import ./disks { ServerId }
 import ./history { History }
 import ./network { Trouble }
-import ./scenario { Fault, Scenario }
+import ./scenario { Cue, Fault, Request, Scenario }
 import ./server { Role }
 
 // A machine is stalled until `wakes`, which is in the past if it isn't stalled.
@@ -13,7 +13,7 @@ type Simulation {
   cluster: Cluster,
   boot_time: Int,
   statuses: List<Status>,
-  coming_faults: List<Fault>,  // The next one is last.
+  coming_cues: List<Cue>,  // The next one is last.
   history: History = History(),
 }
   claim @statuses.size == @cluster.machines.size
@@ -21,7 +21,7 @@ type Simulation {
     if status is :down(_) { not @cluster.machines[id].is_up(@cluster.now) }
   }
 
-  claim every at in 1..@coming_faults.size { @coming_faults[at].at <= @coming_faults[at - 1].at }
+  claim every at in 1..@coming_cues.size { @coming_cues[at].at() <= @coming_cues[at - 1].at() }
 
   // Time only passes in `advance_to`, which records all of it.
   claim @history.end == @cluster.now
@@ -40,9 +40,9 @@ spec fn Simulation.is_monitored(self, time: Int) -> Bool {
   any id, machine in @cluster.machines { machine.controls_room(time) and not @is_stalled(id, time) }
 }
 
-// No fault begins or packet arrives before this time, and no server is reset, boots or wakes.
+// No cue comes or packet arrives before this time, and no server is reset, boots or wakes.
 spec fn Simulation.is_quiet_until(self, time: Int) -> Bool {
-  (every fault in @coming_faults { time <= fault.at })
+  (every cue in @coming_cues { time <= cue.at() })
     and (if @cluster.network.next_flight() is some(flight) { time <= flight.due })
     and every id, status in @statuses {
       match status {
@@ -70,16 +70,20 @@ fn Simulation.new(scenario: Scenario, seed: Int) -> Simulation {
     cluster: Cluster(scenario.settings, scenario.clocks, scenario.latency, seed),
     boot_time: scenario.boot_time,
     statuses: List.filled(scenario.clocks.size, :up(0)),
-    coming_faults: scenario.faults.sorted_by(fault => fault.at).reversed(),
+    coming_cues: scenario.cues.sorted_by(cue => cue.at()).reversed(),
   }
 }
 
 // Does what is due now. A packet that takes no time may leave more to do at the same moment.
 fn Simulation.play_moment(edit self) {
   for id in 0..@statuses.size { @reset_or_boot(id) }
-  while @coming_faults.last() is some(fault) and fault.at <= @cluster.now {
-    @start_fault(fault)
-    _ = @coming_faults.pop()
+  while @coming_cues.last() is some(cue) and cue.at() <= @cluster.now {
+    match cue {
+      :fault(fault) => @start_fault(fault)
+      :request(request) => @make_request(request)
+    }
+
+    _ = @coming_cues.pop()
   }
 
   @run_servers()
@@ -148,8 +152,13 @@ fn Simulation.start_fault(edit self, fault: Fault) {
         :down(if @statuses[id] is :down(planned) { max(planned, boots) } else { boots })
     }
     :trouble(links, effect) => @cluster.add_trouble(Trouble { links, effect, until })
-    :hand_over(id) => @history.handovers.add(fault.at, id, @cluster.ask_to_take_room(id))
   }
+}
+
+fn Simulation.make_request(edit self, request: Request) {
+  @history.add_event(request.at, :asked(request.server))
+  is_held = @cluster.ask_to_take_room(request.server)
+  @history.handovers.add(request.at, request.server, is_held)
 }
 
 fn Simulation.is_running(self, id: ServerId) -> Bool {
@@ -176,7 +185,7 @@ fn Simulation.next_moment(self, end: Int) -> Int {
   claim result <= end and @is_quiet_until(result)
 
   var next = end
-  if @coming_faults.last() is some(fault) { next = min(next, fault.at) }
+  if @coming_cues.last() is some(cue) { next = min(next, cue.at()) }
   if @cluster.network.next_flight() is some(flight) { next = min(next, flight.due) }
   for id in 0..@statuses.size { next = min(next, @next_moment_of(id)) }
   next

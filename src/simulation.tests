@@ -5,6 +5,7 @@ import ./history { Event, Interval }
 import ./machine { ResetCause }
 import ./network { Latency, Links }
 import ./testing/promises { promised_runs }
+import ./scenario { cues_of }
 import ./server { Server }
 import ./testing/storms { Storm, storm_length }
 import ./testing/timeline { rooms_from, takes_down }
@@ -20,11 +21,13 @@ fn minute() -> Scenario {
     latency: Latency { least: 0, most: 0 },
     boot_time: 10_000,
     length: 60_000,
-    faults: [],
+    cues: [],
   }
 }
 
-fn minute_with(faults: List<Fault>) -> History { run(Scenario { ..minute(), faults }, seed: 1) }
+fn minute_with(faults: List<Fault>) -> History {
+  run(Scenario { ..minute(), cues: cues_of(faults) }, seed: 1)
+}
 
 fn History.owned(self) -> List<(Int, Int, Int)> {
   @ownerships.map(each => (Int(each.owner), each.interval.from, each.interval.to))
@@ -118,8 +121,9 @@ test "the replies that a stalled server never read don't reach it after its rese
     Fault { at: 60_000, kind: :power_cut(1), lasts: 60_000 },
   ]
 
+  cues = cues_of(faults)
   slow_links = Latency { least: 100, most: 100 }
-  history = run(Scenario { ..minute(), latency: slow_links, length: 90_000, faults }, seed: 1)
+  history = run(Scenario { ..minute(), latency: slow_links, length: 90_000, cues }, seed: 1)
   expect history.gaps_after_start() == [(20_700, 35_600), (60_000, 74_600)]
 }
 
@@ -152,10 +156,11 @@ test "jumping ahead misses nothing that a step for each millisecond finds" (stor
   expect stepped.history == run(scenario, storm.seed)
 }
 
-// The faults of a run, with each stall cut off just after its server next went down.
-fn History.faults_with_short_stalls(self) -> List<Fault> {
-  var faults = List<Fault>()
-  for index, (_, event) in @events {
+// The cues of a run, with each stall cut off just after its server next went down.
+fn History.cues_with_short_stalls(self) -> List<Cue> {
+  var cues = List<Cue>()
+  for index, (at, event) in @events {
+    if event is :asked(server) { cues.push(:request(Request { at, server })) }
     :fault(fault) = event else continue
     var lasts = fault.lasts
     if fault.kind is :stall(id)
@@ -163,19 +168,19 @@ fn History.faults_with_short_stalls(self) -> List<Fault> {
       lasts = min(lasts, down + 1 - fault.at)
     }
 
-    faults.push(Fault { ..fault, lasts })
+    cues.push(:fault(Fault { ..fault, lasts }))
   }
 
-  faults
+  cues
 }
 
 test "what is left of a stall when its server goes down makes no difference to anyone" (
   storm: Storm,
 ) {
   scenario = each(storm.variants()).scenario()
-  faults = run(scenario, storm.seed).faults_with_short_stalls()
+  cues = run(scenario, storm.seed).cues_with_short_stalls()
   var long = Simulation(scenario, storm.seed)
-  var short = Simulation(Scenario { ..scenario, faults }, storm.seed)
+  var short = Simulation(Scenario { ..scenario, cues }, storm.seed)
   for time in 0..storm_length {
     long.play_millisecond()
     short.play_millisecond()
@@ -257,9 +262,11 @@ fn Board.suffer(edit self, fault: Fault, boot_time: Int) {
   until = fault.at + fault.lasts
   if fault.kind == :stall(@server.id) { @stalled_until = max(@stalled_until, until) }
   if fault.kind == :power_cut(@server.id) { @boots_at = max(@boots_at else 0, until + boot_time) }
+}
 
-  // A request reaches a server that is up, even if it's stalled.
-  if fault.kind == :hand_over(@server.id) and @boots_at is none { _ = @server.ask_to_take_room() }
+// A request reaches a server that is up, even if it's stalled.
+fn Board.hear(edit self, request: Request) {
+  if request.server == @server.id and @boots_at is none { _ = @server.ask_to_take_room() }
 }
 
 fn Board.is_running(self, now: Int) -> Bool { @boots_at is none and @stalled_until <= now }
@@ -359,8 +366,11 @@ test "resets, boots, bids and takeovers come on time and for cause, and a stall 
     for id, edit board in boards {
       machine = simulation.cluster.machines[id]
       for event in board.restart(scenario, errors[id], now) { restarts.push((now, event)) }
-      for fault in scenario.faults {
-        if fault.at == now { board.suffer(fault, scenario.boot_time) }
+      for cue in scenario.cues {
+        match cue {
+          :fault(fault) => if fault.at == now { board.suffer(fault, scenario.boot_time) }
+          :request(request) => if request.at == now { board.hear(request) }
+        }
       }
 
       expect machine.is_up(now) == (board.boots_at is none)

@@ -75,7 +75,7 @@ test "however slow one disk or link is, the gap after the owner loses power is u
   var scenario = slow.scenario(site, lag_scale: each(1, 10, 100), is_contested: each(false, true))
   [held] = run(scenario, seed).ownerships else panic("a slow disk interrupted the owner")
   dies = held.interval.from + 1 + owned_for
-  scenario.faults.push(Fault { at: dies, kind: :power_cut(held.owner), lasts: run_length })
+  scenario.cues.push(:fault(Fault { at: dies, kind: :power_cut(held.owner), lasts: run_length }))
 
   gaps = run(scenario, seed).gaps
   expect gaps.size == 2 and gaps[1].from == dies

@@ -1,11 +1,13 @@
 // Generated runs for which rule 5 in NOTES.md promises that monitoring resumes, and by when.
 import ../history { History }
-import ../scenario { Fault, Scenario }
+import ../scenario { Cue, Scenario }
 import ./storms { Storm, storm_length }
 import ./timings { Timing, least_promised, patient_timing, sound_timing }
 
-// A delay isn't over until the last packet that it held up has arrived.
-fn end_of(fault: Fault) -> Int {
+// A request counts as a fault. A delay isn't over until the last packet that it held up has
+// arrived.
+fn end_of(cue: Cue) -> Int {
+  :fault(fault) = cue else return cue.at()
   fault.at + fault.lasts + if fault.kind is :trouble(_, :delay(extra)) { extra } else { 0 }
 }
 
@@ -28,7 +30,7 @@ pub fn promised_runs(storm: Storm) -> List<Promise> {
 fn promise_of(storm: Storm) -> Promise {
   timing = storm.timing
   scenario = storm.scenario()
-  deadline = (scenario.faults.map(end_of).max() else 0) + timing.longest_recovery()
+  deadline = (scenario.cues.map(end_of).max() else 0) + timing.longest_recovery()
   length = max(deadline + 50 * timing.longest_round() + timing.longest_recovery(), storm_length)
   Promise { scenario: Scenario { ..scenario, length }, deadline }
 }

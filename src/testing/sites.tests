@@ -1,7 +1,7 @@
 // The servers of a generated run.
 import ../crystal { ClockError }
 import ../network { Latency }
-import ../scenario { Fault, Scenario }
+import ../scenario { Fault, Scenario, cues_of }
 import ../timing { Drift, Limits, Pace, Period, Settings }
 import ./draws { Seat, Tilt }
 
@@ -17,7 +17,7 @@ pub fn Site.clocks(self, drift: Drift) -> List<ClockError> {
 }
 
 // A run with the default timings.
-pub fn Site.scenario(self, length: Period, take faults: List<Fault>) -> Scenario {
+pub fn Site.scenario(self, length: Period, faults: [Fault]) -> Scenario {
   Scenario {
     names: @names(),
     clocks: @clocks(Limits {}.drift),
@@ -25,6 +25,6 @@ pub fn Site.scenario(self, length: Period, take faults: List<Fault>) -> Scenario
     latency: Latency {},
     boot_time: 30_000,
     length,
-    faults,
+    cues: cues_of(faults),
   }
 }

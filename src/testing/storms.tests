@@ -2,7 +2,7 @@
 // ones, so that a test can look at every millisecond.
 import ../disks { DiskId }
 import ../network { Links }
-import ../scenario { Fault, FaultKind, Scenario }
+import ../scenario { Cue, Fault, FaultKind, Request, Scenario, cues_of }
 import ./draws { Harm, Lasting, Seat, UpTo }
 import ./sites { Site }
 import ./timings { Timing, patient_timing, sound_timing }
@@ -36,11 +36,14 @@ pub fn Storm.variants(self) -> List<Storm> {
   [@timing, sound_timing, patient_timing, hasty, instant].map(timing => Storm { ..self, timing })
 }
 
+pub fn Storm.faults(self) -> List<Fault> {
+  count = @site.server_count()
+  @blows.map(blow => Fault { at: blow.at, lasts: blow.lasts, kind: blow.mishap.kind(count) })
+}
+
 pub fn Storm.scenario(self) -> Scenario {
   count = @site.server_count()
-  blows =
-    @blows.map(blow => Fault { at: blow.at, lasts: blow.lasts, kind: blow.mishap.kind(count) })
-  asks = @asks.map(ask => Fault { at: ask.at, lasts: 0, kind: :hand_over(ask.server % count) })
+  requests = @asks.map(ask => Cue.request(Request { at: ask.at, server: ask.server % count }))
   Scenario {
     names: @site.names(),
     clocks: @site.clocks(@timing.drift),
@@ -48,7 +51,7 @@ pub fn Storm.scenario(self) -> Scenario {
     latency: @timing.latency(),
     boot_time: @timing.boot_time,
     length: storm_length,
-    faults: blows + asks,
+    cues: cues_of(@faults()) + requests,
   }
 }
 
@@ -81,19 +84,21 @@ pub fn file_of(scenario: Scenario) -> Text {
   ]
 
   for id, name in scenario.names { lines.push("clock {name} {scenario.clocks[id]}ppm") }
-  for fault in scenario.faults {
-    length = if fault.kind is :hand_over(_) { "" } else { " for {fault.lasts}ms" }
-    lines.push("at {fault.at}ms{length} {words_for(fault.kind, scenario.names)}")
-  }
-
+  for cue in scenario.cues { lines.push(line_for(cue, scenario.names)) }
   lines.join("\n")
+}
+
+fn line_for(cue: Cue, names: [Text]) -> Text {
+  match cue {
+    :fault(fault) => "at {fault.at}ms for {fault.lasts}ms {words_for(fault.kind, names)}"
+    :request(request) => "at {request.at}ms hand-over {names[request.server]}"
+  }
 }
 
 fn words_for(kind: FaultKind, names: [Text]) -> Text {
   match kind {
     :stall(id) => "stall {names[id]}"
     :power_cut(id) => "power-off {names[id]}"
-    :hand_over(id) => "hand-over {names[id]}"
     :trouble(links, effect) => {
       server = links.server.map(id => " {names[id]}") else ""
       disk = links.disk.map(id => " disk {id + 1}") else ""

@@ -16,7 +16,7 @@ fn replay(edit servers: List<Seen>, event: Event) {
     :fault(Fault { kind: :stall(id), at, lasts }) => {
       servers[id].stalled_until = max(servers[id].stalled_until, at + lasts)
     }
-    :fault(_) => {}
+    :fault(_) | :asked(_) => {}
   }
 }
 
