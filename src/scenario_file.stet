@@ -1,15 +1,13 @@
 // Reads a scenario from its text, which README.md describes.
 import time
 import ./crystal { ClockError }
-import ./disks { DiskId, ServerId }
-import ./network { Effect, Latency, Links, Percent }
+import ./disks { ServerId }
+import ./network { Effect, Latency, Links }
 import ./scenario { Cue, Fault, FaultKind, Request, Scenario }
-import ./timing { Drift, Limits, Pace, Period, Settings, Span, largest_drift }
+import ./timing { Limits, Pace, Period, Settings, Span }
+import ./values { Mistake, clock_error, disk, drift, latency, percent, period, span }
 
 pub data Invalid { message: Text }
-
-// What is wrong with a line, whose number is added later.
-data Mistake { message: Text }
 
 type Draft {
   names: List<Text> = [],
@@ -191,50 +189,3 @@ fn Draft.links(self, words: [Str]) -> Links? {
     else => none
   }
 }
-
-fn expected(what: Str, found: Str) -> Mistake {
-  Mistake { message: "expected {what}, but found `{found}`" }
-}
-
-fn span(word: Str) -> Span {
-  duration = time.parse_duration(word) else fail expected("a time such as 1.5s", word)
-
-  // Parsing rounds down to a microsecond, so stray nanoseconds only show in the time's negative.
-  negative = time.parse_duration("-{word.trim_prefix("+").trim_prefix("-")}")
-  if duration.micros() % 1000 != 0 or negative?.micros() != -duration.micros().abs() {
-    fail expected("whole milliseconds", word)
-  }
-
-  Span.of(duration.ms()) else fail expected("a time from 0s to 10y", word)
-}
-
-fn period(word: Str) -> Period {
-  Period.of(span(word)) else fail expected("at least 1ms", word)
-}
-
-fn latency(least: Span, most: Span) -> Latency {
-  if least > most {
-    fail Mistake { message: "the least latency is above the most" }
-  }
-
-  Latency { least, most }
-}
-
-fn number_of(unit: Str, word: Str, low: Int, high: Int) -> Int {
-  claim if succeeds { low <= result <= high }
-
-  if word.strip_suffix(unit) is some(digits) and digits.to_int() is some(n) and low <= n <= high {
-    return n
-  }
-
-  fail expected("{low}{unit} to {high}{unit}", word)
-}
-
-fn drift(word: Str) -> Drift { number_of("ppm", word, 0, largest_drift) }
-
-fn clock_error(word: Str) -> ClockError { number_of("ppm", word, -largest_drift, largest_drift) }
-
-fn percent(word: Str) -> Percent { number_of("%", word, 0, 100) }
-
-// People number the disks from 1.
-fn disk(word: Str) -> DiskId { number_of("", word, 1, 3) - 1 }
