@@ -1,8 +1,8 @@
 // Reads a scenario from its text, which README.md describes.
-import time
 import ./crystal { ClockError }
 import ./disks { ServerId }
-import ./network { Effect, Latency, Links }
+import ./forms { Line, link_words }
+import ./network { Latency, Links }
 import ./scenario { Cue, Fault, FaultKind, Request, Scenario }
 import ./timing { Limits, Pace, Period, Settings, Span }
 import ./values { Mistake, clock_error, disk, drift, latency, percent, period, span }
@@ -62,81 +62,46 @@ fn Draft.finish(self) -> Scenario {
 }
 
 fn Draft.read_line(edit self, words: [Str]) {
-  match words {
-    ["at", at, "for", lasts, ..] => {
-      kind = @fault_kind(words[4..]) else fail misshapen(words)
-      @cues.push(:fault(Fault { at: span(at), lasts: period(lasts), kind }))
-      return
-    }
-    ["at", at, "hand-over", name] => {
-      @cues.push(:request(Request { at: span(at), server: @server(name) }))
-      return
-    }
-    ["servers", _, _, ..] => @name_servers(words[1..])
-    ["clock", name, error] => @clocks[@server(name)] = clock_error(error)
-    ["run", word] => @length = period(word)
-    ["watchdog", word] => @limits.watchdog = period(word)
-    ["standby-watchdog", word] => @standby_watchdog = period(word) catch mistake {
+  line = Line(words, @names)
+  operands = line.operands()
+  match line.form {
+    :servers => @name_servers(operands)
+    :clock => @clocks[@server(operands[0])] = clock_error(operands[1])
+    :run => @length = period(operands[0])
+    :watchdog => @limits.watchdog = period(operands[0])
+    :standby_watchdog => @standby_watchdog = period(operands[0]) catch mistake {
       fail Mistake { message: "in `standby-watchdog`, {mistake.message}" }
     }
-    ["reset-delay", word] => @limits.reset_delay = span(word)
-    ["drift", word] => @limits.drift = drift(word)
-    ["takeover-wait", word] => @takeover_wait = span(word)
-    ["check-every", word] => @pace.check_every = period(word)
-    ["silence", word] => @pace.silence = period(word)
-    ["boot-time", word] => @boot_time = span(word)
-    ["latency", least, most] => @latency = latency(span(least), span(most))
-    else => fail misshapen(words)
+    :reset_delay => @limits.reset_delay = span(operands[0])
+    :drift => @limits.drift = drift(operands[0])
+    :takeover_wait => @takeover_wait = span(operands[0])
+    :check_every => @pace.check_every = period(operands[0])
+    :silence => @pace.silence = period(operands[0])
+    :boot_time => @boot_time = span(operands[0])
+    :latency => @latency = latency(span(operands[0]), span(operands[1]))
+    :hand_over =>
+      @cues.push(:request(Request { at: span(line.at()), server: @server(operands[0]) }))
+    :stall => @add_fault(line, :stall(@server(operands[0])))
+    :power_off => @add_fault(line, :power_cut(@server(operands[0])))
+    :cut => @add_fault(line, :trouble(@links(operands), :lose(100)))
+    :lose => @add_fault(line, :trouble(@links(operands[1..]), :lose(percent(operands[0]))))
+    :repeat => @add_fault(line, :trouble(@links(operands[1..]), :repeat(percent(operands[0]))))
+    :delay => @add_fault(line, :trouble(@links(operands[1..]), :delay(span(operands[0]))))
   }
 
-  setting = if words is ["clock", name, _] { "clock {name}" } else { "{words[0]}" }
+  if line.form.is_setting() { @note_given(line) }
+}
+
+fn Draft.add_fault(edit self, line: Line, kind: FaultKind) {
+  @cues.push(:fault(Fault { at: span(line.at()), lasts: period(line.lasts()), kind }))
+}
+
+// Each setting may be given once, and `clock` once for each server.
+fn Draft.note_given(edit self, line: Line) {
+  keyword = line.form.keyword
+  setting = if line.form is :clock { "{keyword} {line.operands()[0]}" } else { "{keyword}" }
   if @given.has(setting) { fail Mistake { message: "`{setting}` is given twice" } }
   @given.add(setting)
-}
-
-// What to say of a line that has no known form. If it names a setting or a fault, it's told how
-// that is written.
-fn misshapen(words: [Str]) -> Mistake {
-  first = words[0]
-  is_timed = first is "at" | "for" or time.parse_duration(first) is not none
-  form = if is_timed {
-    words.filter_map(fault_form).first()
-  } else {
-    setting_form(first) else fault_form(first)
-  }
-
-  message = match words {
-    _ if form is some(known) => "expected {known}"
-    ["at", _, "for", _, _, ..] => "`{words[4..].join(" ")}` isn't a fault"
-    ["at", ..] => "expected `at TIME for TIME FAULT`"
-    else => "`{words.join(" ")}` isn't a setting or a fault"
-  }
-
-  Mistake { message }
-}
-
-fn setting_form(word: Str) -> Text? {
-  match word {
-    "servers" => "`servers NAME NAME...`, since there have to be at least two servers"
-    "run" | "watchdog" | "standby-watchdog" | "reset-delay" | "takeover-wait" | "check-every"
-      | "silence" | "boot-time" => "`{word} TIME`"
-    "drift" => "`drift Nppm`"
-    "latency" => "`latency TIME TIME`"
-    "clock" => "`clock SERVER Nppm`"
-    else => none
-  }
-}
-
-fn fault_form(word: Str) -> Text? {
-  links = "LINKS`, where LINKS is nothing, `SERVER`, `disk N` or `SERVER disk N`"
-  match word {
-    "hand-over" => "`at TIME hand-over SERVER`"
-    "stall" | "power-off" => "`at TIME for TIME {word} SERVER`"
-    "cut" => "`at TIME for TIME cut {links}"
-    "lose" | "repeat" => "`at TIME for TIME {word} N% {links}"
-    "delay" => "`at TIME for TIME delay TIME {links}"
-    else => none
-  }
 }
 
 fn Draft.name_servers(edit self, names: [Str]) {
@@ -153,39 +118,7 @@ fn Draft.server(self, name: Str) -> ServerId {
     else fail Mistake { message: "`{name}` isn't in a `servers` line above" }
 }
 
-// Returns none if the words don't have the form of any fault.
-fn Draft.fault_kind(self, words: [Str]) -> FaultKind? {
-  match words {
-    ["stall", name] => :stall(@server(name))
-    ["power-off", name] => :power_cut(@server(name))
-    ["cut", ..] => :trouble(try @links(words[1..]), :lose(100))
-    ["lose" | "repeat" | "delay", amount, ..] => {
-      effect = effect_of(words[0], amount) catch mistake {
-        // The amount isn't to blame if it was left out, or other words are out of place.
-        if amount == "disk" or @names.has(amount) or @links(words[2..]) is none { return none }
-        fail mistake
-      }
-
-      :trouble(try @links(words[2..]), effect)
-    }
-    else => none
-  }
-}
-
-fn effect_of(fault: Str, amount: Str) -> Effect {
-  match fault {
-    "lose" => :lose(percent(amount))
-    "repeat" => :repeat(percent(amount))
-    else => :delay(span(amount))
-  }
-}
-
-fn Draft.links(self, words: [Str]) -> Links? {
-  match words {
-    [] => Links {}
-    [name] if name != "disk" or @names.has(name) => Links { server: @server(name) }
-    ["disk", number] => Links { disk: disk(number) }
-    [name, "disk", number] => Links { server: @server(name), disk: disk(number) }
-    else => none
-  }
+fn Draft.links(self, words: [Str]) -> Links {
+  found = link_words(words, @names) else panic("the line has its form")
+  Links { server: found.server.map(name => @server(name)), disk: found.disk.map(disk) }
 }

@@ -1,3 +1,4 @@
+import ./forms { Form }
 import ./testing/storms { Storm, file_of }
 import ./timing { WaitTooShort }
 
@@ -123,6 +124,24 @@ test "a mistake in a line is reported with its number" {
   expect complaint("{start}{line}") == "line 3: {message}"
 }
 
+test "of two mistakes in a fault, the form comes first, then the links, the amount and the times" {
+  (line, message) = each(
+    ("at x for 1s lose y west disk", "expected `at TIME for TIME lose N% LINKS`{about_links}"),
+    ("at x for 1s lose y west disk 4", "`west` isn't in a `servers` line above"),
+    ("at x for 1s lose y north disk 4", "expected 1 to 3, but found `4`"),
+    ("at x for 1s lose y north disk 3", "expected 0% to 100%, but found `y`"),
+    ("at x for 0s lose 1% north disk 3", "expected a time such as 1.5s, but found `x`"),
+  )
+
+  expect complaint("{start}{line}") == "line 3: {message}"
+}
+
+test "a server's name is only taken for an amount if it's a valid one" {
+  (fault, form) = each(("delay 11y", "delay TIME"), ("lose 101%", "lose N%"))
+  expect complaint("servers 11y 101%\nrun 1m\nat 0s for 1s {fault}")
+    == "line 3: expected `at TIME for TIME {form} LINKS`{about_links}"
+}
+
 const about_links = ", where LINKS is nothing, `SERVER`, `disk N` or `SERVER disk N`"
 
 // Each kind of line but `servers`, with the word that names it, and its form.
@@ -146,6 +165,11 @@ const samples: List<(Text, Text, Text)> = [
   ("at 1s for 2s repeat 5% north disk 2", "repeat", "`at TIME for TIME repeat N% LINKS`"),
   ("at 1s for 2s delay 1s north disk 2", "delay", "`at TIME for TIME delay TIME LINKS`"),
 ]
+
+test "every form has a sample" {
+  expect Set.of(samples.map(sample => sample.1) + ["servers"])
+    == Set.of(Form.all.map(form => "{form.keyword}"))
+}
 
 // The line with any one run of its words left out, or with a word added anywhere after its first.
 fn slips_in(line: Str) -> List<Text> {

@@ -12,16 +12,29 @@ fn expected(what: Str, found: Str) -> Mistake {
   Mistake { message: "expected {what}, but found `{found}`" }
 }
 
-pub fn span(word: Str) -> Span {
-  duration = time.parse_duration(word) else fail expected("a time such as 1.5s", word)
+type TimeWord = valid(Span) | not_a_time | too_fine | out_of_range
+
+fn read_time(word: Str) -> TimeWord {
+  duration = time.parse_duration(word) else return :not_a_time
 
   // Parsing rounds down to a microsecond, so stray nanoseconds only show in the time's negative.
   negative = time.parse_duration("-{word.trim_prefix("+").trim_prefix("-")}")
   if duration.micros() % 1000 != 0 or negative?.micros() != -duration.micros().abs() {
-    fail expected("whole milliseconds", word)
+    return :too_fine
   }
 
-  Span.of(duration.ms()) else fail expected("a time from 0s to 10y", word)
+  :valid(Span.of(duration.ms()) else return :out_of_range)
+}
+
+pub fn is_span(word: Str) -> Bool { read_time(word) is :valid(_) }
+
+pub fn span(word: Str) -> Span {
+  match read_time(word) {
+    :valid(milliseconds) => milliseconds
+    :not_a_time => fail expected("a time such as 1.5s", word)
+    :too_fine => fail expected("whole milliseconds", word)
+    :out_of_range => fail expected("a time from 0s to 10y", word)
+  }
 }
 
 pub fn period(word: Str) -> Period {
@@ -36,14 +49,16 @@ pub fn latency(least: Span, most: Span) -> Latency {
   Latency { least, most }
 }
 
+fn read_number(unit: Str, word: Str, low: Int, high: Int) -> Int? {
+  digits = try word.strip_suffix(unit)
+  number = try digits.to_int()
+  if low <= number <= high { number } else { none }
+}
+
 fn number_of(unit: Str, word: Str, low: Int, high: Int) -> Int {
   claim if succeeds { low <= result <= high }
 
-  if word.strip_suffix(unit) is some(digits) and digits.to_int() is some(n) and low <= n <= high {
-    return n
-  }
-
-  fail expected("{low}{unit} to {high}{unit}", word)
+  read_number(unit, word, low, high) else fail expected("{low}{unit} to {high}{unit}", word)
 }
 
 pub fn drift(word: Str) -> Drift { number_of("ppm", word, 0, largest_drift) }
@@ -51,6 +66,8 @@ pub fn drift(word: Str) -> Drift { number_of("ppm", word, 0, largest_drift) }
 pub fn clock_error(word: Str) -> ClockError {
   number_of("ppm", word, -largest_drift, largest_drift)
 }
+
+pub fn is_percent(word: Str) -> Bool { read_number("%", word, 0, 100) is not none }
 
 pub fn percent(word: Str) -> Percent { number_of("%", word, 0, 100) }
 
