@@ -3,7 +3,15 @@
 import time
 import ./values { Mistake, is_percent, is_span }
 
+// The timed lines come first, since a long scenario is mostly those.
 pub table Form     | opening: Opening | keyword: Str       | operands: [Operand] {
+  hand_over        | :at              | "hand-over"        | [:server]
+  stall            | :at_for          | "stall"            | [:server]
+  power_off        | :at_for          | "power-off"        | [:server]
+  cut              | :at_for          | "cut"              | [:links]
+  lose             | :at_for          | "lose"             | [:share, :links]
+  repeat           | :at_for          | "repeat"           | [:share, :links]
+  delay            | :at_for          | "delay"            | [:extra_time, :links]
   servers          | :nothing         | "servers"          | [:names]
   clock            | :nothing         | "clock"            | [:server, :ppm]
   run              | :nothing         | "run"              | [:time]
@@ -16,13 +24,6 @@ pub table Form     | opening: Opening | keyword: Str       | operands: [Operand]
   silence          | :nothing         | "silence"          | [:time]
   boot_time        | :nothing         | "boot-time"        | [:time]
   latency          | :nothing         | "latency"          | [:time, :time]
-  hand_over        | :at              | "hand-over"        | [:server]
-  stall            | :at_for          | "stall"            | [:server]
-  power_off        | :at_for          | "power-off"        | [:server]
-  cut              | :at_for          | "cut"              | [:links]
-  lose             | :at_for          | "lose"             | [:share, :links]
-  repeat           | :at_for          | "repeat"           | [:share, :links]
-  delay            | :at_for          | "delay"            | [:extra_time, :links]
 }
 
 // The words before the keyword.

@@ -25,9 +25,10 @@ type Draft {
 
 // Fails with Invalid, or with WaitTooShort if the settings are well formed but unsafe.
 pub fn parse(text: Str) -> Scenario {
-  var draft = Draft {}
+  var draft = Draft {}, words = List<Str>()
   for index, line in text.lines() {
-    words = line.cut('#').0.words().list()
+    words.clear()
+    for word in line.cut('#').0.words() { words.push(word) }
     if words.is_empty() { continue }
     draft.read_line(words) catch mistake {
       fail Invalid { message: "line {index + 1}: {mistake.message}" }

@@ -100,7 +100,9 @@ fn Simulation.run_servers(edit self) {
   now = @cluster.now
   while @cluster.network.next_flight() is some(flight) and flight.due <= now {
     id = flight.packet.server
-    if flight.packet.body is :reply(_) and @statuses[id] is :up(wakes) and now < wakes {
+    if flight.packet.body is :command(_) {
+      @cluster.deliver_next_packet()  // It goes to a disk, so no role changes.
+    } else if @statuses[id] is :up(wakes) and now < wakes {
       @cluster.hold_next_packet(wakes)
     } else {
       was = @role(id)
