@@ -50,46 +50,48 @@ and takeover wait on the slowest clock. With the defaults that is about 56s. It 
 of the last fault, and a `delay 2s` ends 2s later than its `for` says.
 
 ## Other rules that a user would notice
-- A mailbox keeps the highest order that was written to it, and is never emptied. Rule 1 needs this.
-  It keeps the highest handover order as well, which rule 10 needs.
-- Heartbeats go through the disks. The network joins servers to disks only.
-- Each server has its own place for a heartbeat on each disk. A check reads them all, its own too.
-- The heartbeat of a bid that lost breaks the silence like any other.
-- Every other server is a rival, and gets the stop order. A standby isn't reset by it.
-- A stalled owner still controls the room, since it could wake and act, but its stall is a gap.
-- A stop order never lapses: a needless gap is better than a risk of two owners. An owner obeys a
-  higher order that it finds on even one disk, and even if the sender died an hour before.
-- Every server starts as a standby, so each run opens with a gap that lasts until the first takeover.
+### Orders and answers
 - Of two orders with the same number, the one from the server that is listed first is the higher.
   A server that has booted may use a number again, and then its handover order is the higher.
-- A takeover wait that equals the worst-case reset time is accepted.
-- A `silence` or a `watchdog` below rule 5's limits is accepted, with a warning. It may show up as
-  repeated takeovers or resets, and rules 1 to 4 and 6 still hold.
-- While two disks are out of reach, servers are reset over and over, each time that their timeout
-  runs out, and no new takeover gets as far as its wait. A server that was already waiting may still
-  take the room, until it's reset.
-- A renewal goes by the role that the check leaves the server in. So the check on which a standby
-  bids renews for `watchdog`, and one that makes it a standby again renews for `standby-watchdog`.
-- A `standby-watchdog` below `watchdog` is an error, which comes before a refusal of the wait.
+- A mailbox is never emptied, and a stop order never lapses: a needless gap is better than a risk of
+  two owners. An owner obeys a higher order that it finds on even one disk, and even if the sender
+  died an hour before. A standby isn't reset by one.
+- A standby answers the highest handover order that it can, whatever ordinary orders it has read.
+  It writes that answer at once, and again with each check. A bidder may read it on any one disk.
+- An answer never lapses. One that is still on the disks from a failed handover counts for a later
+  order that is no higher, even if the server that gave it has since gone down.
+
+### Heartbeats
+- Heartbeats go through the disks. The network joins servers to disks only.
+- A heartbeat is later than another if it's from a later boot, or a later check in the same boot.
+- A new heartbeat breaks a standby's silence, even if it arrives late or is from a bid that lost, a
+  former owner or the standby itself. So does a new order. An answer doesn't, and nor does a disk
+  that holds no heartbeat.
+
+### Resets
 - A reset is listed when it's complete, which is always the full reset delay after the watchdog
   fires. A server that loses power isn't listed as reset.
 - A reset is put down to a stop order only if the server let go of the room because of one before
   its watchdog fired.
+- While two disks are out of reach, servers are reset over and over, each time that their timeout
+  runs out, and no new takeover gets as far as its wait. A server that was already waiting may still
+  take the room, until it's reset.
+
+### Faults and requests
 - A stalled server reads its replies when it wakes. A reset or a power cut ends the stall, and those
-  replies are lost. A stall that begins while its server is down does nothing.
+  replies are lost.
 - A fault on a link affects the packets that are sent while it lasts. If delays overlap, the longest
-  applies. If repeats overlap, each adds a copy. A disk keeps its contents through any fault.
+  applies. If repeats overlap, each adds a copy.
+- Faults and requests start after that millisecond's resets and boots, in the order of the
+  scenario's lines, and before any server acts. A request at or after the end of the run is never
+  made.
+- A stalled standby holds a request, and a reset or a power cut drops it.
+
+### Errors and warnings
 - A time that isn't whole milliseconds is an error. Digits finer than a nanosecond are ignored.
+- A setting that is given twice is an error. `clock` may be given once for each server.
 - A known setting or fault with words missing or left over is an error that gives its line number
   and its form. Any error in the time of `standby-watchdog` names that setting.
-- A setting that is given twice is an error. A fault at or after the end of the run never happens.
-- A request for a handover starts when a fault at that time would: after that millisecond's resets
-  and boots, in the order of the scenario's lines, and before any server acts.
-- A server ignores a request if it's down, isn't a standby, or already holds one. A stalled standby
-  holds it, and a reset or a power cut drops it. A request that is outbid isn't tried again.
-- An owner that reads a higher handover order becomes a standby, and isn't reset.
-- A standby answers a handover order once it has read it, or a higher one of that kind, on two
-  disks. It answers the highest such order, whatever ordinary orders it has read.
-- An answer isn't a heartbeat. Each server has its own place for one, which keeps the highest.
-- An answer never lapses. One that is still on the disks from a failed handover counts for a later
-  order that is no higher, even if the server that gave it has since gone down.
+- A `standby-watchdog` below `watchdog` is an error, which comes before a refusal of the wait.
+- A setting below rule 5's limit gets its warning whether it's given or the default. Rules 1 to 4
+  and 6 still hold. A scenario that is refused or can't be read gets no warning.

@@ -164,6 +164,18 @@ test "an owner that finds the order on only one disk hands over, but doesn't ans
   expect_report(input, report)
 }
 
+test "two bad links to different disks cost the full wait, though every server reaches two"
+    with scenarios {
+  input = """
+    servers a b c
+    run 3m
+    at 0s for 3m cut b disk 1
+    at 0s for 3m cut c disk 2
+    at 1m hand-over b
+    """
+  with_tool(() => { expect later_gaps(input) == ["61.375s to 71.460s (10.085s)"] })
+}
+
 test "a request may be outbid, ignored by the owner, or overtaken by the end of the run"
     with scenarios {
   input = trio + """

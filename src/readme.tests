@@ -1,10 +1,26 @@
-// The examples that README.md shows.
+// The scenarios in examples/, and the figures that README.md gives.
 import server/scenarios { run_command }
 import ./testing/command { later_gaps, rows_under, with_tool }
 
+const readme: [u8] = embed "../README.md"
+const stall: [u8] = embed "../examples/stall.txt"
+
+// These lines as a block of code in Markdown.
+fn indented(text: Str) -> Text {
+  text.lines().map(line => if line.is_empty() { "\n" } else { "    {line}\n" }).join("")
+}
+
+test "README.md shows its first example's whole input and whole report" with scenarios {
+  with_tool(() => {
+    output = run_command("", input: stall).stdout
+    expect readme.contains("examples/stall.txt:\n\n{indented(stall.utf8_lossy())}\nBuild")
+    expect readme.contains("this report:\n\n{indented(output)}\nWithout")
+  })
+}
+
 const night: [u8] = embed "../examples/night.txt"
 
-test "the example gives the owners that README.md shows" with scenarios {
+test "the night example has three owners in turn" with scenarios {
   owners = """
     Ownership
        14.041s  to   35.223s  (21.182s)  north
@@ -16,7 +32,7 @@ test "the example gives the owners that README.md shows" with scenarios {
 
 const maintenance: [u8] = embed "../examples/maintenance.txt"
 
-test "the maintenance run gives what README.md shows" with scenarios {
+test "the maintenance example hands over twice, with the gaps that README.md gives" with scenarios {
   with_tool(() => {
     output = run_command("", input: maintenance).stdout
     expect rows_under("Handovers", output)
