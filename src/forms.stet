@@ -41,8 +41,10 @@ pub table Operand | shown: Str     | note: Str = "" {
   share           | "N%"
   extra_time      | "TIME"
   names           | "NAME NAME..." | ", since there have to be at least two servers"
-  links           | "LINKS"        | ", where LINKS is nothing, `SERVER`, `disk N` or `SERVER disk N`"
+  links           | "LINKS"        | about_links
 }
+
+const about_links = ", where LINKS is nothing, `SERVER`, `disk N` or `SERVER disk N`"
 
 // A line that has this form. Its values have yet to be read, and may be wrong.
 pub type Line { pub readonly form: Form, words: [Str] }

@@ -48,7 +48,7 @@ data SlowDisk { server: Seat?, disk: DiskId, slowdowns: Slowdowns }
 
 const run_length = 200_000
 
-// A heartbeat from a bid that lost may hold a standby up too, as README.md says. So either the
+// A heartbeat from a bid that lost may hold a standby up too, as rule 7 says. So either the
 // opening bids are over before anything is slow, or the first server bids alone.
 fn SlowDisk.scenario(self, site: Site, lag_scale: Int, is_contested: Bool) -> Scenario {
   count = site.server_count()

@@ -67,7 +67,7 @@ pub fn Timing.shortest_silence(self) -> Int {
   @outlasting(@at_slowest(@check_every) + lateness)
 }
 
-// Raises whatever is too short to exactly the shortest for which rule 5 is promised.
+// Raises whatever is too short to exactly the shortest for which rule 5 in NOTES.md is promised.
 pub fn Timing.promised(self) -> Timing {
   Timing {
     ..self,
